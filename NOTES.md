@@ -1,0 +1,14 @@
+# Notes
+
+## Open questions
+- **Should the frame's records outlive the server?** SPEC.md describes a simulation and doesn't ask for that, so they're kept in memory, and a restart begins with an empty frame.
+- **What does "would have changed" hold fixed?** The yarn, and not the time. Other limits are tried on exactly the yarn that was taken, so the balls and the waste can be compared directly. The extra waiting for the carriage shows only as a count of cuts.
+- **What becomes of a ball that passes its allowed joins?** It's wound to its full length and graded second, since a full second is worth more than a short ball.
+
+## Rules that must always hold
+1. The yarn taken from bobbins equals the yarn wound plus the waste, to the centimeter.
+2. Two dye lots are never joined.
+3. A ball that is short, or has more joins than allowed, is never graded as first quality.
+4. No part of a flaw that the limits reject ends up in a ball.
+5. A spindle whose yarn is broken winds nothing until the carriage has come, and no spindle is passed over.
+6. Asking about other limits changes nothing, and gives what those limits would really have made of the same yarn.
