@@ -1,0 +1,51 @@
+// These tests run the real main on a simulated network and clock.
+import tasks
+import server/scenarios { checkpoint, send_sigterm, write_bytes }
+
+with scenarios
+
+fn with_server(scenario: fn()) { scenarios.run(main, settings: ["--port", "8090"], scenario) }
+
+// Sends a request on the named connection, which stays open, and returns the reply.
+fn send(connection: Str, request: Str) -> Text {
+  write_bytes(connection, "{request}\n", 10s).bytes().utf8_lossy().trim_end()
+}
+
+test "a rejected request leaves the connection open" {
+  with_server(() => {
+    expect send("mill", "LOAD 1 red 0") == "ERR bad an argument is malformed or out of range"
+    expect send("mill", "LOAD 1 red 100") == "OK bobbin=1"
+  })
+}
+
+test "a line that isn't a command closes the connection, and the lines after it aren't run" {
+  with_server(() => {
+    reply = write_bytes("stranger", "HELLO\nLOAD 1 red 100\n", 1s)
+    expect reply.bytes() == "ERR unknown there's no such command\n"
+    expect reply.is_closed()
+    expect send("mill", "LOAD 1 red 100") == "OK bobbin=1"
+  })
+}
+
+test "a line that's too long is refused" {
+  with_server(() => {
+    expect send("mill", "LOAD 1 red 100{" ".repeat(33_000)}") == "ERR long the line is too long"
+  })
+}
+
+test "bobbins that are loaded at once get different numbers" {
+  with_server(() => {
+    replies = simulate(only: [], () => tasks.map_index(3, i => send("client-{i}", "LOAD 1 red 9")))
+    expect replies.sorted() == ["OK bobbin=1", "OK bobbin=2", "OK bobbin=3"]
+  })
+}
+
+test "a shutdown doesn't wait for an idle client" {
+  with_server(() => {
+    expect send("mill", "LOAD 1 red 100") == "OK bobbin=1"
+    since = checkpoint()
+    send_sigterm()
+    expect since.exit_codes() == [0]
+    expect checkpoint().at - since.at < 1000
+  })
+}

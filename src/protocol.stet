@@ -1,0 +1,40 @@
+// Parses a line into a request. README.md lists the commands.
+import ./rejection { Rejection }
+import ./yarn { Bobbin, Flaw, Length, Lot, Position, Thickness }
+
+pub type Request = load(address: Int, bobbin: Bobbin)
+
+pub fn parse(line: [u8]) -> Request fails Rejection {
+  words = (line.utf8() else fail Rejection.unknown).words().list()
+  match words[..] {
+    ["LOAD", address, lot, length, ..] => :load(
+      parse_number(address),
+      Bobbin(parse_lot(lot), parse_length(length), words[4..].map(word => parse_flaw(word))),
+    )
+    ["LOAD", ..] => fail Rejection.args
+    else => fail Rejection.unknown
+  }
+}
+
+// Reads START:THICKNESSxLENGTH, such as 1500:240x3.
+fn parse_flaw(word: Str) -> Flaw {
+  (start, rest) = word.cut(':')
+  (thickness, length) = parse_dimensions(rest else fail Rejection.bad)
+  Flaw { start: parse_position(start), thickness, length }
+}
+
+// Reads THICKNESSxLENGTH, such as 240x3.
+fn parse_dimensions(word: Str) -> (Thickness, Length) {
+  (thickness, length) = word.cut('x')
+  (parse_thickness(thickness), parse_length(length else fail Rejection.bad))
+}
+
+fn parse_number(word: Str) -> Int { word.parse_digits(10) else fail Rejection.bad }
+fn parse_length(word: Str) -> Length { Length.of(parse_number(word)) else fail Rejection.bad }
+fn parse_position(word: Str) -> Position { Position.of(parse_number(word)) else fail Rejection.bad }
+
+fn parse_thickness(word: Str) -> Thickness {
+  Thickness.of(parse_number(word)) else fail Rejection.bad
+}
+
+fn parse_lot(word: Str) -> Lot { Lot.of(word) else fail Rejection.bad }

@@ -1,0 +1,30 @@
+test "a LOAD describes a bobbin" {
+  flaw = Flaw { start: 1500, thickness: 240, length: 3 }
+  expect parse("LOAD 2 red-7 5000 1500:240x3") == :load(2, Bobbin("red-7", 5000, [flaw]))
+  expect parse(" LOAD  1 red 1 ") == :load(1, Bobbin("red", 1, []))
+}
+
+test "a line that can't be read is told why" {
+  for (line, rejection) in [
+    ("", Rejection.unknown),
+    ("load 1 red 100", :unknown),
+    ("LOAD 1 red", :args),
+    ("LOAD -1 red 100", :bad),
+    ("LOAD 99999999999999999999 red 100", :bad),
+    ("LOAD 1 röd 100", :bad),
+    ("LOAD 1 red 0", :bad),
+    ("LOAD 1 red 1000001", :bad),
+    ("LOAD 1 red 100 5", :bad),
+    ("LOAD 1 red 100 5:200", :bad),
+    ("LOAD 1 red 100 5:100x1", :bad),
+    ("LOAD 1 red 100 5:200x0", :bad),
+    ("LOAD 1 red 100 99:200x2", :misplaced),
+  ] {
+    _ = parse(line) catch reason {
+      expect (line, reason) == (line, rejection)
+      continue
+    }
+
+    panic("accepted: {line}")
+  }
+}

@@ -1,0 +1,8 @@
+// Why a request was rejected. The client gets "ERR", the case's name and its explanation.
+pub table Rejection | explanation: Str {
+  unknown           | "there's no such command"
+  args              | "the command has the wrong number of arguments"
+  bad               | "an argument is malformed or out of range"
+  misplaced         | "the flaws overlap, or run past the end of the bobbin"
+  full              | "the shift has no room for this bobbin"
+}

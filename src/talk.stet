@@ -1,0 +1,49 @@
+// Handles one connection: it reads each line, carries out the request, and sends the reply.
+import net
+import shared_state
+import server/listener
+import ./protocol { Request }
+import ./rejection { Rejection }
+import ./state { Shared }
+
+const max_line_size = 32_768  // This has room for a LOAD with all of its flaws.
+
+pub const options: listener.Options = listener.Options {
+  idle_timeout: 5m,
+  request_read_timeout: 30s,
+  shutdown_timeout: 4s,
+  memory_per_connection: 8 * max_line_size,
+}
+
+pub fn handle_connection(edit connection: listener.Connection) {
+  loop {
+    connection.mark_idle()  // A shutdown doesn't wait for a connection that is between requests.
+    line = connection.read_line(max_line_size)
+    reply = respond(protocol.parse(line)) catch reason {
+      connection.send("ERR {reason.name} {reason.explanation}\n")
+
+      // The client may be speaking another protocol, so its later lines mustn't run as commands.
+      if reason is :unknown { return }
+      continue
+    }
+
+    connection.send("{reply}\n")
+  }
+}
+
+fn respond(request: Request) -> Text fails Rejection {
+  match request {
+    :load(address, bobbin) => {
+      number = shared_state.change(Shared, (state, _) => state.load(address, bobbin))
+      "OK bobbin={number}"
+    }
+  }
+}
+
+pub fn send_goodbye(socket: net.Conn, reason: listener.EndReason) {
+  match reason {
+    :full => _ = Net.write(socket, "ERR busy the server is too busy\n")
+    :too_long => _ = Net.write(socket, "ERR long the line is too long\n")
+    :draining | :idle | :stopped(_) | :closed | :aborted => {}
+  }
+}

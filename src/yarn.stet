@@ -1,0 +1,41 @@
+// Bobbins, and the thick and thin places in their yarn. Every length is in centimeters.
+import ./rejection { Rejection }
+
+pub const max_length = 1_000_000  // 10 km
+pub const max_flaws = 1_000
+
+pub type Length = Int where 1 <= it <= max_length
+pub type Position = Int where 0 <= it <= max_length  // How far along a bobbin's yarn something is.
+
+// A percentage of the yarn's normal thickness. At 100 a place would be neither thick nor thin.
+pub type Thickness = Int where 1 <= it <= 1_000 and it != 100
+
+pub type Lot = Text where is_lot(it)
+
+fn is_lot(text: Str) -> Bool {
+  1 <= text.size <= 32 and text.bytes.all(c => c is 'a'..='z' | 'A'..='Z' | '0'..='9' | '-')
+}
+
+pub data Flaw { start: Position, thickness: Thickness, length: Length }
+
+pub fn Flaw.end(self) -> Int { @start + @length }
+
+pub type Bobbin {
+  pub readonly lot: Lot,
+  pub readonly length: Length,
+  pub readonly flaws: List<Flaw>,
+}
+  claim every flaw in @flaws { flaw.end() <= @length }
+  claim every i in 1..@flaws.size { @flaws[i - 1].end() <= @flaws[i].start }
+
+// The flaws may come in any order, but they have to lie on the yarn and not overlap.
+pub fn Bobbin.new(lot: Lot, length: Length, flaws: [Flaw]) -> Bobbin fails Rejection {
+  if flaws.size > max_flaws { fail Rejection.bad }
+  sorted = flaws.sorted_by(flaw => flaw.start)
+  if sorted.any(flaw => flaw.end() > length) { fail Rejection.misplaced }
+  for i in 1..sorted.size {
+    if sorted[i - 1].end() > sorted[i].start { fail Rejection.misplaced }
+  }
+
+  Bobbin { lot, length, flaws: sorted }
+}
