@@ -11,6 +11,16 @@ fn send(connection: Str, request: Str) -> Text {
   write_bytes(connection, "{request}\n", 10s).bytes().utf8_lossy().trim_end()
 }
 
+test "every client sees the limits that one sets" {
+  with_server(() => {
+    expect send("mill", "LIMITS") == "OK 300x1 200x4 140x40 60x10"
+    expect send("mill", "LIMITS 250x2 50x5") == "OK"
+    expect send("office", "LIMITS") == "OK 250x2 50x5"
+    expect send("mill", "LIMITS none") == "OK"
+    expect send("office", "LIMITS") == "OK none"
+  })
+}
+
 test "a rejected request leaves the connection open" {
   with_server(() => {
     expect send("mill", "LOAD 1 red 0") == "ERR bad an argument is malformed or out of range"

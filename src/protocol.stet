@@ -1,8 +1,9 @@
 // Parses a line into a request. README.md lists the commands.
+import ./limits { Limit, Limits }
 import ./rejection { Rejection }
 import ./yarn { Bobbin, Flaw, Length, Lot, Position, Thickness }
 
-pub type Request = load(address: Int, bobbin: Bobbin)
+pub type Request = load(address: Int, bobbin: Bobbin) | show_limits | set_limits(Limits)
 
 pub fn parse(line: [u8]) -> Request fails Rejection {
   words = (line.utf8() else fail Rejection.unknown).words().list()
@@ -11,9 +12,21 @@ pub fn parse(line: [u8]) -> Request fails Rejection {
       parse_number(address),
       Bobbin(parse_lot(lot), parse_length(length), words[4..].map(word => parse_flaw(word))),
     )
+    ["LIMITS"] => :show_limits
+    ["LIMITS", ..] => :set_limits(parse_limits(words[1..]))
     ["LOAD", ..] => fail Rejection.args
     else => fail Rejection.unknown
   }
+}
+
+fn parse_limits(words: [Str]) -> Limits {
+  if words is ["none"] { return [] }
+  Limits.of(words.map(word => parse_limit(word))) else fail Rejection.bad
+}
+
+fn parse_limit(word: Str) -> Limit {
+  (thickness, length) = parse_dimensions(word)
+  Limit { thickness, length }
 }
 
 // Reads START:THICKNESSxLENGTH, such as 1500:240x3.

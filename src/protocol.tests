@@ -5,7 +5,7 @@ test "a LOAD describes a bobbin" {
 }
 
 test "a line that can't be read is told why" {
-  for (line, rejection) in [
+  cases: List<(Text, Rejection)> = [
     ("", Rejection.unknown),
     ("load 1 red 100", :unknown),
     ("LOAD 1 red", :args),
@@ -18,8 +18,12 @@ test "a line that can't be read is told why" {
     ("LOAD 1 red 100 5:200", :bad),
     ("LOAD 1 red 100 5:100x1", :bad),
     ("LOAD 1 red 100 5:200x0", :bad),
+    ("LIMITS 100x5", :bad),
+    ("LIMITS none 200x4", :bad),
+    ("LIMITS{" 200x4".repeat(17)}", :bad),
     ("LOAD 1 red 100 99:200x2", :misplaced),
-  ] {
+  ]
+  for (line, rejection) in cases {
     _ = parse(line) catch reason {
       expect (line, reason) == (line, rejection)
       continue

@@ -1,6 +1,7 @@
 // The state that all connections share. A change runs on a draft, so if it's rejected or panics,
 // the state stays as it was.
 import shared_state { Queue, SharedState, Visitor }
+import ./limits { Limits }
 import ./rejection { Rejection }
 import ./yarn { Bobbin }
 
@@ -10,7 +11,7 @@ pub shared port Shared = SharedState<State>
 
 data Loaded { address: Int, bobbin: Bobbin }
 
-pub type State { bobbins: Queue<Loaded> = Queue() }
+pub type State { pub limits: Limits = limits.usual, bobbins: Queue<Loaded> = Queue() }
 
 fn State.visit_tables(edit self, edit visitor: Visitor) { @bobbins.visit(edit visitor) }
 

@@ -4,6 +4,7 @@ import shared_state
 import server/listener
 import ./protocol { Request }
 import ./rejection { Rejection }
+import ./replies
 import ./state { Shared }
 
 const max_line_size = 32_768  // This has room for a LOAD with all of its flaws.
@@ -36,6 +37,11 @@ fn respond(request: Request) -> Text fails Rejection {
     :load(address, bobbin) => {
       number = shared_state.change(Shared, (state, _) => state.load(address, bobbin))
       "OK bobbin={number}"
+    }
+    :show_limits => shared_state.read(Shared, state => replies.limits_in_force(state.limits))
+    :set_limits(limits) => {
+      shared_state.change(Shared, (state, _) => { state.limits = limits })
+      "OK"
     }
   }
 }
