@@ -1,0 +1,114 @@
+// Balls: how they're built from pieces of yarn, and how they're graded. Only this module can make
+// one.
+import ./yarn { Lot }
+
+pub type BallLength = Int where 1_000 <= it <= yarn.max_length
+pub type JoinCount = Int where 0 <= it <= 1_000
+pub type ScrapLength = Int where 0 <= it <= yarn.max_length
+
+pub data Recipe {
+  ball_length: BallLength,
+  max_joins: JoinCount,      // The most that a first-quality ball may have.
+  scrap_below: ScrapLength,  // A piece that breaks off shorter than this isn't worth a join.
+}
+
+// An unbroken length of yarn, and where it came from.
+pub data Piece { bobbin: Int, lot: Lot, start: Size, length: Size }
+
+pub type Grade = first | second | short
+
+// There's a join between each piece and the next.
+pub type Ball {
+  pub readonly recipe: Recipe,
+  pub readonly pieces: List<Piece>,
+  pub readonly length: Size,
+  pub readonly grade: Grade,
+}
+  claim @pieces.size >= 1 and @length == @pieces.sum(piece => piece.length)
+  claim @length <= @recipe.ball_length
+
+  // Two dye lots are never joined.
+  claim every piece in @pieces { piece.lot == @pieces[0].lot }
+
+  // A ball is first quality exactly when it has its full length and no more joins than allowed.
+  claim (@grade is :first)
+    == (@length == @recipe.ball_length and @pieces.size <= @recipe.max_joins + 1)
+  claim (@grade is :short) == (@length < @recipe.ball_length)
+
+pub fn Ball.lot(self) -> Lot { @pieces[0].lot }
+pub fn Ball.joins(self) -> Int { @pieces.size - 1 }
+
+fn grade(recipe: Recipe, length: Size, joins: Int) -> Grade {
+  if length < recipe.ball_length {
+    :short
+  } else if joins > recipe.max_joins {
+    :second
+  } else {
+    :first
+  }
+}
+
+// The core that a ball is being wound on. A full ball is taken off at once.
+pub type Core {
+  pub readonly recipe: Recipe,
+  pub readonly pieces: List<Piece> = [],
+  pub readonly length: Size = 0,
+  is_unbroken: Bool = false,  // Whether more yarn would continue the last piece, with no join.
+}
+  claim @length == @pieces.sum(piece => piece.length) and @length < @recipe.ball_length
+  claim every piece in @pieces { piece.lot == @pieces[0].lot }
+  claim if @is_unbroken { @pieces.size >= 1 }
+
+pub fn Core.new(recipe: Recipe) -> Core { Core { recipe } }
+
+pub fn Core.room(self) -> Int { @recipe.ball_length - @length }
+pub fn Core.joins(self) -> Int { max(@pieces.size - 1, 0) }
+
+pub fn Core.accepts(self, lot: Lot) -> Bool { @pieces.is_empty() or @pieces[0].lot == lot }
+
+// Returns the ball, if this fills it.
+pub fn Core.wind(edit self, piece: Piece) -> Ball? {
+  proved require @accepts(piece.lot) and 1 <= piece.length <= @room()
+  claim @length + (result?.length else 0) == old @length + piece.length
+  claim (result is not none) == (piece.length == old @room())
+
+  if @is_unbroken { @pieces[@pieces.size - 1].length += piece.length } else { @pieces.push(piece) }
+
+  @is_unbroken = true
+  @length += piece.length
+  if @length < @recipe.ball_length { return none }
+  @is_unbroken = false
+  make_ball(@recipe, replace(edit @pieces, []), replace(edit @length, 0))
+}
+
+// Ends the last piece. If that's too short to be worth a join, it's unwound, and this returns its
+// length.
+pub fn Core.break_yarn(edit self) -> Size {
+  claim @length + result == old @length
+  claim result == 0 or result < @recipe.scrap_below
+
+  if not @is_unbroken { return 0 }
+  @is_unbroken = false
+  last_length = @pieces[@pieces.size - 1].length
+  if last_length >= @recipe.scrap_below { return 0 }
+  _ = @pieces.pop()
+  @length -= last_length
+  last_length
+}
+
+// Takes off whatever has been wound, as a short ball.
+pub fn Core.doff(edit self) -> Ball? {
+  claim @pieces.is_empty() and (result?.length else 0) == old @length
+
+  if @pieces.is_empty() { return none }
+  @is_unbroken = false
+  make_ball(@recipe, replace(edit @pieces, []), replace(edit @length, 0))
+}
+
+fn make_ball(recipe: Recipe, take pieces: List<Piece>, length: Size) -> Ball {
+  proved require pieces.size >= 1 and length == pieces.sum(piece => piece.length)
+  proved require length <= recipe.ball_length
+  proved require every piece in pieces { piece.lot == pieces[0].lot }
+
+  Ball { recipe, grade: grade(recipe, length, pieces.size - 1), pieces, length }
+}
