@@ -26,7 +26,9 @@ pub type Bobbin {
   pub readonly flaws: List<Flaw>,
 }
   claim every flaw in @flaws { flaw.end() <= @length }
-  claim every i in 1..@flaws.size { @flaws[i - 1].end() <= @flaws[i].start }
+  claim every later in 0..@flaws.size {
+    every earlier in 0..later { @flaws[earlier].end() <= @flaws[later].start }
+  }
 
 // The flaws may come in any order, but they have to lie on the yarn and not overlap.
 pub fn Bobbin.new(lot: Lot, length: Length, flaws: [Flaw]) -> Bobbin fails Rejection {

@@ -1,0 +1,64 @@
+// Draws the yarn off one bobbin, and judges each flaw as its start goes past.
+import ./limits { Limit }
+import ./yarn { Bobbin, Flaw }
+
+// Some yarn that was drawn, which is either all good or all to be cut out.
+pub data Stretch { start: Size, length: Size, is_bad: Bool }
+
+pub type Feed {
+  pub readonly number: Int,
+  pub readonly bobbin: Frozen<Bobbin>,
+  pub readonly taken: Size = 0,
+  pub readonly judged: Size = 0,    // How many of the bobbin's flaws have been judged.
+  pub readonly rejected: Size = 0,  // How many of those were bad.
+  pub readonly cut_end: Size = 0,   // Where the latest bad flaw ends.
+}
+  claim @taken <= @bobbin.length and @cut_end <= @bobbin.length
+  claim @rejected <= @judged <= @bobbin.flaws.size
+  claim every i, flaw in @bobbin.flaws {
+    if i < @judged { flaw.start < @taken } else { flaw.start >= @taken and flaw.start >= @cut_end }
+  }
+
+pub fn Feed.new(number: Int, bobbin: Frozen<Bobbin>) -> Feed { Feed { number, bobbin } }
+
+pub fn Feed.left(self) -> Int { @bobbin.length - @taken }
+pub fn Feed.is_cutting(self) -> Bool { @taken < @cut_end }
+
+// Draws up to `most` centimeters, of which up to `most_good` may be good yarn.
+pub fn Feed.draw(edit self, in_force: [Limit], most: Size, most_good: Size) -> Stretch {
+  proved require @left() >= 1 and most >= 1 and most_good >= 1
+  claim result.start == old @taken and @taken == old @taken + result.length
+  claim 1 <= result.length <= most and (result.is_bad or result.length <= most_good)
+  claim @bobbin == old @bobbin
+
+  // No flaw gets by without being judged, and a bad one is cut from its start to its end.
+  claim every flaw in @bobbin.flaws {
+    if result.start <= flaw.start < @taken and limits.is_bad(flaw, in_force) {
+      flaw.start == result.start and result.is_bad and @cut_end == flaw.end()
+    }
+  }
+
+  claim if old @is_cutting() { result.is_bad and @cut_end == old @cut_end }
+
+  // Nothing else is cut.
+  claim if result.is_bad { @taken <= @cut_end }
+  claim if result.is_bad and not old @is_cutting() {
+    any flaw in @bobbin.flaws { flaw.start == result.start and limits.is_bad(flaw, in_force) }
+  }
+
+  start = @taken
+  if @bobbin.flaws.get(@judged) is some(flaw) and flaw.start == start {
+    @judged += 1
+    if limits.is_bad(flaw, in_force) {
+      @rejected += 1
+      @cut_end = flaw.end()
+    }
+  }
+
+  is_bad = start < @cut_end
+  next_flaw = @bobbin.flaws.get(@judged)?.start else @bobbin.length
+  available = if is_bad { @cut_end - start } else { min(next_flaw - start, most_good) }
+  length = min(available, most)
+  @taken += length
+  Stretch { start, length, is_bad }
+}
