@@ -22,6 +22,7 @@ pub type Feed {
 pub fn Feed.new(number: Int, bobbin: Frozen<Bobbin>) -> Feed { Feed { number, bobbin } }
 
 pub fn Feed.left(self) -> Int { @bobbin.length - @taken }
+pub fn Feed.passed(self) -> Int { @judged - @rejected }
 pub fn Feed.is_cutting(self) -> Bool { @taken < @cut_end }
 
 // Draws up to `most` centimeters, of which up to `most_good` may be good yarn.

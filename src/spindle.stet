@@ -1,0 +1,142 @@
+// One spindle, which winds its bobbins into balls. It knows nothing of time, so what it makes
+// depends only on its yarn and the limits.
+import ./balls { Ball, Core, Piece, Recipe }
+import ./feed { Feed }
+import ./limits { Limit }
+import ./rejection { Rejection }
+import ./tally { Tally }
+import ./yarn { Bobbin, Lot }
+
+pub type Status = empty | waiting | winding
+
+pub type Spindle {
+  pub readonly core: Core,
+  pub readonly feeds: List<Feed> = [],  // The bobbin that's in use, and then those that follow it.
+  pub readonly loaded: Int = 0,         // The length of all the bobbins that it was ever given.
+  pub readonly tally: Tally = Tally {},
+  is_threaded: Bool = false,
+}
+  // All that was loaded is still on a bobbin or was taken, and all that was taken is wound or
+  // waste.
+  claim @loaded == @feeds.sum(feed => feed.left()) + @tally.taken
+  claim @tally.is_balanced() and @tally.on_spindles == @core.length
+
+  claim every feed in @feeds { feed.left() >= 1 }
+  claim if @feeds.is_empty() { not @is_threaded } else { @core.accepts(@feeds[0].bobbin.lot) }
+
+pub fn Spindle.new(recipe: Recipe) -> Spindle { Spindle { core: Core(recipe) } }
+
+pub fn Spindle.status(self) -> Status {
+  if @feeds.is_empty() { :empty } else if @is_threaded { :winding } else { :waiting }
+}
+
+// The yarn that's still on bobbins.
+pub fn Spindle.left(self) -> Int { @loaded - @tally.taken }
+
+// Adds a bobbin after the others. Returns the short ball that had to make way for it, if any.
+pub fn Spindle.load(edit self, number: Int, bobbin: Frozen<Bobbin>) -> Ball? {
+  claim @loaded == old @loaded + bobbin.length and @tally.taken == old @tally.taken
+  claim @tally.in_balls == old @tally.in_balls + (result?.length else 0)
+
+  @feeds.push(Feed(number, bobbin))
+  @loaded += bobbin.length
+  make_way(edit @core, edit @tally, @feeds[0].bobbin.lot)
+}
+
+// The carriage has brought the loose end to the core.
+pub fn Spindle.splice(edit self) {
+  require @status() is :waiting
+
+  @is_threaded = true
+}
+
+// Takes up to `most` centimeters from the bobbin, stopping early if the yarn breaks. Returns the
+// balls that were finished.
+pub fn Spindle.wind(edit self, in_force: [Limit], most: Size) -> List<Ball> {
+  claim @tally.in_balls == old @tally.in_balls + result.sum(ball => ball.length)
+  claim @loaded == old @loaded and @tally.taken <= old @tally.taken + most
+  claim @status() is not :winding or @tally.taken == old @tally.taken + most
+
+  // Broken yarn stays where it is until the carriage comes.
+  claim if old @status() is not :winding { self == old self and result.is_empty() }
+
+  var finished = List<Ball>()
+  target = @tally.taken + most
+  while @is_threaded and @tally.taken < target {
+    finished.append(@take_stretch(in_force, target - @tally.taken))
+  }
+
+  finished
+}
+
+// Takes the unfinished ball off a spindle that has run out of yarn.
+pub fn Spindle.doff(edit self) -> Ball fails Rejection {
+  claim if succeeds { @tally.in_balls == old @tally.in_balls + result.length }
+  claim @loaded == old @loaded and @tally.taken == old @tally.taken
+
+  if not @feeds.is_empty() { fail Rejection.loaded }
+  doff_core(edit @core, edit @tally) else fail Rejection.bare
+}
+
+fn Spindle.take_stretch(edit self, in_force: [Limit], most: Size) -> List<Ball> {
+  proved require @is_threaded and most >= 1
+  claim old @tally.taken < @tally.taken <= old @tally.taken + most and @loaded == old @loaded
+  claim @tally.in_balls == old @tally.in_balls + result.sum(ball => ball.length)
+
+  var finished = List<Ball>()
+  edit feed = @feeds[0]
+  (passed, rejected) = (feed.passed(), feed.rejected)
+  stretch = feed.draw(in_force, most, @core.room())
+  @tally.taken += stretch.length
+  @tally.flaws_passed += feed.passed() - passed
+  @tally.flaws_cut += feed.rejected - rejected
+
+  if stretch.is_bad {
+    break_yarn(edit @core, edit @tally)
+    @tally.cut_out += stretch.length
+    @is_threaded = feed.is_cutting()
+  } else {
+    piece = Piece {
+      bobbin: feed.number,
+      lot: feed.bobbin.lot,
+      start: stretch.start,
+      length: stretch.length,
+    }
+
+    if @core.wind(piece) is some(ball) {
+      @tally.count_ball(ball)
+      finished.push(ball)
+    }
+
+    @tally.on_spindles = @core.length
+  }
+
+  if feed.left() == 0 {
+    break_yarn(edit @core, edit @tally)
+    @is_threaded = false
+    _ = @feeds.remove(0)
+    if @feeds.first() is some(next)
+        and make_way(edit @core, edit @tally, next.bobbin.lot) is some(ball) {
+      finished.push(ball)
+    }
+  }
+
+  finished
+}
+
+fn break_yarn(edit core: Core, edit tally: Tally) {
+  tally.scrap += core.break_yarn()
+  tally.on_spindles = core.length
+}
+
+// A ball of another dye lot has to come off, however short it is.
+fn make_way(edit core: Core, edit tally: Tally, lot: Lot) -> Ball? {
+  if core.accepts(lot) { none } else { doff_core(edit core, edit tally) }
+}
+
+fn doff_core(edit core: Core, edit tally: Tally) -> Ball? {
+  ball = try core.doff()
+  tally.count_ball(ball)
+  tally.on_spindles = 0
+  ball
+}

@@ -1,0 +1,67 @@
+import ./yarn { Flaw }
+
+fn new_spindle() -> Spindle {
+  Spindle(Recipe { ball_length: 1_000, max_joins: 1, scrap_below: 100 })
+}
+
+// Makes a bobbin with a bad flaw of 10 cm at each of these places.
+fn bobbin(lot: Lot, length: yarn.Length, flaws: [yarn.Position]) -> Frozen<Bobbin> {
+  Frozen.of(Bobbin(lot, length, flaws.map(start => Flaw { start, thickness: 400, length: 10 })))
+}
+
+// Winds all of the yarn, and describes the balls.
+fn wind_all(edit spindle: Spindle) -> List<Text> {
+  var finished = List<Ball>()
+  while spindle.status() is :waiting {
+    spindle.splice()
+    finished.append(spindle.wind(limits.usual, 1_000_000))
+  }
+
+  finished.map(ball => "{ball.lot()} {ball.grade.name} {ball.pieces.map(piece => piece.length)}")
+}
+
+test "a spindle stops after a cut, and winds nothing until it's spliced" {
+  var spindle = new_spindle()
+  expect spindle.status() == :empty
+  _ = spindle.load(1, bobbin("red", 900, [300]))
+  expect spindle.status() == :waiting
+  spindle.splice()
+  for _ in 0..2 {
+    _ = spindle.wind(limits.usual, 500)
+    expect spindle.status() == :waiting
+    expect spindle.tally == Tally { taken: 310, on_spindles: 300, cut_out: 10, flaws_cut: 1 }
+  }
+}
+
+test "each cut and each change of bobbin is a join" {
+  var spindle = new_spindle()
+  _ = spindle.load(1, bobbin("red", 1_320, [400, 1_110]))
+  _ = spindle.load(2, bobbin("red", 1_700, []))
+  expect wind_all(edit spindle)
+    == ["red first [400, 600]", "red second [100, 200, 700]", "red first [1000]"]
+}
+
+test "flaws that are close together cost one join, and one near the start of a ball costs none" {
+  var spindle = new_spindle()
+  _ = spindle.load(1, bobbin("red", 2_170, [400, 410, 470, 1_160]))
+  expect wind_all(edit spindle) == ["red first [400, 600]", "red first [1000]"]
+  expect spindle.tally.scrap == 50 + 80 and spindle.tally.cut_out == 40
+}
+
+test "a new dye lot ends the ball, whether its bobbin was waiting or comes later" {
+  var spindle = new_spindle()
+  _ = spindle.load(1, bobbin("red", 600, []))
+  expect spindle.load(2, bobbin("blue", 700, [])) is none
+  expect wind_all(edit spindle) == ["red short [600]"]
+  expect spindle.load(3, bobbin("red", 500, []))?.length == 700
+  expect spindle.tally.short == 2
+}
+
+test "an unfinished ball can be taken off once the yarn has run out" {
+  var spindle = new_spindle()
+  expect spindle.doff() fails :bare
+  _ = spindle.load(1, bobbin("red", 610, [600]))
+  expect spindle.doff() fails :loaded
+  expect wind_all(edit spindle).is_empty()
+  expect spindle.doff().length == 600
+}
