@@ -1,21 +1,23 @@
-// winding-frame --port N
+// winding-frame --port N [--spindles N]
 //
 // A simulated row of yarn winders, with a line-based protocol. README.md lists the commands.
 import cli
 import net
 import tasks
 import server/listener
+import ./frame { SpindleCount }
 import ./state { Shared }
 import ./talk
 
 data Options is cli.Cli {
-  port: net.Port,  // where to listen, on this machine
+  port: net.Port,               // where to listen, on this machine
+  spindles: SpindleCount = 12,  // how many spindles the row has
 }
 
 // The exit code is 2 for a bad option, and 1 for any other failure.
 fn main() {
   options = cli.read<Options>("winding-frame")
-  with Shared = state.new() {
+  with Shared = state.new(options.spindles) {
     has_listened = listener.serve(
       "127.0.0.1",
       options.port,

@@ -1,20 +1,29 @@
 // Parses a line into a request. README.md lists the commands.
+import ./carriage { Address }
+import ./frame { Seconds }
 import ./limits { Limit, Limits }
 import ./rejection { Rejection }
 import ./yarn { Bobbin, Flaw, Length, Lot, Position, Thickness }
 
-pub type Request = load(address: Int, bobbin: Bobbin) | show_limits | set_limits(Limits)
+pub type Request = query(Query) | command(Command)
+
+pub type Query = limits | poll(Address) | frame
+
+pub type Command = load(address: Address, bobbin: Bobbin) | set_limits(Limits) | run(Seconds)
 
 pub fn parse(line: [u8]) -> Request fails Rejection {
   words = (line.utf8() else fail Rejection.unknown).words().list()
   match words[..] {
-    ["LOAD", address, lot, length, ..] => :load(
-      parse_number(address),
-      Bobbin(parse_lot(lot), parse_length(length), words[4..].map(word => parse_flaw(word))),
-    )
-    ["LIMITS"] => :show_limits
-    ["LIMITS", ..] => :set_limits(parse_limits(words[1..]))
-    ["LOAD", ..] => fail Rejection.args
+    ["LOAD", address, lot, length, ..] => {
+      flaws = words[4..].map(word => parse_flaw(word))
+      :command(:load(parse_address(address), Bobbin(parse_lot(lot), parse_length(length), flaws)))
+    }
+    ["LIMITS"] => :query(:limits)
+    ["LIMITS", ..] => :command(:set_limits(parse_limits(words[1..])))
+    ["RUN", seconds] => :command(:run(parse_seconds(seconds)))
+    ["POLL", address] => :query(:poll(parse_address(address)))
+    ["FRAME"] => :query(:frame)
+    ["LOAD" | "RUN" | "POLL" | "FRAME", ..] => fail Rejection.args
     else => fail Rejection.unknown
   }
 }
@@ -51,3 +60,8 @@ fn parse_thickness(word: Str) -> Thickness {
 }
 
 fn parse_lot(word: Str) -> Lot { Lot.of(word) else fail Rejection.bad }
+fn parse_seconds(word: Str) -> Seconds { Seconds.of(parse_number(word)) else fail Rejection.bad }
+
+fn parse_address(word: Str) -> Address {
+  Address.of(parse_number(word)) else fail Rejection.missing
+}

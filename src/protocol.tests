@@ -1,7 +1,7 @@
 test "a LOAD describes a bobbin" {
   flaw = Flaw { start: 1500, thickness: 240, length: 3 }
-  expect parse("LOAD 2 red-7 5000 1500:240x3") == :load(2, Bobbin("red-7", 5000, [flaw]))
-  expect parse(" LOAD  1 red 1 ") == :load(1, Bobbin("red", 1, []))
+  expect parse("LOAD 2 red-7 5000 1500:240x3") == :command(:load(2, Bobbin("red-7", 5000, [flaw])))
+  expect parse(" LOAD  1 red 1 ") == :command(:load(1, Bobbin("red", 1, [])))
 }
 
 test "a line that can't be read is told why" {
@@ -18,6 +18,10 @@ test "a line that can't be read is told why" {
     ("LOAD 1 red 100 5:200", :bad),
     ("LOAD 1 red 100 5:100x1", :bad),
     ("LOAD 1 red 100 5:200x0", :bad),
+    ("RUN 0", :bad),
+    ("RUN 86401", :bad),
+    ("POLL", :args),
+    ("POLL 0", :missing),
     ("LIMITS 100x5", :bad),
     ("LIMITS none 200x4", :bad),
     ("LIMITS{" 200x4".repeat(17)}", :bad),

@@ -30,6 +30,9 @@ pub fn Spindle.status(self) -> Status {
   if @feeds.is_empty() { :empty } else if @is_threaded { :winding } else { :waiting }
 }
 
+// The dye lot of the bobbin that's in use, or else of the unfinished ball.
+pub fn Spindle.lot(self) -> Lot? { @feeds.first()?.bobbin.lot else @core.pieces.first()?.lot }
+
 // The yarn that's still on bobbins.
 pub fn Spindle.left(self) -> Int { @loaded - @tally.taken }
 

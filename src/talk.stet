@@ -4,7 +4,7 @@ import shared_state
 import server/listener
 import ./protocol { Request }
 import ./rejection { Rejection }
-import ./replies
+import ./requests
 import ./state { Shared }
 
 const max_line_size = 32_768  // This has room for a LOAD with all of its flaws.
@@ -34,15 +34,9 @@ pub fn handle_connection(edit connection: listener.Connection) {
 
 fn respond(request: Request) -> Text fails Rejection {
   match request {
-    :load(address, bobbin) => {
-      number = shared_state.change(Shared, (state, _) => state.load(address, bobbin))
-      "OK bobbin={number}"
-    }
-    :show_limits => shared_state.read(Shared, state => replies.limits_in_force(state.limits))
-    :set_limits(limits) => {
-      shared_state.change(Shared, (state, _) => { state.limits = limits })
-      "OK"
-    }
+    :query(query) => shared_state.read(Shared, state => requests.answer(state, query))
+    :command(command) =>
+      shared_state.change(Shared, (state, _) => requests.carry_out(edit state, command))
   }
 }
 

@@ -1,0 +1,65 @@
+// The whole machine: a row of spindles and their carriage, moving a second at a time.
+import ./balls { Ball, Recipe }
+import ./carriage { Address, Carriage }
+import ./limits { Limits }
+import ./rejection { Rejection }
+import ./spindle { Spindle }
+import ./yarn { Bobbin }
+
+pub const speed = 500  // In centimeters a second.
+
+pub type SpindleCount = Int where 1 <= it <= carriage.max_spindles
+pub type Seconds = Int where 1 <= it <= 86_400
+
+// A ball, and the spindle that made it.
+pub data Finished { address: Address, ball: Ball }
+
+pub type Frame {
+  pub readonly recipe: Recipe,
+  pub limits: Limits,
+  pub readonly spindles: List<Spindle>,
+  pub readonly carriage: Carriage = Carriage(),
+  pub readonly clock: Int = 0,   // In seconds.
+  pub readonly waited: Int = 0,  // The seconds that spindles have spent waiting for the carriage.
+}
+  claim 1 <= @spindles.size <= carriage.max_spindles
+
+pub fn Frame.new(spindle_count: SpindleCount, recipe: Recipe, limits: Limits) -> Frame {
+  Frame { recipe, limits, spindles: List.filled(spindle_count, Spindle(recipe)) }
+}
+
+pub fn Frame.spindle(self, address: Address) -> read Spindle fails Rejection {
+  @spindles.get(address - 1) else fail Rejection.missing
+}
+
+// Returns the short ball that had to make way for the bobbin, if any.
+pub fn Frame.load(edit self, address: Address, number: Int, bobbin: Frozen<Bobbin>) -> Ball?
+    fails Rejection {
+  was_empty = @spindle(address).status() is :empty
+  if was_empty { @carriage.call(address) }
+  @spindles[address - 1].load(number, bobbin)
+}
+
+// Returns the balls in the order they were finished.
+pub fn Frame.run(edit self, seconds: Seconds) -> List<Finished> {
+  var finished = List<Finished>()
+  for _ in 0..seconds { @tick(edit finished) }
+
+  finished
+}
+
+// A spindle that calls during a second is first heard in the next, and one that's spliced during a
+// second begins to wind in the next.
+fn Frame.tick(edit self, edit finished: List<Finished>) {
+  @waited += @carriage.calls.size
+  served = @carriage.tick()
+  for index, edit spindle in @spindles {
+    if spindle.status() is not :winding { continue }
+    address = index + 1
+    for ball in take spindle.wind(@limits, speed) { finished.push(Finished { address, ball }) }
+    if spindle.status() is :waiting { @carriage.call(address) }
+  }
+
+  if served is some(address) { @spindles[address - 1].splice() }
+  @clock += 1
+}

@@ -1,0 +1,45 @@
+// Handles a request as talk.stet does, and leaves the explanation out of a rejection.
+fn send(edit state: State, line: Str) -> Text {
+  var draft = copy state
+  reply = respond(edit draft, line) catch reason { return "ERR {reason.name}" }
+  state = draft
+  reply
+}
+
+fn respond(edit state: State, line: Str) -> Text {
+  match protocol.parse(line) {
+    :query(query) => answer(state, query)
+    :command(command) => carry_out(edit state, command)
+  }
+}
+
+fn state_after(lines: [Str]) -> State {
+  var state = State(3)
+  for line in lines { expect send(edit state, line).starts_with("OK") }
+
+  state
+}
+
+test "polling follows a spindle through a cut" {
+  var state = state_after(["LOAD 2 red 30000 1200:400x5"])
+  expect send(edit state, "POLL 1")
+    == "OK status=empty lot=* bobbins=0 left=0 ball_length=0 ball_joins=0 taken=0 wound=0 waste=0"
+  expect send(edit state, "RUN 8") == "OK clock=8 balls=0"
+  expect send(edit state, "POLL 2")
+    == "OK status=waiting lot=red bobbins=1 left=28795 ball_length=1200 ball_joins=0 taken=1205 wound=1200 waste=5"
+  expect send(edit state, "FRAME")
+    == "OK clock=8 spindles=3 ball_length=20000 max_joins=1 scrap_below=1000 carriage=splicing at=2 calls=2 waited=5"
+  expect send(edit state, "RUN 5") == "OK clock=13 balls=0"
+  expect send(edit state, "POLL 2")
+    == "OK status=winding lot=red bobbins=1 left=28295 ball_length=1700 ball_joins=1 taken=1705 wound=1700 waste=5"
+  expect send(edit state, "RUN 100") == "OK clock=113 balls=1"
+  expect send(edit state, "POLL 2")
+    == "OK status=empty lot=red bobbins=0 left=0 ball_length=9995 ball_joins=0 taken=30000 wound=29995 waste=5"
+}
+
+test "an address past the end of the row is refused" {
+  var state = State(3)
+  expect send(edit state, "POLL 4") == "ERR missing"
+  expect send(edit state, "LOAD 4 red 100") == "ERR missing"
+  expect send(edit state, "LOAD 3 red 100") == "OK bobbin=1"
+}
