@@ -4,6 +4,7 @@ import ./carriage { Address, Carriage }
 import ./limits { Limits }
 import ./rejection { Rejection }
 import ./spindle { Spindle }
+import ./tally { Tally }
 import ./yarn { Bobbin }
 
 pub const speed = 500  // In centimeters a second.
@@ -32,12 +33,23 @@ pub fn Frame.spindle(self, address: Address) -> read Spindle fails Rejection {
   @spindles.get(address - 1) else fail Rejection.missing
 }
 
+pub fn Frame.total(self) -> Tally {
+  claim result.taken == result.wound() + result.waste()
+
+  tally.total(@spindles.map(spindle => spindle.tally))
+}
+
 // Returns the short ball that had to make way for the bobbin, if any.
 pub fn Frame.load(edit self, address: Address, number: Int, bobbin: Frozen<Bobbin>) -> Ball?
     fails Rejection {
   was_empty = @spindle(address).status() is :empty
   if was_empty { @carriage.call(address) }
   @spindles[address - 1].load(number, bobbin)
+}
+
+pub fn Frame.doff(edit self, address: Address) -> Ball fails Rejection {
+  edit spindle = @spindles.get(address - 1) else fail Rejection.missing
+  spindle.doff()
 }
 
 // Returns the balls in the order they were finished.

@@ -7,9 +7,19 @@ import ./yarn { Bobbin, Flaw, Length, Lot, Position, Thickness }
 
 pub type Request = query(Query) | command(Command)
 
-pub type Query = limits | poll(Address) | frame
+pub type Query =
+  | limits
+  | poll(Address)
+  | frame
+  | report
+  | balls(after: Size)
+  | pieces(ball: Size, after: Size)
 
-pub type Command = load(address: Address, bobbin: Bobbin) | set_limits(Limits) | run(Seconds)
+pub type Command =
+  | load(address: Address, bobbin: Bobbin)
+  | set_limits(Limits)
+  | run(Seconds)
+  | doff(Address)
 
 pub fn parse(line: [u8]) -> Request fails Rejection {
   words = (line.utf8() else fail Rejection.unknown).words().list()
@@ -21,11 +31,21 @@ pub fn parse(line: [u8]) -> Request fails Rejection {
     ["LIMITS"] => :query(:limits)
     ["LIMITS", ..] => :command(:set_limits(parse_limits(words[1..])))
     ["RUN", seconds] => :command(:run(parse_seconds(seconds)))
+    ["DOFF", address] => :command(:doff(parse_address(address)))
     ["POLL", address] => :query(:poll(parse_address(address)))
     ["FRAME"] => :query(:frame)
-    ["LOAD" | "RUN" | "POLL" | "FRAME", ..] => fail Rejection.args
+    ["REPORT"] => :query(:report)
+    ["BALLS"] => :query(:balls(0))
+    ["BALLS", after] => :query(:balls(parse_size(after)))
+    ["PIECES", ball] => :query(:pieces(parse_size(ball), 0))
+    ["PIECES", ball, after] => :query(:pieces(parse_size(ball), parse_size(after)))
+    [word, ..] if is_command(word) => fail Rejection.args
     else => fail Rejection.unknown
   }
+}
+
+fn is_command(word: Str) -> Bool {
+  word is "LOAD" | "RUN" | "DOFF" | "POLL" | "FRAME" | "REPORT" | "BALLS" | "PIECES"
 }
 
 fn parse_limits(words: [Str]) -> Limits {
@@ -52,6 +72,7 @@ fn parse_dimensions(word: Str) -> (Thickness, Length) {
 }
 
 fn parse_number(word: Str) -> Int { word.parse_digits(10) else fail Rejection.bad }
+fn parse_size(word: Str) -> Size { Size.of(parse_number(word)) else fail Rejection.bad }
 fn parse_length(word: Str) -> Length { Length.of(parse_number(word)) else fail Rejection.bad }
 fn parse_position(word: Str) -> Position { Position.of(parse_number(word)) else fail Rejection.bad }
 

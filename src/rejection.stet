@@ -4,7 +4,7 @@ pub table Rejection | explanation: Str {
   args              | "the command has the wrong number of arguments"
   bad               | "an argument is malformed or out of range"
   misplaced         | "the flaws overlap, or run past the end of the bobbin"
-  missing           | "there's no such spindle"
+  missing           | "there's no such spindle or ball"
   loaded            | "there's still yarn to wind"
   bare              | "the spindle has no unfinished ball"
   full              | "the shift has no room for this bobbin"

@@ -1,11 +1,14 @@
 // Carries out each request, and words its reply. README.md explains the replies' fields.
+import ./balls { Piece }
 import ./carriage { Address }
-import ./frame { Frame }
+import ./frame { Finished, Frame }
 import ./limits { Limit }
 import ./protocol { Command, Query }
 import ./rejection { Rejection }
 import ./state { State }
 import ./tally { Tally }
+
+const page_size = 100
 
 pub fn carry_out(edit state: State, command: Command) -> Text fails Rejection {
   match command {
@@ -18,6 +21,7 @@ pub fn carry_out(edit state: State, command: Command) -> Text fails Rejection {
       state.run(seconds)
       "OK clock={state.frame.clock} balls={state.ball_count()}"
     }
+    :doff(address) => "OK ball={state.doff(address)}"
   }
 }
 
@@ -26,7 +30,23 @@ pub fn answer(state: State, query: Query) -> Text fails Rejection {
     :limits => "OK {describe_limits(state.frame.limits)}"
     :poll(address) => "OK {describe_spindle(state.frame, address)}"
     :frame => "OK {describe_frame(state.frame)}"
+    :report => "OK {describe_tally(state.frame.total())}"
+    :balls(after) =>
+      page(state.ball_count(), after, number => describe_ball(number, state.ball(number)))
+    :pieces(ball, after) => {
+      pieces = state.ball(ball).ball.pieces
+      page(pieces.size, after, number => describe_piece(number, pieces[number - 1]))
+    }
   }
+}
+
+// Lists the items that follow number `after`, of those numbered from 1 to `count`.
+fn page(count: Size, after: Size, describe: fn(Int) -> Text fails Rejection) -> Text {
+  lines = (count - after).clamp(0, page_size)
+  var reply = "OK lines={lines}"
+  for line in 1..=lines { reply.add("\n{describe(after + line)}") }
+
+  reply
 }
 
 fn describe_limits(in_force: [Limit]) -> Text {
@@ -56,4 +76,21 @@ fn describe_frame(frame: Frame) -> Text {
   "clock={frame.clock} spindles={frame.spindles.size} ball_length={recipe.ball_length}"
     + " max_joins={recipe.max_joins} scrap_below={recipe.scrap_below}"
     + " carriage={splicer.status().name} at={splicer.position} calls={calls} waited={frame.waited}"
+}
+
+fn describe_tally(tally: Tally) -> Text {
+  "{describe_balance(tally)} first={tally.first} second={tally.second} short={tally.short}"
+    + " joins={tally.joins} in_balls={tally.in_balls} on_spindles={tally.on_spindles}"
+    + " cut_out={tally.cut_out} scrap={tally.scrap}"
+    + " flaws_cut={tally.flaws_cut} flaws_passed={tally.flaws_passed}"
+}
+
+fn describe_ball(number: Int, finished: Finished) -> Text {
+  Finished { address, ball } = finished
+  "ball={number} spindle={address} lot={ball.lot()} length={ball.length} joins={ball.joins()}"
+    + " grade={ball.grade.name}"
+}
+
+fn describe_piece(number: Int, piece: Piece) -> Text {
+  "piece={number} bobbin={piece.bobbin} start={piece.start} length={piece.length}"
 }

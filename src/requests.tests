@@ -43,3 +43,38 @@ test "an address past the end of the row is refused" {
   expect send(edit state, "LOAD 4 red 100") == "ERR missing"
   expect send(edit state, "LOAD 3 red 100") == "OK bobbin=1"
 }
+
+test "the report and the listings show where the yarn went" {
+  var state = state_after([
+    "LOAD 1 red 45000 500:400x2 9000:150x8 12000:50x30 30000:250x6 35000:250x6",
+    "LOAD 1 blue 3000",
+    "RUN 600",
+  ])
+  expect send(edit state, "DOFF 1") == "OK ball=4"
+  expect send(edit state, "REPORT")
+    == "OK taken=48000 wound=47456 waste=544 first=1 second=1 short=2 joins=3 in_balls=47456"
+      + " on_spindles=0 cut_out=44 scrap=500 flaws_cut=4 flaws_passed=1"
+  expect send(edit state, "BALLS") == """
+    OK lines=4
+    ball=1 spindle=1 lot=red length=20000 joins=1 grade=first
+    ball=2 spindle=1 lot=red length=20000 joins=2 grade=second
+    ball=3 spindle=1 lot=red length=4456 joins=0 grade=short
+    ball=4 spindle=1 lot=blue length=3000 joins=0 grade=short
+    """
+  expect send(edit state, "PIECES 1") == """
+    OK lines=2
+    piece=1 bobbin=1 start=502 length=11498
+    piece=2 bobbin=1 start=12030 length=8502
+    """
+  expect send(edit state, "PIECES 1 1") == "OK lines=1\npiece=2 bobbin=1 start=12030 length=8502"
+  for line in ["PIECES 0", "PIECES 5", "DOFF 4"] { expect send(edit state, line) == "ERR missing" }
+}
+
+test "balls are listed a hundred at a time" {
+  var state =
+    state_after(["LOAD 1 red 1000000", "LOAD 1 red 1000000", "LOAD 1 red 20000", "RUN 5000"])
+  expect send(edit state, "BALLS").lines().size == 101
+  expect send(edit state, "BALLS 100").starts_with("OK lines=1\nball=101 ")
+  expect send(edit state, "BALLS 101") == "OK lines=0"
+  expect send(edit state, "BALLS 999") == "OK lines=0"
+}

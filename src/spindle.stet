@@ -12,7 +12,7 @@ pub type Status = empty | waiting | winding
 pub type Spindle {
   pub readonly core: Core,
   pub readonly feeds: List<Feed> = [],  // The bobbin that's in use, and then those that follow it.
-  pub readonly loaded: Int = 0,         // The length of all the bobbins that it was ever given.
+  pub readonly loaded: Size = 0,        // The length of all the bobbins that it was ever given.
   pub readonly tally: Tally = Tally {},
   is_threaded: Bool = false,
 }

@@ -41,6 +41,12 @@ pub fn State.load(edit self, address: Address, bobbin: Bobbin) -> Int fails Reje
   @bobbin_count
 }
 
+// Returns the ball's number.
+pub fn State.doff(edit self, address: Address) -> Int fails Rejection {
+  @rack.push_back(Finished { address, ball: @frame.doff(address) })
+  @rack.size()
+}
+
 pub fn State.set_limits(edit self, in_force: Limits) { @frame.limits = in_force }
 
 pub fn State.run(edit self, seconds: Seconds) {
@@ -48,3 +54,8 @@ pub fn State.run(edit self, seconds: Seconds) {
 }
 
 pub fn State.ball_count(self) -> Size { @rack.size() }
+
+// Balls are numbered from 1.
+pub fn State.ball(self, number: Int) -> read Finished fails Rejection {
+  @rack.get(number - 1) else fail Rejection.missing
+}

@@ -3,19 +3,19 @@ import ./balls { Ball }
 
 pub data Tally {
   // These are lengths.
-  taken: Int = 0,
-  in_balls: Int = 0,
-  on_spindles: Int = 0,
-  cut_out: Int = 0,  // The flaws themselves.
-  scrap: Int = 0,    // Good yarn that was too short to be worth a join.
+  taken: Size = 0,
+  in_balls: Size = 0,
+  on_spindles: Size = 0,
+  cut_out: Size = 0,  // The flaws themselves.
+  scrap: Size = 0,    // Good yarn that was too short to be worth a join.
 
   // These are counts.
-  first: Int = 0,
-  second: Int = 0,
-  short: Int = 0,
-  joins: Int = 0,  // In finished balls.
-  flaws_cut: Int = 0,
-  flaws_passed: Int = 0,
+  first: Size = 0,
+  second: Size = 0,
+  short: Size = 0,
+  joins: Size = 0,  // In finished balls.
+  flaws_cut: Size = 0,
+  flaws_passed: Size = 0,
 }
 
 pub fn Tally.wound(self) -> Int { @in_balls + @on_spindles }
@@ -36,5 +36,23 @@ pub fn Tally.count_ball(edit self, ball: Ball) {
     :first => @first += 1
     :second => @second += 1
     :short => @short += 1
+  }
+}
+
+pub fn total(tallies: [Tally]) -> Tally {
+  claim if every each in tallies { each.is_balanced() } { result.is_balanced() }
+
+  Tally {
+    taken: tallies.sum(each => each.taken),
+    in_balls: tallies.sum(each => each.in_balls),
+    on_spindles: tallies.sum(each => each.on_spindles),
+    cut_out: tallies.sum(each => each.cut_out),
+    scrap: tallies.sum(each => each.scrap),
+    first: tallies.sum(each => each.first),
+    second: tallies.sum(each => each.second),
+    short: tallies.sum(each => each.short),
+    joins: tallies.sum(each => each.joins),
+    flaws_cut: tallies.sum(each => each.flaws_cut),
+    flaws_passed: tallies.sum(each => each.flaws_passed),
   }
 }
