@@ -25,7 +25,7 @@ pub type Frame {
 }
   claim 1 <= @spindles.size <= carriage.max_spindles
 
-pub fn Frame.new(spindle_count: SpindleCount, recipe: Recipe, limits: Limits) -> Frame {
+pub fn Frame.new(spindle_count: SpindleCount, recipe: Recipe, take limits: Limits) -> Frame {
   Frame { recipe, limits, spindles: List.filled(spindle_count, Spindle(recipe)) }
 }
 

@@ -50,6 +50,16 @@ test "bobbins that are loaded at once get different numbers" {
   })
 }
 
+test "a bobbin that's loaded as a shift begins is never lost" {
+  with_server(() => {
+    _ = simulate(
+      only: [],
+      () => tasks.map(["SHIFT 1000 0 0", "LOAD 1 red 9"], line => send(line, line)),
+    )
+    expect send("mill", "POLL 1").contains(" bobbins=1 left=9 ")
+  })
+}
+
 test "a shutdown doesn't wait for an idle client" {
   with_server(() => {
     expect send("mill", "LOAD 1 red 100") == "OK bobbin=1"

@@ -1,4 +1,5 @@
 // Parses a line into a request. README.md lists the commands.
+import ./balls { BallLength, JoinCount, Recipe, ScrapLength }
 import ./carriage { Address }
 import ./frame { Seconds }
 import ./limits { Limit, Limits }
@@ -16,6 +17,7 @@ pub type Query =
   | pieces(ball: Size, after: Size)
 
 pub type Command =
+  | begin_shift(Recipe)
   | load(address: Address, bobbin: Bobbin)
   | set_limits(Limits)
   | run(Seconds)
@@ -24,6 +26,7 @@ pub type Command =
 pub fn parse(line: [u8]) -> Request fails Rejection {
   words = (line.utf8() else fail Rejection.unknown).words().list()
   match words[..] {
+    ["SHIFT", length, joins, scrap] => :command(:begin_shift(parse_recipe(length, joins, scrap)))
     ["LOAD", address, lot, length, ..] => {
       flaws = words[4..].map(word => parse_flaw(word))
       :command(:load(parse_address(address), Bobbin(parse_lot(lot), parse_length(length), flaws)))
@@ -45,7 +48,15 @@ pub fn parse(line: [u8]) -> Request fails Rejection {
 }
 
 fn is_command(word: Str) -> Bool {
-  word is "LOAD" | "RUN" | "DOFF" | "POLL" | "FRAME" | "REPORT" | "BALLS" | "PIECES"
+  word is "SHIFT" | "LOAD" | "RUN" | "DOFF" | "POLL" | "FRAME" | "REPORT" | "BALLS" | "PIECES"
+}
+
+fn parse_recipe(length: Str, joins: Str, scrap: Str) -> Recipe {
+  Recipe {
+    ball_length: BallLength.of(parse_number(length)) else fail Rejection.bad,
+    max_joins: JoinCount.of(parse_number(joins)) else fail Rejection.bad,
+    scrap_below: ScrapLength.of(parse_number(scrap)) else fail Rejection.bad,
+  }
 }
 
 fn parse_limits(words: [Str]) -> Limits {

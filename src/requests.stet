@@ -12,7 +12,11 @@ const page_size = 100
 
 pub fn carry_out(edit state: State, command: Command) -> Text fails Rejection {
   match command {
-    :load(address, bobbin) => "OK bobbin={state.load(address, bobbin)}"
+    :begin_shift(recipe) => {
+      state.begin_shift(recipe)
+      "OK"
+    }
+    :load(address, bobbin) => "OK bobbin={state.load(address, Frozen.of(bobbin))}"
     :set_limits(in_force) => {
       state.set_limits(in_force)
       "OK"

@@ -78,3 +78,26 @@ test "balls are listed a hundred at a time" {
   expect send(edit state, "BALLS 101") == "OK lines=0"
   expect send(edit state, "BALLS 999") == "OK lines=0"
 }
+
+test "a new shift needs a bare frame, and keeps only the limits" {
+  var state = state_after(["LIMITS 150x9", "LOAD 3 red 5000"])
+  expect send(edit state, "SHIFT 1000 0 50") == "ERR loaded"
+  _ = send(edit state, "RUN 60")
+  expect send(edit state, "SHIFT 1000 0 50") == "ERR unfinished"
+  _ = send(edit state, "DOFF 3")
+  expect send(edit state, "SHIFT 1000 0 50") == "OK"
+  expect send(edit state, "FRAME")
+    == "OK clock=0 spindles=3 ball_length=1000 max_joins=0 scrap_below=50 carriage=idle at=1 calls=* waited=0"
+  expect send(edit state, "BALLS") == "OK lines=0"
+  expect send(edit state, "LIMITS") == "OK 150x9"
+  expect send(edit state, "LOAD 1 red 5") == "OK bobbin=1"
+}
+
+test "a shift has room for 200,000 balls' worth of yarn" {
+  var state = state_after(["SHIFT 1000 0 0"])
+  for _ in 0..200 {
+    expect send(edit state, "LOAD 1 red 1000000").starts_with("OK")
+  }
+
+  expect send(edit state, "LOAD 2 red 1") == "ERR full"
+}

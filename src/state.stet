@@ -8,7 +8,10 @@ import ./limits { Limits }
 import ./rejection { Rejection }
 import ./yarn { Bobbin }
 
+// What one shift may load. These keep its records to a size that fits in memory.
 const max_bobbins = 10_000
+const max_flaws = 500_000
+const max_full_balls = 200_000
 
 const usual_recipe = Recipe { ball_length: 20_000, max_joins: 1, scrap_below: 1_000 }
 
@@ -18,6 +21,7 @@ pub type State {
   pub readonly frame: Frame,
   rack: Queue<Finished> = Queue(),  // The finished balls, in order.
   bobbin_count: Int = 0,
+  flaw_count: Int = 0,
 }
 
 pub fn State.new(spindle_count: SpindleCount) -> State {
@@ -30,13 +34,36 @@ pub fn new(spindle_count: SpindleCount) -> SharedState<State> {
   shared_state.new(State(spindle_count), State.visit_tables)
 }
 
+// Forgets the last shift, apart from its limits. That's refused while there's yarn on the frame,
+// which would otherwise vanish.
+pub fn State.begin_shift(edit self, recipe: Recipe) fails Rejection {
+  claim succeeds == every spindle in old @frame.spindles {
+    spindle.left() == 0 and spindle.core.pieces.is_empty()
+  }
+
+  if @frame.spindles.any(spindle => spindle.status() is not :empty) { fail Rejection.loaded }
+  if @frame.spindles.any(spindle => not spindle.core.pieces.is_empty()) {
+    fail Rejection.unfinished
+  }
+
+  self = State { frame: Frame(@frame.spindles.size, recipe, @frame.limits) }
+}
+
+fn State.has_room_for(self, bobbin: Bobbin) -> Bool {
+  loaded = @frame.spindles.sum(spindle => spindle.loaded)
+  @bobbin_count < max_bobbins
+    and @flaw_count + bobbin.flaws.size <= max_flaws
+    and loaded + bobbin.length <= max_full_balls * @frame.recipe.ball_length
+}
+
 // Returns the bobbin's number.
-pub fn State.load(edit self, address: Address, bobbin: Bobbin) -> Int fails Rejection {
-  if @bobbin_count >= max_bobbins { fail Rejection.full }
-  if @frame.load(address, @bobbin_count + 1, Frozen.of(bobbin)) is some(ball) {
+pub fn State.load(edit self, address: Address, bobbin: Frozen<Bobbin>) -> Int fails Rejection {
+  if not @has_room_for(bobbin.value) { fail Rejection.full }
+  if @frame.load(address, @bobbin_count + 1, bobbin) is some(ball) {
     @rack.push_back(Finished { address, ball })
   }
 
+  @flaw_count += bobbin.flaws.size
   @bobbin_count += 1
   @bobbin_count
 }
