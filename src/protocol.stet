@@ -3,6 +3,7 @@ import ./balls { BallLength, JoinCount, Recipe, ScrapLength }
 import ./carriage { Address }
 import ./frame { Seconds }
 import ./limits { Limit, Limits }
+import ./made_up
 import ./rejection { Rejection }
 import ./yarn { Bobbin, Flaw, Length, Lot, Position, Thickness }
 
@@ -31,6 +32,11 @@ pub fn parse(line: [u8]) -> Request fails Rejection {
       flaws = words[4..].map(word => parse_flaw(word))
       :command(:load(parse_address(address), Bobbin(parse_lot(lot), parse_length(length), flaws)))
     }
+    ["MAKE", address, lot, length, flaws, seed] => {
+      bobbin =
+        made_up.bobbin(parse_lot(lot), parse_length(length), parse_size(flaws), parse_size(seed))
+      :command(:load(parse_address(address), bobbin))
+    }
     ["LIMITS"] => :query(:limits)
     ["LIMITS", ..] => :command(:set_limits(parse_limits(words[1..])))
     ["RUN", seconds] => :command(:run(parse_seconds(seconds)))
@@ -48,7 +54,8 @@ pub fn parse(line: [u8]) -> Request fails Rejection {
 }
 
 fn is_command(word: Str) -> Bool {
-  word is "SHIFT" | "LOAD" | "RUN" | "DOFF" | "POLL" | "FRAME" | "REPORT" | "BALLS" | "PIECES"
+  word is "SHIFT" | "LOAD" | "MAKE" | "RUN" | "DOFF" | "POLL" | "FRAME" | "REPORT" | "BALLS"
+    | "PIECES"
 }
 
 fn parse_recipe(length: Str, joins: Str, scrap: Str) -> Recipe {

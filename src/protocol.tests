@@ -4,6 +4,10 @@ test "a LOAD describes a bobbin" {
   expect parse(" LOAD  1 red 1 ") == :command(:load(1, Bobbin("red", 1, [])))
 }
 
+test "a MAKE is a LOAD of a made-up bobbin" {
+  expect parse("MAKE 2 red 5000 9 7") == :command(:load(2, made_up.bobbin("red", 5000, 9, 7)))
+}
+
 test "a line that can't be read is told why" {
   cases: List<(Text, Rejection)> = [
     ("", Rejection.unknown),
