@@ -47,7 +47,7 @@ pub fn Frame.load(edit self, address: Address, number: Int, bobbin: Frozen<Bobbi
   @spindles[address - 1].load(number, bobbin)
 }
 
-pub fn Frame.doff(edit self, address: Address) -> Ball fails Rejection {
+pub fn Frame.doff(edit self, address: Address) -> Ball? fails Rejection {
   edit spindle = @spindles.get(address - 1) else fail Rejection.missing
   spindle.doff()
 }

@@ -7,6 +7,5 @@ pub table Rejection | explanation: Str {
   missing           | "there's no such spindle or ball"
   loaded            | "there's still yarn to wind"
   unfinished        | "a spindle still has an unfinished ball"
-  bare              | "the spindle has no unfinished ball"
   full              | "the shift has no room for this bobbin"
 }

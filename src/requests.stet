@@ -25,7 +25,11 @@ pub fn carry_out(edit state: State, command: Command) -> Text fails Rejection {
       state.run(seconds)
       "OK clock={state.frame.clock} balls={state.ball_count()}"
     }
-    :doff(address) => "OK ball={state.doff(address)}"
+    :doff(address) => if state.doff(address) is some(number) {
+      "OK ball={number}"
+    } else {
+      "OK ball=*"
+    }
   }
 }
 

@@ -51,6 +51,7 @@ test "the report and the listings show where the yarn went" {
     "RUN 600",
   ])
   expect send(edit state, "DOFF 1") == "OK ball=4"
+  expect send(edit state, "DOFF 1") == "OK ball=*"
   expect send(edit state, "REPORT")
     == "OK taken=48000 wound=47456 waste=544 first=1 second=1 short=2 joins=3 in_balls=47456"
       + " on_spindles=0 cut_out=44 scrap=500 flaws_cut=4 flaws_passed=1"

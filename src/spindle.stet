@@ -72,13 +72,16 @@ pub fn Spindle.wind(edit self, in_force: [Limit], most: Size) -> List<Ball> {
   finished
 }
 
-// Takes the unfinished ball off a spindle that has run out of yarn.
-pub fn Spindle.doff(edit self) -> Ball fails Rejection {
-  claim if succeeds { @tally.in_balls == old @tally.in_balls + result.length }
+// Takes the unfinished ball off a spindle that has run out of yarn, if it has one.
+pub fn Spindle.doff(edit self) -> Ball? fails Rejection {
+  claim if succeeds {
+    @tally.in_balls == old @tally.in_balls + (result?.length else 0)
+  }
+
   claim @loaded == old @loaded and @tally.taken == old @tally.taken
 
   if not @feeds.is_empty() { fail Rejection.loaded }
-  doff_core(edit @core, edit @tally) else fail Rejection.bare
+  doff_core(edit @core, edit @tally)
 }
 
 fn Spindle.take_stretch(edit self, in_force: [Limit], most: Size) -> List<Ball> {

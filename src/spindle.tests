@@ -59,9 +59,9 @@ test "a new dye lot ends the ball, whether its bobbin was waiting or comes later
 
 test "an unfinished ball can be taken off once the yarn has run out" {
   var spindle = new_spindle()
-  expect spindle.doff() fails :bare
+  expect spindle.doff() is none
   _ = spindle.load(1, bobbin("red", 610, [600]))
   expect spindle.doff() fails :loaded
   expect wind_all(edit spindle).is_empty()
-  expect spindle.doff().length == 600
+  expect spindle.doff()?.length == 600
 }

@@ -68,9 +68,10 @@ pub fn State.load(edit self, address: Address, bobbin: Frozen<Bobbin>) -> Int fa
   @bobbin_count
 }
 
-// Returns the ball's number.
-pub fn State.doff(edit self, address: Address) -> Int fails Rejection {
-  @rack.push_back(Finished { address, ball: @frame.doff(address) })
+// Returns the ball's number, if there was one to take off.
+pub fn State.doff(edit self, address: Address) -> Int? fails Rejection {
+  ball = try @frame.doff(address)
+  @rack.push_back(Finished { address, ball })
   @rack.size()
 }
 
