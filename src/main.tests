@@ -21,6 +21,19 @@ test "every client sees the limits that one sets" {
   })
 }
 
+test "a shift's records begin again with the next" {
+  with_server(() => {
+    for lot in ["red", "blue"] {
+      expect send("mill", "SHIFT 1000 0 0") == "OK"
+      expect send("mill", "LOAD 5 {lot} 1010 500:400x10") == "OK bobbin=1"
+      expect send("mill", "RUN 60") == "OK clock=60 balls=1"
+      expect send("office", "BALLS")
+        == "OK lines=1\nball=1 spindle=5 lot={lot} length=1000 joins=1 grade=second"
+      expect send("office", "WHATIF none").starts_with("OK taken=1010 wound=1010 waste=0 first=1 ")
+    }
+  })
+}
+
 test "a rejected request leaves the connection open" {
   with_server(() => {
     expect send("mill", "LOAD 1 red 0") == "ERR bad an argument is malformed or out of range"

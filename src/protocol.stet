@@ -7,7 +7,7 @@ import ./made_up
 import ./rejection { Rejection }
 import ./yarn { Bobbin, Flaw, Length, Lot, Position, Thickness }
 
-pub type Request = query(Query) | command(Command)
+pub type Request = query(Query) | command(Command) | what_if(Limits)
 
 pub type Query =
   | limits
@@ -48,6 +48,7 @@ pub fn parse(line: [u8]) -> Request fails Rejection {
     ["BALLS", after] => :query(:balls(parse_size(after)))
     ["PIECES", ball] => :query(:pieces(parse_size(ball), 0))
     ["PIECES", ball, after] => :query(:pieces(parse_size(ball), parse_size(after)))
+    ["WHATIF", _, ..] => :what_if(parse_limits(words[1..]))
     [word, ..] if is_command(word) => fail Rejection.args
     else => fail Rejection.unknown
   }
@@ -55,7 +56,7 @@ pub fn parse(line: [u8]) -> Request fails Rejection {
 
 fn is_command(word: Str) -> Bool {
   word is "SHIFT" | "LOAD" | "MAKE" | "RUN" | "DOFF" | "POLL" | "FRAME" | "REPORT" | "BALLS"
-    | "PIECES"
+    | "PIECES" | "WHATIF"
 }
 
 fn parse_recipe(length: Str, joins: Str, scrap: Str) -> Recipe {

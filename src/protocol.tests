@@ -24,6 +24,7 @@ test "a line that can't be read is told why" {
     ("LOAD 1 red 100 5:200x0", :bad),
     ("SHIFT 999 1 0", :bad),
     ("SHIFT 1000 1", :args),
+    ("WHATIF", :args),
     ("RUN 0", :bad),
     ("RUN 86401", :bad),
     ("POLL", :args),

@@ -8,4 +8,6 @@ pub table Rejection | explanation: Str {
   loaded            | "there's still yarn to wind"
   unfinished        | "a spindle still has an unfinished ball"
   full              | "the shift has no room for this bobbin"
+  long              | "the line is too long"
+  busy              | "the server is too busy"
 }

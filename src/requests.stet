@@ -7,6 +7,7 @@ import ./protocol { Command, Query }
 import ./rejection { Rejection }
 import ./state { State }
 import ./tally { Tally }
+import ./what_if { History }
 
 const page_size = 100
 
@@ -46,6 +47,10 @@ pub fn answer(state: State, query: Query) -> Text fails Rejection {
       page(pieces.size, after, number => describe_piece(number, pieces[number - 1]))
     }
   }
+}
+
+pub fn answer_what_if(histories: [History], tried: [Limit]) -> Text {
+  "OK {describe_tally(what_if.total(histories, tried))}"
 }
 
 // Lists the items that follow number `after`, of those numbered from 1 to `count`.

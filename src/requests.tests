@@ -10,6 +10,7 @@ fn respond(edit state: State, line: Str) -> Text {
   match protocol.parse(line) {
     :query(query) => answer(state, query)
     :command(command) => carry_out(edit state, command)
+    :what_if(tried) => answer_what_if(state.histories(), tried)
   }
 }
 
@@ -101,4 +102,35 @@ test "a shift has room for 200,000 balls' worth of yarn" {
   }
 
   expect send(edit state, "LOAD 2 red 1") == "ERR full"
+}
+
+test "WHATIF shows what other limits would have made of the same yarn" {
+  var state = state_after([
+    "LOAD 1 red 40100 500:400x2 9000:150x8 12000:50x30 30000:250x6 35000:250x6",
+    "RUN 600",
+    "DOFF 1",
+  ])
+  report = send(edit state, "REPORT")
+  expect report.starts_with("OK taken=40100 wound=39556 waste=544 first=1 second=0 short=1 ")
+  expect send(edit state, "WHATIF 300x1 200x4 140x40 60x10") == report
+  expect send(edit state, "WHATIF none")
+    .starts_with("OK taken=40100 wound=40000 waste=100 first=2 second=0 short=0 ")
+  expect send(edit state, "WHATIF 150x1 60x1")
+    .starts_with("OK taken=40100 wound=39548 waste=552 first=0 second=1 short=1 ")
+  expect send(edit state, "REPORT") == report
+}
+
+test "WHATIF stops where the spindle has got to, even inside a flaw" {
+  var state =
+    state_after(["LIMITS none", "LOAD 1 red 9000 1400:150x300", "LOAD 1 blue 9000", "RUN 7"])
+  expect send(edit state, "WHATIF 150x300")
+    .starts_with("OK taken=1500 wound=1400 waste=100 first=0 second=0 short=0 ")
+}
+
+test "a DOFF that found nothing still takes off the ball that other limits would have left" {
+  var state = state_after(["LOAD 1 red 1500 700:400x1", "RUN 60", "DOFF 1"])
+  expect send(edit state, "REPORT")
+    .starts_with("OK taken=1500 wound=0 waste=1500 first=0 second=0 short=0 ")
+  expect send(edit state, "WHATIF none")
+    .starts_with("OK taken=1500 wound=1500 waste=0 first=0 second=0 short=1 ")
 }

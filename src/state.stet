@@ -6,6 +6,7 @@ import ./carriage { Address }
 import ./frame { Finished, Frame, Seconds, SpindleCount }
 import ./limits { Limits }
 import ./rejection { Rejection }
+import ./what_if { History, Loaded }
 import ./yarn { Bobbin }
 
 // What one shift may load. These keep its records to a size that fits in memory.
@@ -20,15 +21,26 @@ pub shared port Shared = SharedState<State>
 pub type State {
   pub readonly frame: Frame,
   rack: Queue<Finished> = Queue(),  // The finished balls, in order.
+  bobbins: List<Queue<Loaded>>,     // All that each spindle was given, in order.
   bobbin_count: Int = 0,
   flaw_count: Int = 0,
 }
 
-pub fn State.new(spindle_count: SpindleCount) -> State {
-  State { frame: Frame(spindle_count, usual_recipe, limits.usual) }
+pub fn State.new(
+  spindle_count: SpindleCount,
+  recipe: Recipe = usual_recipe,
+  take in_force: Limits = limits.usual,
+) -> State {
+  State {
+    frame: Frame(spindle_count, recipe, in_force),
+    bobbins: List.filled_by(spindle_count, _ => Queue<Loaded>()),
+  }
 }
 
-fn State.visit_tables(edit self, edit visitor: Visitor) { @rack.visit(edit visitor) }
+fn State.visit_tables(edit self, edit visitor: Visitor) {
+  @rack.visit(edit visitor)
+  for edit queue in @bobbins { queue.visit(edit visitor) }
+}
 
 pub fn new(spindle_count: SpindleCount) -> SharedState<State> {
   shared_state.new(State(spindle_count), State.visit_tables)
@@ -46,7 +58,7 @@ pub fn State.begin_shift(edit self, recipe: Recipe) fails Rejection {
     fail Rejection.unfinished
   }
 
-  self = State { frame: Frame(@frame.spindles.size, recipe, @frame.limits) }
+  self = State(@frame.spindles.size, recipe, @frame.limits)
 }
 
 fn State.has_room_for(self, bobbin: Bobbin) -> Bool {
@@ -59,19 +71,26 @@ fn State.has_room_for(self, bobbin: Bobbin) -> Bool {
 // Returns the bobbin's number.
 pub fn State.load(edit self, address: Address, bobbin: Frozen<Bobbin>) -> Int fails Rejection {
   if not @has_room_for(bobbin.value) { fail Rejection.full }
-  if @frame.load(address, @bobbin_count + 1, bobbin) is some(ball) {
+  number = @bobbin_count + 1
+  if @frame.load(address, number, bobbin) is some(ball) {
     @rack.push_back(Finished { address, ball })
   }
 
+  @bobbins[address - 1].push_back(Loaded { number, bobbin })
   @flaw_count += bobbin.flaws.size
-  @bobbin_count += 1
-  @bobbin_count
+  @bobbin_count = number
+  number
 }
 
 // Returns the ball's number, if there was one to take off.
 pub fn State.doff(edit self, address: Address) -> Int? fails Rejection {
-  ball = try @frame.doff(address)
-  @rack.push_back(Finished { address, ball })
+  ball = @frame.doff(address)
+
+  // This is recorded even with no ball, since other limits might have left one.
+  edit bobbins = @bobbins[address - 1]
+  if edit bobbins.get_to_edit(bobbins.size() - 1) is some(last) { last.is_doffed_after = true }
+
+  @rack.push_back(Finished { address, ball: try ball })
   @rack.size()
 }
 
@@ -86,4 +105,15 @@ pub fn State.ball_count(self) -> Size { @rack.size() }
 // Balls are numbered from 1.
 pub fn State.ball(self, number: Int) -> read Finished fails Rejection {
   @rack.get(number - 1) else fail Rejection.missing
+}
+
+pub fn State.histories(self) -> List<History> {
+  var histories = List<History>()
+  for index, spindle in @frame.spindles {
+    var bobbins = List<Loaded>()
+    @bobbins[index].each(loaded => bobbins.push(loaded))
+    histories.push(History { recipe: @frame.recipe, bobbins, taken: spindle.tally.taken })
+  }
+
+  histories
 }

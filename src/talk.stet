@@ -1,4 +1,5 @@
 // Handles one connection: it reads each line, carries out the request, and sends the reply.
+import cores
 import net
 import shared_state
 import server/listener
@@ -21,7 +22,7 @@ pub fn handle_connection(edit connection: listener.Connection) {
     connection.mark_idle()  // A shutdown doesn't wait for a connection that is between requests.
     line = connection.read_line(max_line_size)
     reply = respond(protocol.parse(line)) catch reason {
-      connection.send("ERR {reason.name} {reason.explanation}\n")
+      connection.send(error_line(reason))
 
       // The client may be speaking another protocol, so its later lines mustn't run as commands.
       if reason is :unknown { return }
@@ -37,13 +38,20 @@ fn respond(request: Request) -> Text fails Rejection {
     :query(query) => shared_state.read(Shared, state => requests.answer(state, query))
     :command(command) =>
       shared_state.change(Shared, (state, _) => requests.carry_out(edit state, command))
+    :what_if(tried) => {
+      // A long shift takes a while to wind again, and polls shouldn't have to wait for that.
+      histories = shared_state.read(Shared, state => state.histories())
+      cores.compute(() => requests.answer_what_if(histories, tried)) else fail Rejection.busy
+    }
   }
 }
 
+fn error_line(reason: Rejection) -> Text { "ERR {reason.name} {reason.explanation}\n" }
+
 pub fn send_goodbye(socket: net.Conn, reason: listener.EndReason) {
   match reason {
-    :full => _ = Net.write(socket, "ERR busy the server is too busy\n")
-    :too_long => _ = Net.write(socket, "ERR long the line is too long\n")
+    :full => _ = Net.write(socket, error_line(:busy))
+    :too_long => _ = Net.write(socket, error_line(:long))
     :draining | :idle | :stopped(_) | :closed | :aborted => {}
   }
 }
