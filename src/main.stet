@@ -1,17 +1,30 @@
-// winding-frame --port N [--spindles N]
+// winding-frame --port N [--spindles N] [--pace N]
 //
 // A simulated row of yarn winders, with a line-based protocol. README.md lists the commands.
 import cli
 import net
+import shared_state
 import tasks
 import server/listener
 import ./frame { SpindleCount }
 import ./state { Shared }
 import ./talk
 
+type Pace = Int where 0 <= it <= 3_600
+
 data Options is cli.Cli {
-  port: net.Port,               // where to listen, on this machine
+  port: net.Port,  // where to listen, on this machine
   spindles: SpindleCount = 12,  // how many spindles the row has
+  pace: Pace = 1,  // the simulated seconds in each real one (with 0, only RUN moves the frame)
+}
+
+fn keep_running(pace: Pace) {
+  if pace == 0 { return }
+  while tasks.sleep(1s) is :woke {
+    tasks.isolated(() => shared_state.change(Shared, (state, _) => state.run(pace))) catch why {
+      Log.line("the frame couldn't run: {why}")
+    }
+  }
 }
 
 // The exit code is 2 for a bad option, and 1 for any other failure.
@@ -25,6 +38,7 @@ fn main() {
       port => Console.line("listening on 127.0.0.1:{port}"),
       connection => talk.handle_connection(edit connection),
       talk.send_goodbye,
+      background: () => keep_running(options.pace),
     )
     if not has_listened { tasks.quit(1) }
   }

@@ -1,14 +1,30 @@
 // These tests run the real main on a simulated network and clock.
 import tasks
-import server/scenarios { checkpoint, send_sigterm, write_bytes }
+import server/scenarios { checkpoint, send_sigterm, wait, write_bytes }
 
 with scenarios
 
-fn with_server(scenario: fn()) { scenarios.run(main, settings: ["--port", "8090"], scenario) }
+// Starts a frame that only RUN moves.
+fn with_server(scenario: fn()) {
+  scenarios.run(main, settings: ["--port", "8090", "--pace", "0"], scenario)
+}
 
 // Sends a request on the named connection, which stays open, and returns the reply.
 fn send(connection: Str, request: Str) -> Text {
   write_bytes(connection, "{request}\n", 10s).bytes().utf8_lossy().trim_end()
+}
+
+test "the frame runs by itself at its pace, and still shuts down" {
+  scenarios.run(main, settings: ["--port", "8090", "--pace", "10"], () => {
+    expect send("mill", "LOAD 1 red 900000") == "OK bobbin=1"
+    wait(5200ms)
+    expect send("mill", "FRAME").starts_with("OK clock=50 ")
+    expect send("mill", "REPORT").starts_with("OK taken=23000 wound=23000 waste=0 first=1 ")
+
+    since = checkpoint()
+    send_sigterm()
+    expect since.exit_codes() == [0]
+  })
 }
 
 test "every client sees the limits that one sets" {
