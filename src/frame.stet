@@ -24,6 +24,14 @@ pub type Frame {
   pub readonly waited: Int = 0,  // The seconds that spindles have spent waiting for the carriage.
 }
   claim 1 <= @spindles.size <= carriage.max_spindles
+  claim every spindle in @spindles { spindle.core.recipe == @recipe }
+
+  // A spindle is in the carriage's line exactly when it's waiting, and only once.
+  claim every address in @carriage.calls { address <= @spindles.size }
+  claim every index, spindle in @spindles {
+    @carriage.calls.count(call => call == index + 1)
+      == if spindle.status() is :waiting { 1 } else { 0 }
+  }
 
 pub fn Frame.new(spindle_count: SpindleCount, recipe: Recipe, take limits: Limits) -> Frame {
   Frame { recipe, limits, spindles: List.filled(spindle_count, Spindle(recipe)) }
@@ -54,6 +62,11 @@ pub fn Frame.doff(edit self, address: Address) -> Ball? fails Rejection {
 
 // Returns the balls in the order they were finished.
 pub fn Frame.run(edit self, seconds: Seconds) -> List<Finished> {
+  // The balls that come off are graded by this frame's recipe, and are all that's counted as balls.
+  claim every each in result { each.ball.recipe == @recipe }
+  claim @spindles.sum(spindle => spindle.tally.in_balls)
+    == (old @spindles).sum(spindle => spindle.tally.in_balls) + result.sum(each => each.ball.length)
+
   var finished = List<Finished>()
   for _ in 0..seconds { @tick(edit finished) }
 
@@ -65,7 +78,13 @@ pub fn Frame.run(edit self, seconds: Seconds) -> List<Finished> {
 fn Frame.tick(edit self, edit finished: List<Finished>) {
   @waited += @carriage.calls.size
   served = @carriage.tick()
-  for index, edit spindle in @spindles {
+  for index in 0..@spindles.size {
+    invariant every other, each in @spindles {
+      @carriage.calls.count(call => call == other + 1) + (if served == other + 1 { 1 } else { 0 })
+        == if each.status() is :waiting { 1 } else { 0 }
+    }
+
+    edit spindle = @spindles[index]
     if spindle.status() is not :winding { continue }
     address = index + 1
     for ball in take spindle.wind(@limits, speed) { finished.push(Finished { address, ball }) }

@@ -59,6 +59,8 @@ pub fn Spindle.wind(edit self, in_force: [Limit], most: Size) -> List<Ball> {
   claim @tally.in_balls == old @tally.in_balls + result.sum(ball => ball.length)
   claim @loaded == old @loaded and @tally.taken <= old @tally.taken + most
   claim @status() is not :winding or @tally.taken == old @tally.taken + most
+  claim @core.recipe == old @core.recipe
+  claim every ball in result { ball.recipe == @core.recipe }
 
   // Broken yarn stays where it is until the carriage comes.
   claim if old @status() is not :winding { self == old self and result.is_empty() }
