@@ -1,3 +1,6 @@
+import random { Rng }
+import ./model { Event, Made, Place, Rules }
+
 // Handles a request as talk.stet does, and leaves the explanation out of a rejection.
 fn send(edit state: State, line: Str) -> Text {
   var draft = copy state
@@ -133,4 +136,103 @@ test "a DOFF that found nothing still takes off the ball that other limits would
     .starts_with("OK taken=1500 wound=0 waste=1500 first=0 second=0 short=0 ")
   expect send(edit state, "WHATIF none")
     .starts_with("OK taken=1500 wound=1500 waste=0 first=0 second=0 short=1 ")
+}
+
+// ## Random shifts
+
+// Most lengths are round, so that flaws, ends of bobbins and ends of balls often coincide.
+fn some_length(edit rng: Rng) -> Int { [1, 49, 50, 50, 100, 100, 250, 500, 1_000][rng.below(9)] }
+
+fn some_thickness(edit rng: Rng) -> Int { [50, 99, 101, 200, 300][rng.below(5)] }
+
+fn some_limits(edit rng: Rng) -> List<(Int, Int)> {
+  List.filled_by(1 + rng.below(3), _ => (some_thickness(edit rng), some_length(edit rng)))
+}
+
+fn limits_text(pairs: [(Int, Int)]) -> Text {
+  pairs.map(((thickness, length)) => "{thickness}x{length}").join(" ")
+}
+
+// Returns the event, and its LOAD's words after the address.
+fn some_bobbin(edit rng: Rng) -> (Event, Text) {
+  var length = 0, places = List<Place>(), flaws = ""
+  for _ in 0..=rng.below(12) {
+    place = Place {
+      start: length,
+      thickness: some_thickness(edit rng),
+      length: some_length(edit rng),
+    }
+
+    length += place.length
+    if rng.chance(0.5) { continue }
+    places.push(place)
+    flaws.add(" {place.start}:{place.thickness}x{place.length}")
+  }
+
+  lot = if rng.chance(0.8) { "red" } else { "blue" }
+  (:load(lot, length, places), "{lot} {length}{flaws}")
+}
+
+fn field(reply: Str, name: Str) -> Int {
+  numbers = reply.words().filter_map(word => word.strip_prefix("{name}=")?.to_int())
+  numbers.first() else panic("no {name} in {reply}")
+}
+
+fn expect_totals(reply: Str, made: [Made]) {
+  expect field(reply, "taken") == made.sum(each => each.wound + each.waste)
+  expect field(reply, "wound") == made.sum(each => each.wound)
+  expect field(reply, "waste") == made.sum(each => each.waste)
+  expect field(reply, "flaws_cut") == made.sum(each => each.flaws_cut)
+  expect field(reply, "flaws_passed") == made.sum(each => each.flaws_passed)
+  all_balls = made.flat_map(each => each.balls)
+  expect field(reply, "joins") == all_balls.sum(ball => field(ball, "joins"))
+  expect field(reply, "in_balls") == all_balls.sum(ball => field(ball, "length"))
+  for grade in ["first", "second", "short"] {
+    expect field(reply, grade) == all_balls.count(ball => ball.ends_with(grade))
+  }
+}
+
+test "the replies agree with a plain model, under the shift's limits and under others" (seed: u32) {
+  var rng = random.new(seed)
+  rules = Rules {
+    ball_length: 1_000,
+    max_joins: rng.below(3),
+    scrap_below: [0, 50, 100, 2_000][rng.below(4)],
+    limits: some_limits(edit rng),
+  }
+
+  var state = state_after([
+    "SHIFT 1000 {rules.max_joins} {rules.scrap_below}",
+    "LIMITS {limits_text(rules.limits)}",
+  ])
+  var events = List.filled(3, List<Event>())
+  for _ in 0..30 {
+    index = rng.below(3)
+    match rng.below(4) {
+      0 => {
+        (event, words) = some_bobbin(edit rng)
+        expect send(edit state, "LOAD {index + 1} {words}").starts_with("OK")
+        events[index].push(event)
+      }
+      1 => if send(edit state, "DOFF {index + 1}") != "ERR loaded" { events[index].push(:doff) }
+      else => expect send(edit state, "RUN {1 + rng.below(20)}").starts_with("OK")
+    }
+  }
+
+  taken = List.filled_by(3, index => field(send(edit state, "POLL {index + 1}"), "taken"))
+  made = List.filled_by(3, index => model.wind(rules, events[index], taken[index]))
+  expect_totals(send(edit state, "REPORT"), made)
+  listing = send(edit state, "BALLS")
+  for index in 0..3 {
+    expect listing.lines()
+        .filter_map(line => line.cut_text(" spindle={index + 1} ").1)
+        .map(ball => Text(ball))
+      == made[index].balls
+  }
+
+  other = Rules { ..rules, limits: some_limits(edit rng) }
+  expect_totals(
+    send(edit state, "WHATIF {limits_text(other.limits)}"),
+    List.filled_by(3, index => model.wind(other, events[index], taken[index])),
+  )
 }
