@@ -4,6 +4,8 @@ fn red(length: Size) -> Piece { Piece { bobbin: 1, lot: "red", start: 0, length 
 
 // Winds the pieces with a break between each two, and returns the ball that they make.
 fn ball_of(lengths: [Size]) -> Ball {
+  require lengths.all(length => length >= 1) and 1 <= lengths.sum() <= recipe.ball_length
+
   var core = Core(recipe)
   for length in lengths {
     _ = core.break_yarn()

@@ -25,6 +25,10 @@ test "a line that can't be read is told why" {
     ("SHIFT 999 1 0", :bad),
     ("SHIFT 1000 1", :args),
     ("WHATIF", :args),
+    ("SHIFT 1000 1001 0", :bad),
+    ("SHIFT 1000 1 1000001", :bad),
+    ("LOAD 1 red 100 1000001:200x1", :bad),
+    ("BALLS 9223372036854775807", :bad),
     ("RUN 0", :bad),
     ("RUN 86401", :bad),
     ("POLL", :args),
@@ -43,3 +47,5 @@ test "a line that can't be read is told why" {
     panic("accepted: {line}")
   }
 }
+
+expect parse([0xff]) fails :unknown
