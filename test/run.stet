@@ -1,0 +1,95 @@
+// Runs the built server at its largest sizes, with real sockets and many clients.
+import exec
+import net
+import settings
+import tasks
+import server/listener
+
+const spindles = 64
+
+fn ask(edit connection: listener.Connection, request: Str) -> Text {
+  connection.send("{request}\n")
+  connection.read_line(1_000).utf8_lossy()
+}
+
+fn check(edit connection: listener.Connection, request: Str, expected: Str) {
+  reply = ask(edit connection, request)
+  if not reply.contains(expected) { panic("{request.first_bytes(40)} got {reply}") }
+}
+
+fn field(reply: Str, name: Str) -> Int {
+  numbers = reply.words().filter_map(word => word.strip_prefix("{name}=")?.to_int())
+  numbers.first() else panic("no {name} in {reply}")
+}
+
+// Winds all the yarn, and checks that winding it again under the same limits gives the same.
+fn finish_shift(edit mill: listener.Connection, length: Int) {
+  while field(ask(edit mill, "REPORT"), "taken") < length { check(edit mill, "RUN 86400", "OK") }
+  for address in 1..=spindles { check(edit mill, "DOFF {address}", "OK") }
+
+  limits = ask(edit mill, "LIMITS").trim_prefix("OK ")
+  check(edit mill, "WHATIF {limits}", ask(edit mill, "REPORT"))
+}
+
+// The most bobbins, flaws and balls that a shift may have, with every flaw cut.
+fn fullest_shift(edit mill: listener.Connection) {
+  check(edit mill, "SHIFT 1000 1 0", "OK")
+  check(edit mill, "LIMITS 101x1 99x1", "OK")
+  for n in 0..10_000 {
+    check(edit mill, "MAKE {1 + n % spindles} {"a".repeat(32)} 20000 50 {n}", "OK")
+  }
+
+  check(edit mill, "LOAD 1 red 1", "ERR full")
+  finish_shift(edit mill, 200_000_000)
+  check(edit mill, "REPORT", " flaws_cut=500000 ")
+}
+
+// One ball with all of a shift's flaws as joins.
+fn most_joined_ball(edit mill: listener.Connection) {
+  check(edit mill, "SHIFT 1000000 1000 0", "OK")
+  flaws = List.filled_by(1_000, n => "{2 * n + 1}:1000x1").join(" ")
+  for _ in 0..500 { check(edit mill, "LOAD 1 red 2000 {flaws}", "OK") }
+  finish_shift(edit mill, 1_000_000)
+  check(edit mill, "REPORT", " short=1 joins=499999 ")
+  check(edit mill, "PIECES 1 500000", "OK lines=0")
+}
+
+// Clients load, run and poll at once, and each sees the yarn add up.
+fn busy_shift(edit mill: listener.Connection, port: net.Port) {
+  check(edit mill, "SHIFT 20000 1 1000", "OK")
+  check(edit mill, "LIMITS 300x1 200x4 140x40 60x10", "OK")
+  _ = tasks.map_index(spindles, index => {
+    socket = net.connect("127.0.0.1", port)
+    var client = listener.wrap_outgoing(socket.id(), 60s)
+    for n in 0..10 {
+      check(edit client, "MAKE {index + 1} lot-{n / 4} 1000000 100 {index * 10 + n}", "OK")
+      check(edit client, "RUN 30", "OK")
+      for request in ["POLL {index + 1}", "REPORT", "WHATIF 200x2"] {
+        reply = ask(edit client, request)
+        if field(reply, "taken") != field(reply, "wound") + field(reply, "waste") {
+          panic("yarn went missing: {reply}")
+        }
+      }
+    }
+  })
+
+  finish_shift(edit mill, spindles * 10 * 1_000_000)
+}
+
+fn main() {
+  program = Env.get("PROGRAM") else panic("PROGRAM isn't set")
+  port = settings.port("PORT") else panic("PORT isn't set")
+  command =
+    exec.any_program(program, ["--port", "{port}", "--spindles", "{spindles}", "--pace", "0"])
+  :started(server) = exec.start(command, exec.Start { output: :pipe, error: :inherit })
+    else panic("the server didn't start")
+  if Exec.stream(server, :output)?.next() is none { panic("the server didn't start") }
+
+  socket = net.connect("127.0.0.1", port)
+  var mill = listener.wrap_outgoing(socket.id(), 60s)
+  fullest_shift(edit mill)
+  most_joined_ball(edit mill)
+  busy_shift(edit mill, port)
+
+  if exec.stop(server, :term, 10s) is not :exited(0) { panic("the server didn't stop cleanly") }
+}
