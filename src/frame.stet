@@ -50,12 +50,16 @@ pub fn Frame.total(self) -> Tally {
 // Returns the short ball that had to make way for the bobbin, if any.
 pub fn Frame.load(edit self, address: Address, number: Int, bobbin: Frozen<Bobbin>) -> Ball?
     fails Rejection {
+  claim if succeeds and result is some(ball) { ball.grade is :short and ball.recipe == @recipe }
+
   was_empty = @spindle(address).status() is :empty
   if was_empty { @carriage.call(address) }
   @spindles[address - 1].load(number, bobbin)
 }
 
 pub fn Frame.doff(edit self, address: Address) -> Ball? fails Rejection {
+  claim if succeeds and result is some(ball) { ball.grade is :short and ball.recipe == @recipe }
+
   edit spindle = @spindles.get(address - 1) else fail Rejection.missing
   spindle.doff()
 }
