@@ -12,3 +12,13 @@
 4. No part of a flaw that the limits reject ends up in a ball.
 5. A spindle whose yarn is broken winds nothing until the carriage has come, and no spindle is passed over.
 6. Asking about other limits changes nothing, and gives what those limits would really have made of the same yarn.
+
+## Other rules
+- A flaw is judged once, by the limits in force when its start is reached. Flaws that touch are judged separately.
+- Dye lots are compared exactly, so `Red` and `red` are never joined.
+- A short ball comes off as soon as a bobbin of another lot is the spindle's next to use. Until then, a spindle that has run out keeps its unfinished ball.
+- After a full ball, the yarn carries on to the next without the carriage and without a join.
+- The piece that fills a ball is kept, however short it is.
+- `flaws_passed` counts every flaw that the limits let by, even one whose piece was then scrapped.
+- WHATIF repeats each DOFF at the same place in the yarn, even one that found no ball.
+- The clock runs while the frame is idle, and begins again at 0 with each shift.

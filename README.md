@@ -1,5 +1,73 @@
 # Yarn Winding Frame
-A simulated row of yarn winders, which a mill's software loads and polls over TCP.
+A simulated row of yarn winders, which a mill's software loads and polls over TCP. Each spindle cuts the bad flaws out of its yarn, waits for the row's one splicing carriage, and winds balls of a set length. The frame reports its balls and its waste, and what other flaw limits would have made of the same yarn.
 
     stet build
-    tmp/main --port 7000
+    tmp/main --port 7000 --spindles 4 --pace 0
+
+`--spindles` is from 1 to 64 (12 by default). `--pace` is how many simulated seconds pass in each real one, up to 3,600 (1 by default). With 0, only RUN moves the frame, so a session always gives the same replies. The server listens on 127.0.0.1, has no sign-in, and keeps its records in memory.
+
+Connect with a program such as `nc 127.0.0.1 7000`, and send the lines marked `>`, without the mark:
+
+    > LOAD 1 rust-2 30000 1200:400x5 9000:150x8
+    OK bobbin=1
+    > MAKE 2 moss-7 1000000 120 1
+    OK bobbin=2
+    > RUN 8
+    OK clock=8 balls=0
+    > POLL 1
+    OK status=waiting lot=rust-2 bobbins=1 left=28795 ball_length=1200 ball_joins=0 taken=1205 wound=1200 waste=5
+    > RUN 3600
+    OK clock=3608 balls=50
+    > PIECES 1
+    OK lines=1
+    piece=1 bobbin=2 start=0 length=20000
+    > BALLS 48
+    OK lines=2
+    ball=49 spindle=2 lot=moss-7 length=20000 joins=1 grade=first
+    ball=50 spindle=2 lot=moss-7 length=20000 joins=0 grade=first
+    > REPORT
+    OK taken=1030000 wound=1026830 waste=3170 first=47 second=3 short=0 joins=21 in_balls=1000000 on_spindles=26830 cut_out=487 scrap=2683 flaws_cut=24 flaws_passed=98
+    > WHATIF 400x1 260x5 170x60 45x30
+    OK taken=1030000 wound=1029979 waste=21 first=50 second=0 short=0 joins=4 in_balls=1000000 on_spindles=29979 cut_out=21 scrap=0 flaws_cut=5 flaws_passed=117
+
+## How it winds
+Lengths are in centimeters, and thickness is a percentage of normal.
+
+- **Flaws.** `1200:400x5` starts 1,200 cm along its bobbin, and is 400% thick for 5 cm. The limit `200x4` rejects a flaw of 200% or more that's at least 4 cm long, and `60x10` one of 60% or less that's at least 10 cm long. A flaw that any limit rejects is cut out exactly. The limits begin as `300x1 200x4 140x40 60x10`.
+- **The carriage.** A spindle takes 500 cm a second. After a cut, and for each new bobbin, it waits for the carriage. That serves spindles in the order they called, and takes a second to move one place and four to splice.
+- **Few joins.** When the yarn is cut or runs out, the ball's last piece is unwound as scrap if it's shorter than the shift's `scrap_below`. So flaws that are close together cost one join, and one near the start of a ball costs none. With `scrap_below` at the ball's length, no ball has a join.
+- **Grades.** A full ball is `first` quality, or `second` if it has more joins than allowed. A ball is `short` if it came off early, for a bobbin of another dye lot or by DOFF.
+
+## The protocol
+A request is one line. The reply is `OK` with any fields, or `ERR WORD explanation`, in which case nothing changed (src/rejection.stet lists the words). A field with no value is `*`. A listing is `OK lines=N` and then N lines, 100 at most. Pass the last number that you saw as AFTER to get more.
+
+| Request | What it does |
+|-|-|
+| `SHIFT BALL_LENGTH MAX_JOINS SCRAP_BELOW` | Begins a shift, and forgets all of the last one but its limits. The frame must have no yarn on it. The server starts with `20000 1 1000` |
+| `LIMITS [LIMIT… \| none]` | Shows the flaw limits, or sets up to 16 |
+| `LOAD SPINDLE LOT LENGTH [FLAW…]` | Gives a spindle a bobbin, to follow those that it has. Spindles are numbered from 1 |
+| `MAKE SPINDLE LOT LENGTH FLAW_COUNT SEED` | The same, with flaws made up from the seed |
+| `RUN SECONDS` | Runs the frame for up to 86,400 seconds, and replies with the clock and the shift's number of balls |
+| `DOFF SPINDLE` | Takes the unfinished ball, if any, off a spindle that has run out of yarn |
+| `POLL SPINDLE` | Shows whether it's `empty`, `waiting` or `winding`, the bobbins and yarn that it has left, its unfinished ball and its totals |
+| `FRAME` | Shows the clock, the shift's settings, the carriage, its line of `calls`, and the seconds that spindles have `waited` in all |
+| `REPORT` | Shows the shift's totals. `wound` is `in_balls` plus `on_spindles`, `waste` is `cut_out` plus `scrap`, and `joins` counts those in finished balls |
+| `WHATIF LIMIT… \| none` | Shows the REPORT that these limits would have given for the yarn taken so far, had they been in force all shift |
+| `BALLS [AFTER]` | Lists the finished balls |
+| `PIECES BALL [AFTER]` | Lists where each piece of a ball came from |
+
+A lot is up to 32 letters, digits and hyphens. A bobbin has up to 10 km of yarn and 1,000 flaws, which may be from 1% to 1,000% thick and can't overlap. A ball is from 10 m to 10 km, and may be allowed up to 1,000 joins. A shift may load 10,000 bobbins, 500,000 flaws, and yarn for 200,000 balls.
+
+The server closes a connection after a line that isn't a command or is over 32 KB, and after five silent minutes. If a reply is lost, POLL before you repeat a LOAD or a MAKE, since each one adds a bobbin.
+
+## What's proved
+- For each spindle, the yarn loaded is the yarn still on its bobbins plus the yarn taken. For each spindle, the whole frame and each WHATIF, the yarn taken is the yarn wound plus the waste.
+- All the pieces of a ball have one dye lot, and a spindle's unfinished ball is never of another lot than the bobbin it's using.
+- A ball is first quality exactly when its pieces add up to the shift's length, and there are no more joins between them than the shift allows. That each break starts a new piece is only tested.
+- Each flaw is judged as it's reached, and the yarn that's marked for cutting is exactly the flaws that the limits reject. A longer or more extreme flaw never passes where a milder one wouldn't. That the marked yarn is the part that goes to waste is only tested.
+- A waiting spindle takes no yarn, and is in the carriage's line exactly once. The carriage serves only the first in line, from beside it, and gets a second closer to finishing that splice every second.
+
+The rest is only tested: scrapping, WHATIF's other figures, made-up bobbins, reading requests, and the keeping and wording of what's reported. Random shifts are compared with a plain model that winds a centimeter at a time, and test/run.stet runs the built server at its largest sizes and with 64 clients at once.
+
+## The code
+In src/, **feed** draws **yarn** past the **limits**, and a **spindle** winds it into **balls** and keeps a **tally**. The **frame** adds time and the **carriage**, **state** keeps the shift's records, and **what_if** winds them again. **talk** handles a connection, with **protocol** to read its lines and **requests** to answer them.
