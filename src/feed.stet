@@ -42,7 +42,7 @@ pub fn Feed.draw(edit self, in_force: [Limit], most: Size, most_good: Size) -> S
   claim if old @is_cutting() { result.is_bad and @cut_end == old @cut_end }
 
   // Nothing else is cut.
-  claim if result.is_bad { @taken <= @cut_end }
+  claim if result.is_bad { @taken <= @cut_end } else { not @is_cutting() }
   claim if result.is_bad and not old @is_cutting() {
     any flaw in @bobbin.flaws { flaw.start == result.start and limits.is_bad(flaw, in_force) }
   }
