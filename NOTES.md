@@ -22,3 +22,4 @@
 - `flaws_passed` counts every flaw that the limits let by, even one whose piece was then scrapped.
 - WHATIF repeats each DOFF at the same place in the yarn, even one that found no ball.
 - The clock runs while the frame is idle, and begins again at 0 with each shift.
+- A spindle begins to wind in the second after its splice, and the carriage first acts on a call in the second after it's made. Spindles that call in the same second line up by address, and balls that are finished in the same second are numbered by address.

@@ -1,25 +1,36 @@
-// A slow, plain spindle that follows README.md a centimeter at a time. It calls none of the
-// program's code, so that the two can't share a mistake.
+// A slow, plain frame that follows README.md and NOTES.md, a second and a centimeter at a time. It
+// calls none of the program's code and is told none of its answers, so that the two can't share a
+// mistake.
 
 pub data Place { start: Int, thickness: Int, length: Int }
-pub data Rules { ball_length: Int, max_joins: Int, scrap_below: Int, limits: List<(Int, Int)> }
+pub data Yarn { lot: Text, length: Int, places: List<Place> }
+pub data Rules { ball_length: Int, max_joins: Int, scrap_below: Int }
 
-pub type Event = load(lot: Text, length: Int, places: List<Place>) | doff
+data Run { bobbin: Int, start: Int, length: Int }
+data Made { address: Int, lot: Text, runs: List<Run>, grade: Text }
 
-pub data Made {
-  balls: List<Text> = [],  // As BALLS describes them, from the lot on.
-  wound: Int = 0,
-  waste: Int = 0,
+fn Made.length(self) -> Int { @runs.sum(run => run.length) }
+
+type Event = load(number: Int, yarn: Yarn) | doff
+
+// ## One spindle
+
+type Winder {
+  address: Int,
+  rules: Rules,
+  events: List<(Int, Event)> = [],  // Each with the yarn that had been taken by then.
+  bobbins: List<(Int, Yarn)> = [],  // Each with its number.
+  at: Int = 0,                      // How far along the first bobbin it is.
+  to_cut: Int = 0,                  // What's left of the flaw that it's cutting out.
+  is_spliced: Bool = false,
+  lot: Text = "",
+  runs: List<Run> = [],  // The unfinished ball.
+  is_last_run_open: Bool = false,
+  taken: Int = 0,
+  cut_out: Int = 0,
+  scrap: Int = 0,
   flaws_cut: Int = 0,
   flaws_passed: Int = 0,
-}
-
-type Model {
-  rules: Rules,
-  made: Made = Made {},
-  lot: Text = "",
-  kept: List<Int> = [],  // The lengths of the ball's earlier pieces.
-  unbroken: Int = 0,     // The length wound since then.
 }
 
 fn is_rejected(place: Place, limits: [(Int, Int)]) -> Bool {
@@ -32,74 +43,254 @@ fn is_rejected(place: Place, limits: [(Int, Int)]) -> Bool {
   false
 }
 
-fn Model.break_yarn(edit self) {
-  if @unbroken < @rules.scrap_below {
-    @made.wound -= @unbroken
-    @made.waste += @unbroken
-  } else if @unbroken > 0 {
-    @kept.push(@unbroken)
+fn Winder.ball_length(self) -> Int { @runs.sum(run => run.length) }
+fn Winder.is_waiting(self) -> Bool { not @bobbins.is_empty() and not @is_spliced }
+
+fn Winder.break_yarn(edit self) {
+  if @is_last_run_open and @runs[@runs.size - 1].length < @rules.scrap_below {
+    @scrap += @runs.remove(@runs.size - 1).length
   }
 
-  @unbroken = 0
+  @is_last_run_open = false
 }
 
-fn Model.doff(edit self) {
-  if @unbroken > 0 { @kept.push(@unbroken) }
-  (length, joins) = (@kept.sum(), @kept.size - 1)
-  grade = if length != @rules.ball_length {
+fn Winder.take_off(edit self, edit made: List<Made>) {
+  grade = if @ball_length() != @rules.ball_length {
     "short"
-  } else if joins <= @rules.max_joins {
+  } else if @runs.size - 1 <= @rules.max_joins {
     "first"
   } else {
     "second"
   }
 
-  if length > 0 {
-    @made.balls.push("lot={@lot} length={length} joins={joins} grade={grade}")
+  if not @runs.is_empty() {
+    made.push(Made { address: @address, lot: @lot, runs: @runs, grade })
   }
 
-  @kept = []
-  @unbroken = 0
+  @runs = []
+  @is_last_run_open = false
 }
 
-fn Model.take_centimeter(edit self, at: Int, places: [Place]) {
-  var is_bad = false
-  if places.first_where(place => place.start <= at < place.start + place.length) is some(place) {
-    is_bad = is_rejected(place, @rules.limits)
-    if at == place.start and is_bad { @made.flaws_cut += 1 }
-    if at == place.start and not is_bad { @made.flaws_passed += 1 }
-  }
+fn Winder.look_at_next_bobbin(edit self, edit made: List<Made>) {
+  lot = copy (@bobbins.first() else return).1.lot
+  if lot != @lot { @take_off(edit made) }
+  @lot = lot
+}
 
-  if is_bad {
-    @break_yarn()
-    @made.waste += 1
-  } else {
-    @unbroken += 1
-    @made.wound += 1
-    if @kept.sum() + @unbroken == @rules.ball_length { @doff() }
+fn Winder.apply(edit self, event: Event, edit made: List<Made>) {
+  @events.push((@taken, event))
+  match event {
+    :doff => @take_off(edit made)
+    :load(number, yarn) => {
+      @bobbins.push((number, yarn))
+      @look_at_next_bobbin(edit made)
+    }
   }
 }
 
-// What a spindle has made, once it has taken this much yarn.
-pub fn wind(rules: Rules, events: [Event], taken: Int) -> Made {
-  var model = Model { rules }, to_take = taken
-  for event in events {
-    match event {
-      :doff => model.doff()
-      :load(lot, length, places) => {
-        if lot != model.lot { model.doff() }
-        model.lot = lot
-        for at in 0..length {
-          if to_take == 0 { return model.made }
-          to_take -= 1
-          model.take_centimeter(at, places)
-        }
-
-        model.break_yarn()
-      }
+fn Winder.take_centimeter(edit self, limits: [(Int, Int)], edit made: List<Made>) {
+  (number, length) = (@bobbins[0].0, @bobbins[0].1.length)
+  if @bobbins[0].1.places.first_where(place => place.start == @at) is some(place) {
+    if is_rejected(place, limits) {
+      @flaws_cut += 1
+      @to_cut = place.length
+    } else {
+      @flaws_passed += 1
     }
   }
 
-  expect to_take == 0
-  model.made
+  if @to_cut > 0 {
+    @break_yarn()
+    @cut_out += 1
+    @to_cut -= 1
+    if @to_cut == 0 { @is_spliced = false }
+  } else {
+    if not @is_last_run_open { @runs.push(Run { bobbin: number, start: @at, length: 0 }) }
+    @is_last_run_open = true
+    @runs[@runs.size - 1].length += 1
+    if @ball_length() == @rules.ball_length { @take_off(edit made) }
+  }
+
+  @taken += 1
+  @at += 1
+  if @at == length {
+    @break_yarn()
+    @is_spliced = false
+    @at = 0
+    _ = @bobbins.remove(0)
+    @look_at_next_bobbin(edit made)
+  }
+}
+
+// The spindle that other limits would have left, with each LOAD and DOFF at the same place in the
+// yarn.
+fn Winder.again(self, limits: [(Int, Int)], edit made: List<Made>) -> Winder {
+  var spare = Winder { address: @address, rules: @rules }
+  for (taken, event) in @events {
+    while spare.taken < taken { spare.take_centimeter(limits, edit made) }
+    spare.apply(event, edit made)
+  }
+
+  while spare.taken < @taken { spare.take_centimeter(limits, edit made) }
+
+  spare
+}
+
+// ## The frame. Each public method returns the reply to the request that it's named for.
+
+pub type Model {
+  rules: Rules,
+  limits: List<(Int, Int)>,
+  winders: List<Winder>,
+  made: List<Made> = [],
+  bobbin_count: Int = 0,
+  clock: Int = 0,
+  waited: Int = 0,
+  line: List<Int> = [],  // The spindles that have called the carriage.
+  carriage_at: Int = 1,
+  seconds_splicing: Int = 0,
+}
+
+pub fn Model.new(spindles: Size, rules: Rules, limits: List<(Int, Int)>) -> Model {
+  winders = List.filled_by(spindles, index => Winder { address: index + 1, rules })
+  Model { rules, limits, winders }
+}
+
+fn Model.hear_calls(edit self) {
+  for winder in @winders {
+    if winder.is_waiting() { @line.push_unique(winder.address) }
+  }
+}
+
+fn Model.pass_a_second(edit self) {
+  @clock += 1
+  @waited += @winders.count(winder => winder.is_waiting())
+  for edit winder in @winders {
+    for _ in 0..500 {
+      if not winder.is_spliced { break }
+      winder.take_centimeter(@limits, edit @made)
+    }
+  }
+
+  if @line.first() is some(next) {
+    if @carriage_at < next {
+      @carriage_at += 1
+    } else if @carriage_at > next {
+      @carriage_at -= 1
+    } else {
+      @seconds_splicing += 1
+    }
+  }
+
+  if @seconds_splicing == 4 {
+    @seconds_splicing = 0
+    served = @line.remove(0)
+    @winders[served - 1].is_spliced = true
+  }
+
+  @hear_calls()
+}
+
+pub fn Model.run(edit self, seconds: Int) -> Text {
+  for _ in 0..seconds { @pass_a_second() }
+
+  "OK clock={@clock} balls={@made.size}"
+}
+
+pub fn Model.load(edit self, address: Int, yarn: Yarn) -> Text {
+  @bobbin_count += 1
+  @winders[address - 1].apply(:load(@bobbin_count, yarn), edit @made)
+  @hear_calls()
+  "OK bobbin={@bobbin_count}"
+}
+
+pub fn Model.doff(edit self, address: Int) -> Text {
+  edit winder = @winders[address - 1]
+  if not winder.bobbins.is_empty() { return "ERR loaded" }
+  has_ball = not winder.runs.is_empty()
+  winder.apply(:doff, edit @made)
+  if has_ball { "OK ball={@made.size}" } else { "OK ball=*" }
+}
+
+pub fn Model.poll(self, address: Int) -> Text {
+  winder = @winders[address - 1]
+  status = if winder.is_waiting() {
+    "waiting"
+  } else if winder.is_spliced {
+    "winding"
+  } else {
+    "empty"
+  }
+
+  lot: Str = if winder.bobbins.is_empty() and winder.runs.is_empty() { "*" } else { winder.lot }
+  left = winder.bobbins.sum(((_, yarn)) => yarn.length) - winder.at
+  in_balls = @made.filter(ball => ball.address == address).sum(ball => ball.length())
+  "OK status={status} lot={lot} bobbins={winder.bobbins.size} left={left}"
+    + " ball_length={winder.ball_length()} ball_joins={max(winder.runs.size - 1, 0)}"
+    + " taken={winder.taken} wound={in_balls + winder.ball_length()}"
+    + " waste={winder.cut_out + winder.scrap}"
+}
+
+pub fn Model.frame(self) -> Text {
+  doing = if @line.is_empty() {
+    "idle"
+  } else if @line[0] == @carriage_at {
+    "splicing"
+  } else {
+    "traveling"
+  }
+
+  calls: Text = if @line.is_empty() { "*" } else { @line.map(address => "{address}").join(",") }
+  "OK clock={@clock} spindles={@winders.size} ball_length={@rules.ball_length}"
+    + " max_joins={@rules.max_joins} scrap_below={@rules.scrap_below}"
+    + " carriage={doing} at={@carriage_at} calls={calls} waited={@waited}"
+}
+
+pub fn Model.report(self) -> Text { totals(@winders, @made) }
+
+pub fn Model.what_if(self, limits: [(Int, Int)]) -> Text {
+  var made = List<Made>(), spares = List<Winder>()
+  for winder in @winders { spares.push(winder.again(limits, edit made)) }
+
+  totals(spares, made)
+}
+
+pub fn Model.balls(self, after: Size) -> Text {
+  var lines = List<Text>()
+  for index, ball in @made {
+    lines.push(
+      "ball={index + 1} spindle={ball.address} lot={ball.lot} length={ball.length()}"
+        + " joins={ball.runs.size - 1} grade={ball.grade}"
+    )
+  }
+
+  listing(lines, after)
+}
+
+pub fn Model.pieces(self, number: Int, after: Size) -> Text {
+  ball = @made.get(number - 1) else return "ERR missing"
+  var lines = List<Text>()
+  for index, run in ball.runs {
+    lines.push("piece={index + 1} bobbin={run.bobbin} start={run.start} length={run.length}")
+  }
+
+  listing(lines, after)
+}
+
+fn listing(lines: [Text], after: Size) -> Text {
+  shown = lines[min(after, lines.size)..].first_items(100)
+  "OK lines={shown.size}" + shown.map(line => "\n{line}").join("")
+}
+
+fn totals(winders: [Winder], made: [Made]) -> Text {
+  in_balls = made.sum(ball => ball.length())
+  on_spindles = winders.sum(winder => winder.ball_length())
+  (cut_out, scrap) = (winders.sum(winder => winder.cut_out), winders.sum(winder => winder.scrap))
+  grades =
+    ["first", "second", "short"].map(grade => "{grade}={made.count(ball => ball.grade == grade)}")
+  "OK taken={winders.sum(winder => winder.taken)} wound={in_balls + on_spindles}"
+    + " waste={cut_out + scrap} {grades.join(" ")} joins={made.sum(ball => ball.runs.size - 1)}"
+    + " in_balls={in_balls} on_spindles={on_spindles} cut_out={cut_out} scrap={scrap}"
+    + " flaws_cut={winders.sum(winder => winder.flaws_cut)}"
+    + " flaws_passed={winders.sum(winder => winder.flaws_passed)}"
 }

@@ -1,5 +1,5 @@
 import random { Rng }
-import ./model { Event, Made, Place, Rules }
+import ./model { Model, Place, Rules, Yarn }
 
 // Handles a request as talk.stet does, and leaves the explanation out of a rejection.
 fn send(edit state: State, line: Str) -> Text {
@@ -153,9 +153,8 @@ fn limits_text(pairs: [(Int, Int)]) -> Text {
   pairs.map(((thickness, length)) => "{thickness}x{length}").join(" ")
 }
 
-// Returns the event, and its LOAD's words after the address.
-fn some_bobbin(edit rng: Rng) -> (Event, Text) {
-  var length = 0, places = List<Place>(), flaws = ""
+fn some_yarn(edit rng: Rng) -> Yarn {
+  var length = 0, places = List<Place>()
   for _ in 0..=rng.below(12) {
     place = Place {
       start: length,
@@ -164,75 +163,79 @@ fn some_bobbin(edit rng: Rng) -> (Event, Text) {
     }
 
     length += place.length
-    if rng.chance(0.5) { continue }
-    places.push(place)
-    flaws.add(" {place.start}:{place.thickness}x{place.length}")
+    if rng.chance(0.5) { places.push(place) }
   }
 
-  lot = if rng.chance(0.8) { "red" } else { "blue" }
-  (:load(lot, length, places), "{lot} {length}{flaws}")
+  Yarn { lot: if rng.chance(0.8) { "red" } else { "blue" }, length, places }
 }
 
-fn field(reply: Str, name: Str) -> Int {
-  numbers = reply.words().filter_map(word => word.strip_prefix("{name}=")?.to_int())
-  numbers.first() else panic("no {name} in {reply}")
+fn yarn_text(yarn: Yarn) -> Text {
+  flaws = yarn.places.map(place => " {place.start}:{place.thickness}x{place.length}")
+  "{yarn.lot} {yarn.length}{flaws.join("")}"
 }
 
-fn expect_totals(reply: Str, made: [Made]) {
-  expect field(reply, "taken") == made.sum(each => each.wound + each.waste)
-  expect field(reply, "wound") == made.sum(each => each.wound)
-  expect field(reply, "waste") == made.sum(each => each.waste)
-  expect field(reply, "flaws_cut") == made.sum(each => each.flaws_cut)
-  expect field(reply, "flaws_passed") == made.sum(each => each.flaws_passed)
-  all_balls = made.flat_map(each => each.balls)
-  expect field(reply, "joins") == all_balls.sum(ball => field(ball, "joins"))
-  expect field(reply, "in_balls") == all_balls.sum(ball => field(ball, "length"))
-  for grade in ["first", "second", "short"] {
-    expect field(reply, grade) == all_balls.count(ball => ball.ends_with(grade))
-  }
-}
-
-test "the replies agree with a plain model, under the shift's limits and under others" (seed: u32) {
-  var rng = random.new(seed)
-  rules = Rules {
+fn some_rules(edit rng: Rng) -> Rules {
+  Rules {
     ball_length: 1_000,
     max_joins: rng.below(3),
     scrap_below: [0, 50, 100, 2_000][rng.below(4)],
-    limits: some_limits(edit rng),
+  }
+}
+
+fn rules_text(rules: Rules) -> Text { "{rules.ball_length} {rules.max_joins} {rules.scrap_below}" }
+
+// The request is compared too, so that a failure shows it.
+fn expect_reply(edit state: State, line: Str, expected: Str) {
+  expect "{line}: {send(edit state, line)}" == "{line}: {expected}"
+}
+
+fn expect_same_progress(edit state: State, plain: Model) {
+  expect_reply(edit state, "FRAME", plain.frame())
+  expect_reply(edit state, "REPORT", plain.report())
+  for address in 1..=3 {
+    expect_reply(edit state, "POLL {address}", plain.poll(address))
+  }
+}
+
+fn expect_same_records(edit state: State, plain: Model, edit rng: Rng) {
+  for after in [0, rng.below(20)] {
+    expect_reply(edit state, "BALLS {after}", plain.balls(after))
   }
 
-  var state = state_after([
-    "SHIFT 1000 {rules.max_joins} {rules.scrap_below}",
-    "LIMITS {limits_text(rules.limits)}",
-  ])
-  var events = List.filled(3, List<Event>())
-  for _ in 0..30 {
-    index = rng.below(3)
-    match rng.below(4) {
-      0 => {
-        (event, words) = some_bobbin(edit rng)
-        expect send(edit state, "LOAD {index + 1} {words}").starts_with("OK")
-        events[index].push(event)
-      }
-      1 => if send(edit state, "DOFF {index + 1}") != "ERR loaded" { events[index].push(:doff) }
-      else => expect send(edit state, "RUN {1 + rng.below(20)}").starts_with("OK")
+  for number in 1..=state.ball_count() + 1 {
+    for after in [0, 1] {
+      expect_reply(edit state, "PIECES {number} {after}", plain.pieces(number, after))
     }
   }
 
-  taken = List.filled_by(3, index => field(send(edit state, "POLL {index + 1}"), "taken"))
-  made = List.filled_by(3, index => model.wind(rules, events[index], taken[index]))
-  expect_totals(send(edit state, "REPORT"), made)
-  listing = send(edit state, "BALLS")
-  for index in 0..3 {
-    expect listing.lines()
-        .filter_map(line => line.cut_text(" spindle={index + 1} ").1)
-        .map(ball => Text(ball))
-      == made[index].balls
+  tried = some_limits(edit rng)
+  expect_reply(edit state, "WHATIF {limits_text(tried)}", plain.what_if(tried))
+}
+
+fn take_some_step(edit state: State, edit plain: Model, edit rng: Rng) {
+  address = 1 + rng.below(3)
+  match rng.below(4) {
+    0 => {
+      yarn = some_yarn(edit rng)
+      expect_reply(edit state, "LOAD {address} {yarn_text(yarn)}", plain.load(address, yarn))
+    }
+    1 => expect_reply(edit state, "DOFF {address}", plain.doff(address))
+    else => {
+      seconds = 1 + rng.below(20)
+      expect_reply(edit state, "RUN {seconds}", plain.run(seconds))
+    }
+  }
+}
+
+test "every reply in a random shift is the one that a plain model gives" (seed: u32) {
+  var rng = random.new(seed)
+  (rules, in_force) = (some_rules(edit rng), some_limits(edit rng))
+  var state = state_after(["SHIFT {rules_text(rules)}", "LIMITS {limits_text(in_force)}"])
+  var plain = Model(3, rules, in_force)
+  for _ in 0..30 {
+    take_some_step(edit state, edit plain, edit rng)
+    expect_same_progress(edit state, plain)
   }
 
-  other = Rules { ..rules, limits: some_limits(edit rng) }
-  expect_totals(
-    send(edit state, "WHATIF {limits_text(other.limits)}"),
-    List.filled_by(3, index => model.wind(other, events[index], taken[index])),
-  )
+  expect_same_records(edit state, plain, edit rng)
 }
