@@ -191,6 +191,18 @@ fn Model.pass_a_second(edit self) {
   @hear_calls()
 }
 
+pub fn Model.shift(edit self, rules: Rules) -> Text {
+  if @winders.any(winder => not winder.bobbins.is_empty()) { return "ERR loaded" }
+  if @winders.any(winder => not winder.runs.is_empty()) { return "ERR unfinished" }
+  self = Model(@winders.size, rules, @limits)
+  "OK"
+}
+
+pub fn Model.set_limits(edit self, limits: List<(Int, Int)>) -> Text {
+  @limits = limits
+  "OK"
+}
+
 pub fn Model.run(edit self, seconds: Int) -> Text {
   for _ in 0..seconds { @pass_a_second() }
 

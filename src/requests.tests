@@ -130,6 +130,24 @@ test "WHATIF stops where the spindle has got to, even inside a flaw" {
     .starts_with("OK taken=1500 wound=1400 waste=100 first=0 second=0 short=0 ")
 }
 
+test "a flaw is judged by the limits in force at its start, and WHATIF ignores the changes" {
+  var state = state_after([
+    "SHIFT 1000 1 0",
+    "LIMITS none",
+    "LOAD 1 red 3000 400:200x200 900:200x200 2000:200x200",
+    "RUN 5",  // This stops inside the first flaw,
+    "LIMITS 200x1",
+    "RUN 1",  // and this inside the second.
+    "LIMITS none",
+    "RUN 60",
+  ])
+  expect send(edit state, "PIECES 1")
+    == "OK lines=2\npiece=1 bobbin=1 start=0 length=900\npiece=2 bobbin=1 start=1100 length=100"
+  expect send(edit state, "REPORT").ends_with(" cut_out=200 scrap=0 flaws_cut=1 flaws_passed=2")
+  expect send(edit state, "WHATIF 200x1")
+    .ends_with(" cut_out=600 scrap=0 flaws_cut=3 flaws_passed=0")
+}
+
 test "a DOFF that found nothing still takes off the ball that other limits would have left" {
   var state = state_after(["LOAD 1 red 1500 700:400x1", "RUN 60", "DOFF 1"])
   expect send(edit state, "REPORT")
@@ -146,10 +164,11 @@ fn some_length(edit rng: Rng) -> Int { [1, 49, 50, 50, 100, 100, 250, 500, 1_000
 fn some_thickness(edit rng: Rng) -> Int { [50, 99, 101, 200, 300][rng.below(5)] }
 
 fn some_limits(edit rng: Rng) -> List<(Int, Int)> {
-  List.filled_by(1 + rng.below(3), _ => (some_thickness(edit rng), some_length(edit rng)))
+  List.filled_by(rng.below(4), _ => (some_thickness(edit rng), some_length(edit rng)))
 }
 
 fn limits_text(pairs: [(Int, Int)]) -> Text {
+  if pairs.is_empty() { return "none" }
   pairs.map(((thickness, length)) => "{thickness}x{length}").join(" ")
 }
 
@@ -176,7 +195,7 @@ fn yarn_text(yarn: Yarn) -> Text {
 
 fn some_rules(edit rng: Rng) -> Rules {
   Rules {
-    ball_length: 1_000,
+    ball_length: [1_000, 1_000, 1_250][rng.below(3)],
     max_joins: rng.below(3),
     scrap_below: [0, 50, 100, 2_000][rng.below(4)],
   }
@@ -214,28 +233,56 @@ fn expect_same_records(edit state: State, plain: Model, edit rng: Rng) {
 
 fn take_some_step(edit state: State, edit plain: Model, edit rng: Rng) {
   address = 1 + rng.below(3)
-  match rng.below(4) {
-    0 => {
+  match rng.below(16) {
+    0..=3 => {
       yarn = some_yarn(edit rng)
       expect_reply(edit state, "LOAD {address} {yarn_text(yarn)}", plain.load(address, yarn))
     }
-    1 => expect_reply(edit state, "DOFF {address}", plain.doff(address))
+    4..=6 => expect_reply(edit state, "DOFF {address}", plain.doff(address))
+    7 | 8 => {
+      in_force = some_limits(edit rng)
+      expect_reply(edit state, "LIMITS {limits_text(in_force)}", plain.set_limits(in_force))
+    }
+    9 => {
+      rules = some_rules(edit rng)
+      expect_reply(edit state, "SHIFT {rules_text(rules)}", plain.shift(rules))
+    }
     else => {
-      seconds = 1 + rng.below(20)
+      // A short run often stops inside a flaw or a splice.
+      seconds = 1 + rng.below(if rng.chance(0.3) { 2 } else { 20 })
       expect_reply(edit state, "RUN {seconds}", plain.run(seconds))
     }
   }
 }
 
-test "every reply in a random shift is the one that a plain model gives" (seed: u32) {
-  var rng = random.new(seed)
-  (rules, in_force) = (some_rules(edit rng), some_limits(edit rng))
-  var state = state_after(["SHIFT {rules_text(rules)}", "LIMITS {limits_text(in_force)}"])
-  var plain = Model(3, rules, in_force)
-  for _ in 0..30 {
-    take_some_step(edit state, edit plain, edit rng)
-    expect_same_progress(edit state, plain)
+// Winds all the yarn and takes off the last balls, so that another shift can begin.
+fn clear_frame(edit state: State, edit plain: Model) {
+  while state.frame.spindles.any(spindle => spindle.left() > 0) {
+    expect_reply(edit state, "RUN 60", plain.run(60))
   }
 
-  expect_same_records(edit state, plain, edit rng)
+  for address in 1..=3 {
+    expect_reply(edit state, "DOFF {address}", plain.doff(address))
+  }
+}
+
+test "every reply in two random shifts is the one that a plain model gives" (seed: u32) {
+  var rng = random.new(seed)
+  in_force = some_limits(edit rng)
+  var state = state_after(["LIMITS {limits_text(in_force)}"])
+  var plain = Model(3, Rules { ball_length: 20_000, max_joins: 1, scrap_below: 1_000 }, in_force)
+  for _ in 0..2 {
+    rules = some_rules(edit rng)
+    expect plain.shift(rules) == "OK"
+    expect_reply(edit state, "SHIFT {rules_text(rules)}", "OK")
+    for _ in 0..40 {
+      take_some_step(edit state, edit plain, edit rng)
+      expect_same_progress(edit state, plain)
+    }
+
+    expect_same_records(edit state, plain, edit rng)
+    clear_frame(edit state, edit plain)
+    expect_same_progress(edit state, plain)
+    expect_same_records(edit state, plain, edit rng)
+  }
 }
