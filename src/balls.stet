@@ -15,6 +15,8 @@ pub data Recipe {
 // An unbroken length of yarn, and where it came from.
 pub data Piece { bobbin: Int, lot: Lot, start: Size, length: Size }
 
+pub spec fn Piece.end(self) -> Int { @start + @length }
+
 pub type Grade = first | second | short
 
 // There's a join between each piece and the next.
@@ -53,10 +55,11 @@ pub type Core {
   pub readonly recipe: Recipe,
   pub readonly pieces: List<Piece> = [],
   pub readonly length: Size = 0,
-  is_unbroken: Bool = false,  // Whether more yarn would continue the last piece, with no join.
+  pub readonly is_unbroken: Bool = false,  // Whether more yarn would continue the last piece.
 }
   claim @length == @pieces.sum(piece => piece.length) and @length < @recipe.ball_length
   claim every piece in @pieces { piece.lot == @pieces[0].lot }
+  claim every piece in @pieces { piece.length >= 1 }
   claim if @is_unbroken { @pieces.size >= 1 }
 
 pub fn Core.new(recipe: Recipe) -> Core { Core { recipe } }
@@ -66,9 +69,27 @@ pub fn Core.joins(self) -> Int { max(@pieces.size - 1, 0) }
 
 pub fn Core.accepts(self, lot: Lot) -> Bool { @pieces.is_empty() or @pieces[0].lot == lot }
 
+// Whether the last piece runs unbroken up to this place on this bobbin.
+pub spec fn Core.runs_up_to(self, bobbin: Int, at: Int) -> Bool {
+  @is_unbroken and @pieces.last() is some(last) and last.bobbin == bobbin and last.end() == at
+}
+
 // Returns the ball, if this fills it.
 pub fn Core.wind(edit self, piece: Piece) -> Ball? {
   proved require @accepts(piece.lot) and 1 <= piece.length <= @room()
+
+  // A piece only grows by the very next yarn of its own bobbin. Any other yarn makes a join.
+  proved require if @is_unbroken { @runs_up_to(piece.bobbin, piece.start) }
+  spec before = old @pieces
+  claim (result?.pieces else @pieces)
+    == if old @is_unbroken {
+      last = before[before.size - 1]
+      before[..before.size - 1] + [Piece { ..last, length: last.length + piece.length }]
+    } else {
+      before + [piece]
+    }
+
+  claim if result is none { @runs_up_to(piece.bobbin, piece.end()) } else { @pieces.is_empty() }
   claim @length + (result?.length else 0) == old @length + piece.length
   claim (result is not none) == (piece.length == old @room())
 
@@ -86,6 +107,7 @@ pub fn Core.wind(edit self, piece: Piece) -> Ball? {
 pub fn Core.break_yarn(edit self) -> Size {
   claim @length + result == old @length
   claim result == 0 or result < @recipe.scrap_below
+  claim not @is_unbroken and @pieces.is_prefix_of(old @pieces)
 
   if not @is_unbroken { return 0 }
   @is_unbroken = false
@@ -99,6 +121,7 @@ pub fn Core.break_yarn(edit self) -> Size {
 // Takes off whatever has been wound, as a short ball.
 pub fn Core.doff(edit self) -> Ball? {
   claim @pieces.is_empty() and (result?.length else 0) == old @length
+  claim (result?.pieces else []) == old @pieces
 
   if @pieces.is_empty() { return none }
   @is_unbroken = false

@@ -1,6 +1,6 @@
 const recipe = Recipe { ball_length: 1_000, max_joins: 1, scrap_below: 100 }
 
-fn red(length: Size) -> Piece { Piece { bobbin: 1, lot: "red", start: 0, length } }
+fn red(length: Size, start: Size = 0) -> Piece { Piece { bobbin: 1, lot: "red", start, length } }
 
 // Winds the pieces with a break between each two, and returns the ball that they make.
 fn ball_of(lengths: [Size]) -> Ball {
@@ -26,7 +26,7 @@ test "a ball is graded by its length and its joins" {
 test "yarn that hasn't broken makes no join" {
   var core = Core(recipe)
   expect core.wind(red(400)) is none
-  expect core.wind(red(600))?.pieces.size == 1
+  expect core.wind(red(600, start: 400))?.pieces.size == 1
   expect core.length == 0
 }
 

@@ -30,7 +30,7 @@ pub fn Feed.draw(edit self, in_force: [Limit], most: Size, most_good: Size) -> S
   proved require @left() >= 1 and most >= 1 and most_good >= 1
   claim result.start == old @taken and @taken == old @taken + result.length
   claim 1 <= result.length <= most and (result.is_bad or result.length <= most_good)
-  claim @bobbin == old @bobbin
+  claim @number == old @number and @bobbin == old @bobbin
 
   // No flaw gets by without being judged, and a bad one is cut from its start to its end.
   claim every flaw in @bobbin.flaws {

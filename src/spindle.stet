@@ -24,6 +24,14 @@ pub type Spindle {
   claim every feed in @feeds { feed.left() >= 1 }
   claim if @feeds.is_empty() { not @is_threaded } else { @core.accepts(@feeds[0].bobbin.lot) }
 
+  // A piece stays open only while nothing has come between it and the yarn that's next to be drawn,
+  // so each cut and each change of bobbin ends one.
+  claim if @core.is_unbroken {
+    @is_threaded and @core.runs_up_to(@feeds[0].number, @feeds[0].taken) and @feeds[0].taken > 0
+  }
+
+  claim every index in 1..@feeds.size { @feeds[index].taken == 0 }
+
 pub fn Spindle.new(recipe: Recipe) -> Spindle { Spindle { core: Core(recipe) } }
 
 pub fn Spindle.status(self) -> Status {
