@@ -9,9 +9,10 @@ pub type Feed {
   pub readonly number: Int,
   pub readonly bobbin: Frozen<Bobbin>,
   pub readonly taken: Size = 0,
-  pub readonly judged: Size = 0,    // How many of the bobbin's flaws have been judged.
+  pub readonly judged: Size = 0,  // How many of the bobbin's flaws have been judged.
   pub readonly rejected: Size = 0,  // How many of those were bad.
-  pub readonly cut_end: Size = 0,   // Where the latest bad flaw ends.
+  pub readonly cut_end: Size = 0,  // Where the latest bad flaw ends.
+  pub readonly verdicts: ProofOnly<List<Bool>> = proof_only([]),  // Whether each one was bad.
 }
   claim @taken <= @bobbin.length and @cut_end <= @bobbin.length
   claim @rejected <= @judged <= @bobbin.flaws.size
@@ -19,11 +20,26 @@ pub type Feed {
     if i < @judged { flaw.start < @taken } else { flaw.start >= @taken and flaw.start >= @cut_end }
   }
 
+  claim @verdicts.size == @judged
+  claim every i, is_bad in @verdicts {
+    if is_bad { @bobbin.flaws[i].end() <= @cut_end }
+  }
+  claim if @taken < @cut_end {
+    @judged >= 1 and @verdicts[@judged - 1] and @bobbin.flaws[@judged - 1].end() == @cut_end
+  }
+
 pub fn Feed.new(number: Int, bobbin: Frozen<Bobbin>) -> Feed { Feed { number, bobbin } }
 
 pub fn Feed.left(self) -> Int { @bobbin.length - @taken }
 pub fn Feed.passed(self) -> Int { @judged - @rejected }
 pub fn Feed.is_cutting(self) -> Bool { @taken < @cut_end }
+
+// Whether the centimeter that starts here is part of a flaw that was rejected.
+pub spec fn Feed.is_rejected(self, at: Int) -> Bool {
+  any i, is_bad in @verdicts {
+    is_bad and @bobbin.flaws[i].start <= at < @bobbin.flaws[i].end()
+  }
+}
 
 // Draws up to `most` centimeters, of which up to `most_good` may be good yarn.
 pub fn Feed.draw(edit self, in_force: [Limit], most: Size, most_good: Size) -> Stretch {
@@ -47,9 +63,19 @@ pub fn Feed.draw(edit self, in_force: [Limit], most: Size, most_good: Size) -> S
     any flaw in @bobbin.flaws { flaw.start == result.start and limits.is_bad(flaw, in_force) }
   }
 
+  // A flaw's verdict comes from the limits in force at its start, and is never changed.
+  claim (old @verdicts).is_prefix_of(@verdicts)
+  claim every i in (old @judged)..@judged {
+    @verdicts[i] == limits.is_bad(@bobbin.flaws[i], in_force)
+  }
+
+  claim every at in 0..result.start { @is_rejected(at) == (old self).is_rejected(at) }
+  claim every at in result.start..@taken { @is_rejected(at) == result.is_bad }
+
   start = @taken
   if @bobbin.flaws.get(@judged) is some(flaw) and flaw.start == start {
     @judged += 1
+    @verdicts = proof_only(@verdicts + [limits.is_bad(flaw, in_force)])
     if limits.is_bad(flaw, in_force) {
       @rejected += 1
       @cut_end = flaw.end()

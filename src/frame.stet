@@ -1,6 +1,7 @@
 // The whole machine: a row of spindles and their carriage, moving a second at a time.
 import ./balls { Ball, Recipe }
 import ./carriage { Address, Carriage }
+import ./feed { Feed }
 import ./limits { Limits }
 import ./rejection { Rejection }
 import ./spindle { Spindle }
@@ -70,6 +71,9 @@ pub fn Frame.run(edit self, seconds: Seconds) -> List<Finished> {
   claim every each in result { each.ball.recipe == @recipe }
   claim @spindles.sum(spindle => spindle.tally.in_balls)
     == (old @spindles).sum(spindle => spindle.tally.in_balls) + result.sum(each => each.ball.length)
+
+  // Flaws are only ever judged by the limits that are in force.
+  claim before Feed.draw(_, in_force, _, _) { in_force == old @limits }
 
   var finished = List<Finished>()
   for _ in 0..seconds { @tick(edit finished) }
