@@ -1,5 +1,6 @@
 // Balls: how they're built from pieces of yarn, and how they're graded. Only this module can make
 // one.
+import ./feed { Feed }
 import ./yarn { Lot }
 
 pub type BallLength = Int where 1_000 <= it <= yarn.max_length
@@ -16,6 +17,28 @@ pub data Recipe {
 pub data Piece { bobbin: Int, lot: Lot, start: Size, length: Size }
 
 pub spec fn Piece.end(self) -> Int { @start + @length }
+
+// Whether it's yarn that was drawn from this bobbin, with the bobbin's dye lot and no part of a
+// rejected flaw.
+pub spec fn Piece.is_good_yarn_of(self, feed: Feed) -> Bool {
+  @bobbin == feed.number
+    and @lot == feed.bobbin.lot
+    and @end() <= feed.taken
+    and every at in @start..@end() { not feed.is_rejected(at) }
+}
+
+pub spec fn are_good_yarn(pieces: [Piece], feeds: [Feed]) -> Bool {
+  every piece in pieces {
+    any feed in feeds { piece.is_good_yarn_of(feed) }
+  }
+}
+
+pub proof fn good_yarn_stays_good(pieces: [Piece], before: [Feed], after: [Feed]) {
+  require are_good_yarn(pieces, before) and before.size <= after.size
+  require every i, feed in before { after[i].continues(feed) }
+
+  claim are_good_yarn(pieces, after)
+}
 
 pub type Grade = first | second | short
 

@@ -41,6 +41,14 @@ pub spec fn Feed.is_rejected(self, at: Int) -> Bool {
   }
 }
 
+// Whether this is the same feed, with perhaps more drawn off it.
+pub spec fn Feed.continues(self, earlier: Feed) -> Bool {
+  @number == earlier.number
+    and @bobbin == earlier.bobbin
+    and @taken >= earlier.taken
+    and every at in 0..earlier.taken { @is_rejected(at) == earlier.is_rejected(at) }
+}
+
 // Draws up to `most` centimeters, of which up to `most_good` may be good yarn.
 pub fn Feed.draw(edit self, in_force: [Limit], most: Size, most_good: Size) -> Stretch {
   proved require @left() >= 1 and most >= 1 and most_good >= 1
@@ -69,7 +77,7 @@ pub fn Feed.draw(edit self, in_force: [Limit], most: Size, most_good: Size) -> S
     @verdicts[i] == limits.is_bad(@bobbin.flaws[i], in_force)
   }
 
-  claim every at in 0..result.start { @is_rejected(at) == (old self).is_rejected(at) }
+  claim @continues(old self)
   claim every at in result.start..@taken { @is_rejected(at) == result.is_bad }
 
   start = @taken

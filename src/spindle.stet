@@ -1,7 +1,7 @@
 // One spindle, which winds its bobbins into balls. It knows nothing of time, so what it makes
 // depends only on its yarn and the limits.
 import ./balls { Ball, Core, Piece, Recipe }
-import ./feed { Feed }
+import ./feed { Feed, Stretch }
 import ./limits { Limit }
 import ./rejection { Rejection }
 import ./tally { Tally }
@@ -15,6 +15,10 @@ pub type Spindle {
   pub readonly loaded: Size = 0,        // The length of all the bobbins that it was ever given.
   pub readonly tally: Tally = Tally {},
   is_threaded: Bool = false,
+
+  // These are only for proofs: the bobbins that have run out, and the balls that have come off.
+  pub readonly spent: ProofOnly<List<Feed>> = proof_only([]),
+  pub readonly made: ProofOnly<List<Ball>> = proof_only([]),
 }
   // All that was loaded is still on a bobbin or was taken, and all that was taken is wound or
   // waste.
@@ -27,10 +31,16 @@ pub type Spindle {
   // A piece stays open only while nothing has come between it and the yarn that's next to be drawn,
   // so each cut and each change of bobbin ends one.
   claim if @core.is_unbroken {
-    @is_threaded and @core.runs_up_to(@feeds[0].number, @feeds[0].taken) and @feeds[0].taken > 0
+    @is_threaded
+      and @core.runs_up_to(@feeds[0].number, @feeds[0].taken)
+      and @core.pieces[@core.pieces.size - 1].is_good_yarn_of(@feeds[0])
   }
 
   claim every index in 1..@feeds.size { @feeds[index].taken == 0 }
+
+  // Each piece of each ball is good yarn from one of this spindle's bobbins, and has its dye lot.
+  claim balls.are_good_yarn(@core.pieces, @spent + @feeds)
+  claim every ball in @made { balls.are_good_yarn(ball.pieces, @spent + @feeds) }
 
 pub fn Spindle.new(recipe: Recipe) -> Spindle { Spindle { core: Core(recipe) } }
 
@@ -48,10 +58,13 @@ pub fn Spindle.left(self) -> Int { @loaded - @tally.taken }
 pub fn Spindle.load(edit self, number: Int, bobbin: Frozen<Bobbin>) -> Ball? {
   claim @loaded == old @loaded + bobbin.length and @tally.taken == old @tally.taken
   claim @tally.in_balls == old @tally.in_balls + (result?.length else 0)
+  claim @made == old @made + listed(result)
 
   @feeds.push(Feed(number, bobbin))
   @loaded += bobbin.length
-  make_way(edit @core, edit @tally, @feeds[0].bobbin.lot)
+  ball = make_way(edit @core, edit @tally, @feeds[0].bobbin.lot)
+  @made = proof_only(@made + listed(ball))
+  ball
 }
 
 // The carriage has brought the loose end to the core.
@@ -69,6 +82,7 @@ pub fn Spindle.wind(edit self, in_force: [Limit], most: Size) -> List<Ball> {
   claim @status() is not :winding or @tally.taken == old @tally.taken + most
   claim @core.recipe == old @core.recipe
   claim every ball in result { ball.recipe == @core.recipe }
+  claim @made == old @made + result
 
   // Broken yarn stays where it is until the carriage comes.
   claim if old @status() is not :winding { self == old self and result.is_empty() }
@@ -86,50 +100,49 @@ pub fn Spindle.wind(edit self, in_force: [Limit], most: Size) -> List<Ball> {
 pub fn Spindle.doff(edit self) -> Ball? fails Rejection {
   claim if succeeds {
     @tally.in_balls == old @tally.in_balls + (result?.length else 0)
+      and @made == old @made + listed(result)
   }
 
   claim @loaded == old @loaded and @tally.taken == old @tally.taken
 
   if not @feeds.is_empty() { fail Rejection.loaded }
-  doff_core(edit @core, edit @tally)
+  ball = doff_core(edit @core, edit @tally)
+  @made = proof_only(@made + listed(ball))
+  ball
+}
+
+spec fn listed(ball: Ball?) -> [Ball] {
+  if ball is some(each) { [each] } else { [] }
 }
 
 fn Spindle.take_stretch(edit self, in_force: [Limit], most: Size) -> List<Ball> {
   proved require @is_threaded and most >= 1
   claim old @tally.taken < @tally.taken <= old @tally.taken + most and @loaded == old @loaded
   claim @tally.in_balls == old @tally.in_balls + result.sum(ball => ball.length)
+  claim @made == old @made + result
 
-  var finished = List<Ball>()
+  spec before = @spent + @feeds
   edit feed = @feeds[0]
-  (passed, rejected) = (feed.passed(), feed.rejected)
-  stretch = feed.draw(in_force, most, @core.room())
-  @tally.taken += stretch.length
-  @tally.flaws_passed += feed.passed() - passed
-  @tally.flaws_cut += feed.rejected - rejected
+  var finished = List<Ball>()
+  (stretch, filled) = draw_onto(edit @core, edit @tally, edit feed, in_force, most)
+  if filled is some(ball) { finished.push(ball) }
+  if stretch.is_bad { @is_threaded = feed.is_cutting() }
 
-  if stretch.is_bad {
-    break_yarn(edit @core, edit @tally)
-    @tally.cut_out += stretch.length
-    @is_threaded = feed.is_cutting()
-  } else {
-    piece = Piece {
-      bobbin: feed.number,
-      lot: feed.bobbin.lot,
-      start: stretch.start,
-      length: stretch.length,
-    }
-
-    if @core.wind(piece) is some(ball) {
-      @tally.count_ball(ball)
-      finished.push(ball)
-    }
-
-    @tally.on_spindles = @core.length
+  spec after = @spent + @feeds
+  prove after[@spent.size] == @feeds[0]
+  proof balls.good_yarn_stays_good((old @core).pieces, before, after)
+  prove every ball in @made { balls.are_good_yarn(ball.pieces, after) } by {
+    balls.good_yarn_stays_good(ball.pieces, before, after)
   }
+
+  prove balls.are_good_yarn(@core.pieces, after)
+  prove every ball in finished { balls.are_good_yarn(ball.pieces, after) }
 
   if feed.left() == 0 {
     break_yarn(edit @core, edit @tally)
+    prove balls.are_good_yarn(@core.pieces, after)
     @is_threaded = false
+    @spent = proof_only(@spent + [@feeds[0]])
     _ = @feeds.remove(0)
     if @feeds.first() is some(next)
         and make_way(edit @core, edit @tally, next.bobbin.lot) is some(ball) {
@@ -137,7 +150,55 @@ fn Spindle.take_stretch(edit self, in_force: [Limit], most: Size) -> List<Ball> 
     }
   }
 
+  prove @spent + @feeds == after
+  @made = proof_only(@made + finished)
   finished
+}
+
+// Draws one stretch, and winds it or cuts it out. Also returns the ball, if that fills it.
+fn draw_onto(
+  edit core: Core,
+  edit tally: Tally,
+  edit feed: Feed,
+  in_force: [Limit],
+  most: Size,
+) -> (Stretch, Ball?) {
+  proved require most >= 1 and feed.left() >= 1 and core.accepts(feed.bobbin.lot)
+  proved require if core.is_unbroken {
+    core.runs_up_to(feed.number, feed.taken)
+      and core.pieces[core.pieces.size - 1].is_good_yarn_of(feed)
+  }
+
+  proved require tally.is_balanced() and tally.on_spindles == core.length
+  claim tally.is_balanced() and tally.on_spindles == core.length
+  claim feed.continues(old feed)
+  claim every piece in result.1?.pieces else core.pieces {
+    (old core).pieces.has(piece) or piece.is_good_yarn_of(feed)
+  }
+
+  (passed, rejected) = (feed.passed(), feed.rejected)
+  stretch = feed.draw(in_force, most, core.room())
+  tally.taken += stretch.length
+  tally.flaws_passed += feed.passed() - passed
+  tally.flaws_cut += feed.rejected - rejected
+
+  if stretch.is_bad {
+    break_yarn(edit core, edit tally)
+    tally.cut_out += stretch.length
+    return (stretch, none)
+  }
+
+  piece = Piece {
+    bobbin: feed.number,
+    lot: feed.bobbin.lot,
+    start: stretch.start,
+    length: stretch.length,
+  }
+
+  filled = core.wind(piece)
+  if filled is some(ball) { tally.count_ball(ball) }
+  tally.on_spindles = core.length
+  (stretch, filled)
 }
 
 fn break_yarn(edit core: Core, edit tally: Tally) {
