@@ -41,6 +41,11 @@ pub spec fn Feed.is_rejected(self, at: Int) -> Bool {
   }
 }
 
+// Whether the yarn ends here, with the bobbin or with a flaw that was cut out.
+pub spec fn Feed.breaks_at(self, at: Int) -> Bool {
+  at == @bobbin.length or any i, is_bad in @verdicts { is_bad and @bobbin.flaws[i].end() == at }
+}
+
 // Whether this is the same feed, with perhaps more drawn off it.
 pub spec fn Feed.continues(self, earlier: Feed) -> Bool {
   @number == earlier.number
@@ -79,6 +84,13 @@ pub fn Feed.draw(edit self, in_force: [Limit], most: Size, most_good: Size) -> S
 
   claim @continues(old self)
   claim every at in result.start..@taken { @is_rejected(at) == result.is_bad }
+
+  // A stretch never passes a break.
+  claim every at in 0..@taken {
+    @breaks_at(at) == (at <= result.start and (old self).breaks_at(at))
+  }
+
+  claim @breaks_at(@taken) == (@left() == 0 or (result.is_bad and not @is_cutting()))
 
   start = @taken
   if @bobbin.flaws.get(@judged) is some(flaw) and flaw.start == start {

@@ -87,13 +87,33 @@ pub fn Spindle.wind(edit self, in_force: [Limit], most: Size) -> List<Ball> {
   // Broken yarn stays where it is until the carriage comes.
   claim if old @status() is not :winding { self == old self and result.is_empty() }
 
+  // It stops at the first break that it comes to, and nowhere else.
+  claim if old @status() is :winding and most >= 1 { @has_wound_to_break(old self) }
+
   var finished = List<Ball>()
   target = @tally.taken + most
   while @is_threaded and @tally.taken < target {
+    invariant identical(self, old self) or (old @is_threaded and @has_wound_to_break(old self))
+
     finished.append(@take_stretch(in_force, target - @tally.taken))
   }
 
   finished
+}
+
+// Whether it has gone on with the same bobbin without passing a break, and is still winding unless
+// it has come to one.
+spec fn Spindle.has_wound_to_break(self, earlier: Spindle) -> Bool {
+  start = earlier.feeds.first()?.taken else return false
+  feed = (@spent + @feeds).get(earlier.spent.size) else return false
+  start < feed.taken
+    and feed.taken - start == @tally.taken - earlier.tally.taken
+    and every at in start + 1..feed.taken { not feed.breaks_at(at) }
+    and if feed.breaks_at(feed.taken) {
+      not @is_threaded
+    } else {
+      @is_threaded and @spent.size == earlier.spent.size
+    }
 }
 
 // Takes the unfinished ball off a spindle that has run out of yarn, if it has one.
@@ -120,6 +140,10 @@ fn Spindle.take_stretch(edit self, in_force: [Limit], most: Size) -> List<Ball> 
   claim old @tally.taken < @tally.taken <= old @tally.taken + most and @loaded == old @loaded
   claim @tally.in_balls == old @tally.in_balls + result.sum(ball => ball.length)
   claim @made == old @made + result
+  claim @has_wound_to_break(old self)
+  claim every at in 0..=(old @feeds)[0].taken {
+    (@spent + @feeds)[old @spent.size].breaks_at(at) == (old @feeds)[0].breaks_at(at)
+  }
 
   spec before = @spent + @feeds
   edit feed = @feeds[0]
