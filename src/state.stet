@@ -1,9 +1,10 @@
 // The state that all connections share. A change runs on a draft, so if it's rejected or panics,
 // the state stays as it was.
-import shared_state { Queue, SharedState, Visitor }
+import shared_state { SharedState, Visitor }
 import ./balls { Recipe }
 import ./carriage { Address }
 import ./frame { Finished, Frame, Seconds, SpindleCount }
+import ./ledger { Ledger }
 import ./limits { Limits }
 import ./rejection { Rejection }
 import ./what_if { History, Loaded }
@@ -20,8 +21,8 @@ pub shared port Shared = SharedState<State>
 
 pub type State {
   pub readonly frame: Frame,
-  rack: Queue<Finished> = Queue(),  // The finished balls, in order.
-  bobbins: List<Queue<Loaded>>,     // All that each spindle was given, in order.
+  rack: Ledger<Finished> = Ledger(),  // The finished balls, in order.
+  bobbins: List<Ledger<Loaded>>,      // All that each spindle was given, in order.
   bobbin_count: Int = 0,
   flaw_count: Int = 0,
 }
@@ -33,13 +34,13 @@ pub fn State.new(
 ) -> State {
   State {
     frame: Frame(spindle_count, recipe, in_force),
-    bobbins: List.filled_by(spindle_count, _ => Queue<Loaded>()),
+    bobbins: List.filled_by(spindle_count, _ => Ledger<Loaded>()),
   }
 }
 
 fn State.visit_tables(edit self, edit visitor: Visitor) {
   @rack.visit(edit visitor)
-  for edit queue in @bobbins { queue.visit(edit visitor) }
+  for edit bobbins in @bobbins { bobbins.visit(edit visitor) }
 }
 
 pub fn new(spindle_count: SpindleCount) -> SharedState<State> {
@@ -72,11 +73,9 @@ fn State.has_room_for(self, bobbin: Bobbin) -> Bool {
 pub fn State.load(edit self, address: Address, bobbin: Frozen<Bobbin>) -> Int fails Rejection {
   if not @has_room_for(bobbin.value) { fail Rejection.full }
   number = @bobbin_count + 1
-  if @frame.load(address, number, bobbin) is some(ball) {
-    @rack.push_back(Finished { address, ball })
-  }
+  if @frame.load(address, number, bobbin) is some(ball) { @rack.push(Finished { address, ball }) }
 
-  @bobbins[address - 1].push_back(Loaded { number, bobbin })
+  @bobbins[address - 1].push(Loaded { number, bobbin })
   @flaw_count += bobbin.flaws.size
   @bobbin_count = number
   number
@@ -88,16 +87,18 @@ pub fn State.doff(edit self, address: Address) -> Int? fails Rejection {
 
   // This is recorded even with no ball, since other limits might have left one.
   edit bobbins = @bobbins[address - 1]
-  if edit bobbins.get_to_edit(bobbins.size() - 1) is some(last) { last.is_doffed_after = true }
+  if bobbins.get(bobbins.size() - 1) is some(last) {
+    bobbins.replace_last(Loaded { ..last, is_doffed_after: true })
+  }
 
-  @rack.push_back(Finished { address, ball: try ball })
+  @rack.push(Finished { address, ball: try ball })
   @rack.size()
 }
 
 pub fn State.set_limits(edit self, in_force: Limits) { @frame.limits = in_force }
 
 pub fn State.run(edit self, seconds: Seconds) {
-  for finished in take @frame.run(seconds) { @rack.push_back(finished) }
+  for finished in take @frame.run(seconds) { @rack.push(finished) }
 }
 
 pub fn State.ball_count(self) -> Size { @rack.size() }
@@ -110,8 +111,7 @@ pub fn State.ball(self, number: Int) -> read Finished fails Rejection {
 pub fn State.histories(self) -> List<History> {
   var histories = List<History>()
   for index, spindle in @frame.spindles {
-    var bobbins = List<Loaded>()
-    @bobbins[index].each(loaded => bobbins.push(loaded))
+    bobbins = @bobbins[index].list()
     histories.push(History { recipe: @frame.recipe, bobbins, taken: spindle.tally.taken })
   }
 

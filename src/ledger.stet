@@ -1,0 +1,61 @@
+// A list that grows at its end, and that a draft of the state can copy at no cost. It's a Queue
+// with claims, so that proofs can treat it as the plain list in `items`.
+import shared_state { Queue, Visitor }
+
+pub type Ledger<T: Copy + Owned> {
+  queue: Queue<T> = Queue(),
+  pub readonly items: ProofOnly<List<T>> = proof_only([]),
+}
+  claim @queue.size() == @items.size
+  claim every index, item in @items { @queue.get(index) is some(kept) and identical(kept, item) }
+  claim every index: Size { index < @items.size or @queue.get(index) is none }
+
+pub fn Ledger.new<T: Copy + Owned>() -> Ledger<T> {
+  claim result.items.is_empty()
+
+  Ledger {}
+}
+
+pub fn Ledger.size(self) -> Size {
+  claim result == @items.size
+
+  @queue.size()
+}
+
+pub fn Ledger.get(self, index: Int) -> read T? {
+  claim identical(result, @items.get(index))
+
+  if index < 0 or index >= @size() { return none }
+  @queue.get(index)
+}
+
+pub fn Ledger.list(self) -> List<T> {
+  claim identical(result, @items)
+
+  var items = List<T>()
+  @queue.each(item => items.push(item))
+  items
+}
+
+pub fn Ledger.push(edit self, take item: T) {
+  claim identical(@items, old @items + [old item])
+
+  prove @queue.get(@queue.size()) is none
+  @items = proof_only(@items + [item])
+  @queue.push_back(item)
+}
+
+pub fn Ledger.replace_last(edit self, take item: T) {
+  require @size() >= 1
+  claim identical(@items, (old @items).with_item_at(old @items.size - 1, old item))
+
+  edit last = @queue.get_to_edit(@queue.size() - 1) else panic("a queue has its last item")
+  @items = proof_only(@items.with_item_at(@items.size - 1, item))
+  last = item
+}
+
+pub fn Ledger.visit(edit self, edit visitor: Visitor) {
+  claim identical(@items, old @items)
+
+  @queue.visit(edit visitor)
+}

@@ -1,0 +1,11 @@
+test "a ledger keeps its items in order, and a copy keeps its own" (items: List<Int>, last: Int) {
+  var ledger = Ledger<Int>()
+  for item in items { ledger.push(item) }
+
+  var draft = copy ledger
+  draft.push(0)
+  draft.replace_last(last)
+  expect draft.list() == items + [last]
+  expect ledger.list() == items and ledger.size() == items.size
+  for index in -1..=items.size { expect ledger.get(index) == items.get(index) }
+}
