@@ -8,6 +8,8 @@ import ./spindle { Spindle }
 import ./tally { Tally }
 import ./yarn { Bobbin }
 
+part proofs/frame
+
 pub const speed = 500  // In centimeters a second.
 
 pub type SpindleCount = Int where 1 <= it <= carriage.max_spindles
@@ -16,13 +18,19 @@ pub type Seconds = Int where 1 <= it <= 86_400
 // A ball, and the spindle that made it.
 pub data Finished { address: Address, ball: Ball }
 
+// The balls among these that one spindle made.
+pub spec fn made_by(address: Int, finished: [Finished]) -> [Ball] {
+  finished.filter(each => each.address == address).map(each => each.ball)
+}
+
 pub type Frame {
   pub readonly recipe: Recipe,
   pub limits: Limits,
   pub readonly spindles: List<Spindle>,
   pub readonly carriage: Carriage = Carriage(),
-  pub readonly clock: Int = 0,   // In seconds.
+  pub readonly clock: Int = 0,  // In seconds.
   pub readonly waited: Int = 0,  // The seconds that spindles have spent waiting for the carriage.
+  pub readonly finished: ProofOnly<List<Finished>> = proof_only([]),  // Every ball, in order.
 }
   claim 1 <= @spindles.size <= carriage.max_spindles
   claim every spindle in @spindles { spindle.core.recipe == @recipe }
@@ -34,6 +42,12 @@ pub type Frame {
       == if spindle.status() is :waiting { 1 } else { 0 }
   }
 
+  // The finished balls are just those that the spindles made and counted.
+  claim every each in @finished {
+    each.address <= @spindles.size and each.ball.recipe == @recipe
+  }
+  claim every index, spindle in @spindles { spindle.made == made_by(index + 1, @finished) }
+
 pub fn Frame.new(spindle_count: SpindleCount, recipe: Recipe, take limits: Limits) -> Frame {
   Frame { recipe, limits, spindles: List.filled(spindle_count, Spindle(recipe)) }
 }
@@ -44,25 +58,37 @@ pub fn Frame.spindle(self, address: Address) -> read Spindle fails Rejection {
 
 pub fn Frame.total(self) -> Tally {
   claim result.taken == result.wound() + result.waste()
+  claim result.counts(@finished.map(each => each.ball))
 
+  proof spindles_count_every_ball(self)
   tally.total(@spindles.map(spindle => spindle.tally))
+}
+
+spec fn listed(address: Address, ball: Ball?) -> [Finished] {
+  if ball is some(each) { [Finished { address, ball: each }] } else { [] }
 }
 
 // Returns the short ball that had to make way for the bobbin, if any.
 pub fn Frame.load(edit self, address: Address, number: Int, bobbin: Frozen<Bobbin>) -> Ball?
     fails Rejection {
   claim if succeeds and result is some(ball) { ball.grade is :short and ball.recipe == @recipe }
+  claim @finished == old @finished + if succeeds { listed(address, result) } else { [] }
 
   was_empty = @spindle(address).status() is :empty
   if was_empty { @carriage.call(address) }
-  @spindles[address - 1].load(number, bobbin)
+  ball = @spindles[address - 1].load(number, bobbin)
+  @finished = proof_only(@finished + listed(address, ball))
+  ball
 }
 
 pub fn Frame.doff(edit self, address: Address) -> Ball? fails Rejection {
   claim if succeeds and result is some(ball) { ball.grade is :short and ball.recipe == @recipe }
+  claim @finished == old @finished + if succeeds { listed(address, result) } else { [] }
 
   edit spindle = @spindles.get(address - 1) else fail Rejection.missing
-  spindle.doff()
+  ball = spindle.doff()
+  @finished = proof_only(@finished + listed(address, ball))
+  ball
 }
 
 // Returns the balls in the order they were finished.
@@ -71,19 +97,30 @@ pub fn Frame.run(edit self, seconds: Seconds) -> List<Finished> {
   claim every each in result { each.ball.recipe == @recipe }
   claim @spindles.sum(spindle => spindle.tally.in_balls)
     == (old @spindles).sum(spindle => spindle.tally.in_balls) + result.sum(each => each.ball.length)
+  claim @finished == old @finished + result
 
   // Flaws are only ever judged by the limits that are in force.
   claim before Feed.draw(_, in_force, _, _) { in_force == old @limits }
 
   var finished = List<Finished>()
-  for _ in 0..seconds { @tick(edit finished) }
+  for _ in 0..seconds {
+    invariant @finished == old @finished + finished
 
+    @tick(edit finished)
+  }
+
+  proof spindles_count_every_ball(old self)
+  proof spindles_count_every_ball(self)
   finished
 }
 
 // A spindle that calls during a second is first heard in the next, and one that's spliced during a
 // second begins to wind in the next.
 fn Frame.tick(edit self, edit finished: List<Finished>) {
+  claim (old finished).is_prefix_of(finished)
+    and @finished == old @finished + finished[(old finished).size..]
+  claim @recipe == old @recipe and @limits == old @limits and @spindles.size == old @spindles.size
+
   @waited += @carriage.calls.size
   served = @carriage.tick()
   for index in 0..@spindles.size {
@@ -95,7 +132,10 @@ fn Frame.tick(edit self, edit finished: List<Finished>) {
     edit spindle = @spindles[index]
     if spindle.status() is not :winding { continue }
     address = index + 1
-    for ball in take spindle.wind(@limits, speed) { finished.push(Finished { address, ball }) }
+    wound = spindle.wind(@limits, speed)
+    spec added = wound.map(ball => Finished { address, ball })
+    @finished = proof_only(@finished + added)
+    for ball in take wound { finished.push(Finished { address, ball }) }
     if spindle.status() is :waiting { @carriage.call(address) }
   }
 

@@ -24,6 +24,7 @@ pub type Spindle {
   // waste.
   claim @loaded == @feeds.sum(feed => feed.left()) + @tally.taken
   claim @tally.is_balanced() and @tally.on_spindles == @core.length
+  claim @tally.counts(@made)
 
   claim every feed in @feeds { feed.left() >= 1 }
   claim if @feeds.is_empty() { not @is_threaded } else { @core.accepts(@feeds[0].bobbin.lot) }
@@ -123,6 +124,7 @@ pub fn Spindle.doff(edit self) -> Ball? fails Rejection {
       and @made == old @made + listed(result)
   }
 
+  claim if fails { identical(self, old self) }
   claim @loaded == old @loaded and @tally.taken == old @tally.taken
 
   if not @feeds.is_empty() { fail Rejection.loaded }

@@ -26,6 +26,8 @@ pub type State {
   bobbin_count: Int = 0,
   flaw_count: Int = 0,
 }
+  // The balls that are listed are the ones that the frame made, each once and in order.
+  claim @rack.items == @frame.finished
 
 pub fn State.new(
   spindle_count: SpindleCount,
@@ -98,13 +100,26 @@ pub fn State.doff(edit self, address: Address) -> Int? fails Rejection {
 pub fn State.set_limits(edit self, in_force: Limits) { @frame.limits = in_force }
 
 pub fn State.run(edit self, seconds: Seconds) {
-  for finished in take @frame.run(seconds) { @rack.push(finished) }
+  finished = @frame.run(seconds)
+  spec added = finished
+  for index, each in take finished {
+    invariant @rack.items == old @rack.items + added[..index]
+
+    @rack.push(each)
+  }
 }
 
-pub fn State.ball_count(self) -> Size { @rack.size() }
+pub fn State.ball_count(self) -> Size {
+  claim result == @frame.finished.size
+
+  @rack.size()
+}
 
 // Balls are numbered from 1.
 pub fn State.ball(self, number: Int) -> read Finished fails Rejection {
+  claim succeeds == (1 <= number <= @frame.finished.size)
+  claim if succeeds { result == @frame.finished[number - 1] }
+
   @rack.get(number - 1) else fail Rejection.missing
 }
 

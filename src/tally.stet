@@ -25,6 +25,15 @@ pub spec fn Tally.is_balanced(self) -> Bool {
   @taken == @in_balls + @on_spindles + @cut_out + @scrap
 }
 
+// Whether these are the balls that it has counted.
+pub spec fn Tally.counts(self, finished: [Ball]) -> Bool {
+  @first == finished.count(ball => ball.grade is :first)
+    and @second == finished.count(ball => ball.grade is :second)
+    and @short == finished.count(ball => ball.grade is :short)
+    and @joins == finished.sum(ball => ball.pieces.size - 1)
+    and @in_balls == finished.sum(ball => ball.length)
+}
+
 pub fn Tally.count_ball(edit self, ball: Ball) {
   // Only a ball of full length, with no more joins than allowed, is counted as first quality.
   spec is_first = ball.length == ball.recipe.ball_length and ball.joins() <= ball.recipe.max_joins

@@ -1,0 +1,46 @@
+// Adding up the balls a spindle at a time gives the same as adding them up in the order they came.
+part of frame
+
+proof fn spindles_count_every_ball(frame: Frame) {
+  spec spindles = frame.spindles
+  spec made = frame.finished.map(each => each.ball)
+  claim spindles.sum(each => each.tally.first) == made.count(ball => ball.grade is :first) by {
+    adds_up(frame, ball => if ball.grade is :first { 1 } else { 0 })
+  }
+
+  claim spindles.sum(each => each.tally.second) == made.count(ball => ball.grade is :second) by {
+    adds_up(frame, ball => if ball.grade is :second { 1 } else { 0 })
+  }
+
+  claim spindles.sum(each => each.tally.short) == made.count(ball => ball.grade is :short) by {
+    adds_up(frame, ball => if ball.grade is :short { 1 } else { 0 })
+  }
+
+  claim spindles.sum(each => each.tally.joins) == made.sum(ball => ball.pieces.size - 1) by {
+    adds_up(frame, ball => ball.pieces.size - 1)
+  }
+
+  claim spindles.sum(each => each.tally.in_balls) == made.sum(ball => ball.length) by {
+    adds_up(frame, ball => ball.length)
+  }
+}
+
+proof fn adds_up(frame: Frame, amount: fn(Ball) -> Int) {
+  claim frame.spindles.sum(spindle => spindle.made.sum(amount))
+    == frame.finished.sum(each => amount(each.ball))
+
+  first_spindles_add_up(frame.spindles, frame.finished, amount)
+}
+
+proof fn first_spindles_add_up(spindles: [Spindle], finished: [Finished], amount: fn(Ball) -> Int) {
+  require every index, spindle in spindles { spindle.made == made_by(index + 1, finished) }
+
+  claim spindles.sum(spindle => spindle.made.sum(amount))
+    == finished.sum(each => if each.address <= spindles.size { amount(each.ball) } else { 0 })
+
+  if spindles.size > 0 {
+    first_spindles_add_up(spindles[..spindles.size - 1], finished, amount)
+    prove made_by(spindles.size, finished).sum(amount)
+      == finished.sum(each => if each.address == spindles.size { amount(each.ball) } else { 0 })
+  }
+}
