@@ -2,6 +2,7 @@
 import ./balls { Ball, Recipe }
 import ./carriage { Address, Carriage }
 import ./feed { Feed }
+import ./history { Loaded }
 import ./limits { Limits }
 import ./rejection { Rejection }
 import ./spindle { Spindle }
@@ -56,6 +57,9 @@ pub fn Frame.spindle(self, address: Address) -> read Spindle fails Rejection {
   @spindles.get(address - 1) else fail Rejection.missing
 }
 
+// The bobbins that each spindle was given.
+pub spec fn Frame.given(self) -> [[Loaded]] { @spindles.map(spindle => spindle.given) }
+
 pub fn Frame.total(self) -> Tally {
   claim result.taken == result.wound() + result.waste()
   claim result.counts(@finished.map(each => each.ball))
@@ -73,6 +77,16 @@ pub fn Frame.load(edit self, address: Address, number: Int, bobbin: Frozen<Bobbi
     fails Rejection {
   claim if succeeds and result is some(ball) { ball.grade is :short and ball.recipe == @recipe }
   claim @finished == old @finished + if succeeds { listed(address, result) } else { [] }
+  claim succeeds == (address <= @spindles.size)
+  claim @given()
+    == if succeeds {
+      (old @given()).with_item_at(
+        address - 1,
+        old @given()[address - 1] + [Loaded { number, bobbin }],
+      )
+    } else {
+      old @given()
+    }
 
   was_empty = @spindle(address).status() is :empty
   if was_empty { @carriage.call(address) }
@@ -84,6 +98,12 @@ pub fn Frame.load(edit self, address: Address, number: Int, bobbin: Frozen<Bobbi
 pub fn Frame.doff(edit self, address: Address) -> Ball? fails Rejection {
   claim if succeeds and result is some(ball) { ball.grade is :short and ball.recipe == @recipe }
   claim @finished == old @finished + if succeeds { listed(address, result) } else { [] }
+  claim @given()
+    == if succeeds {
+      (old @given()).with_item_at(address - 1, history.after_doff(old @given()[address - 1]))
+    } else {
+      old @given()
+    }
 
   edit spindle = @spindles.get(address - 1) else fail Rejection.missing
   ball = spindle.doff()
@@ -97,7 +117,7 @@ pub fn Frame.run(edit self, seconds: Seconds) -> List<Finished> {
   claim every each in result { each.ball.recipe == @recipe }
   claim @spindles.sum(spindle => spindle.tally.in_balls)
     == (old @spindles).sum(spindle => spindle.tally.in_balls) + result.sum(each => each.ball.length)
-  claim @finished == old @finished + result
+  claim @finished == old @finished + result and @given() == old @given()
 
   // Flaws are only ever judged by the limits that are in force.
   claim before Feed.draw(_, in_force, _, _) { in_force == old @limits }
@@ -119,7 +139,7 @@ pub fn Frame.run(edit self, seconds: Seconds) -> List<Finished> {
 fn Frame.tick(edit self, edit finished: List<Finished>) {
   claim (old finished).is_prefix_of(finished)
     and @finished == old @finished + finished[(old finished).size..]
-  claim @recipe == old @recipe and @limits == old @limits and @spindles.size == old @spindles.size
+  claim @recipe == old @recipe and @limits == old @limits and @given() == old @given()
 
   @waited += @carriage.calls.size
   served = @carriage.tick()

@@ -2,12 +2,13 @@
 import ./balls { Piece }
 import ./carriage { Address }
 import ./frame { Finished, Frame }
+import ./history { History }
 import ./limits { Limit }
 import ./protocol { Command, Query }
 import ./rejection { Rejection }
 import ./state { State }
 import ./tally { Tally }
-import ./what_if { History }
+import ./what_if
 
 const page_size = 100
 

@@ -2,6 +2,7 @@
 // depends only on its yarn and the limits.
 import ./balls { Ball, Core, Piece, Recipe }
 import ./feed { Feed, Stretch }
+import ./history { Loaded }
 import ./limits { Limit }
 import ./rejection { Rejection }
 import ./tally { Tally }
@@ -16,7 +17,9 @@ pub type Spindle {
   pub readonly tally: Tally = Tally {},
   is_threaded: Bool = false,
 
-  // These are only for proofs: the bobbins that have run out, and the balls that have come off.
+  // These are only for proofs: all the bobbins that it was given, those that have run out, and the
+  // balls that have come off.
+  pub readonly given: ProofOnly<List<Loaded>> = proof_only([]),
   pub readonly spent: ProofOnly<List<Feed>> = proof_only([]),
   pub readonly made: ProofOnly<List<Ball>> = proof_only([]),
 }
@@ -39,6 +42,12 @@ pub type Spindle {
 
   claim every index in 1..@feeds.size { @feeds[index].taken == 0 }
 
+  // It uses the bobbins that it was given, in order.
+  claim @given.size == @spent.size + @feeds.size
+  claim every index, feed in @spent + @feeds {
+    feed.number == @given[index].number and feed.bobbin == @given[index].bobbin
+  }
+
   // Each piece of each ball is good yarn from one of this spindle's bobbins, and has its dye lot.
   claim balls.are_good_yarn(@core.pieces, @spent + @feeds)
   claim every ball in @made { balls.are_good_yarn(ball.pieces, @spent + @feeds) }
@@ -60,7 +69,9 @@ pub fn Spindle.load(edit self, number: Int, bobbin: Frozen<Bobbin>) -> Ball? {
   claim @loaded == old @loaded + bobbin.length and @tally.taken == old @tally.taken
   claim @tally.in_balls == old @tally.in_balls + (result?.length else 0)
   claim @made == old @made + listed(result)
+  claim @given == old @given + [Loaded { number, bobbin }]
 
+  @given = proof_only(@given + [Loaded { number, bobbin }])
   @feeds.push(Feed(number, bobbin))
   @loaded += bobbin.length
   ball = make_way(edit @core, edit @tally, @feeds[0].bobbin.lot)
@@ -83,7 +94,7 @@ pub fn Spindle.wind(edit self, in_force: [Limit], most: Size) -> List<Ball> {
   claim @status() is not :winding or @tally.taken == old @tally.taken + most
   claim @core.recipe == old @core.recipe
   claim every ball in result { ball.recipe == @core.recipe }
-  claim @made == old @made + result
+  claim @made == old @made + result and @given == old @given
 
   // Broken yarn stays where it is until the carriage comes.
   claim if old @status() is not :winding { self == old self and result.is_empty() }
@@ -124,10 +135,12 @@ pub fn Spindle.doff(edit self) -> Ball? fails Rejection {
       and @made == old @made + listed(result)
   }
 
+  claim if succeeds { @given == history.after_doff(old @given) }
   claim if fails { identical(self, old self) }
   claim @loaded == old @loaded and @tally.taken == old @tally.taken
 
   if not @feeds.is_empty() { fail Rejection.loaded }
+  @given = proof_only(history.after_doff(@given))
   ball = doff_core(edit @core, edit @tally)
   @made = proof_only(@made + listed(ball))
   ball

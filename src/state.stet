@@ -4,10 +4,10 @@ import shared_state { SharedState, Visitor }
 import ./balls { Recipe }
 import ./carriage { Address }
 import ./frame { Finished, Frame, Seconds, SpindleCount }
+import ./history { History, Loaded }
 import ./ledger { Ledger }
 import ./limits { Limits }
 import ./rejection { Rejection }
-import ./what_if { History, Loaded }
 import ./yarn { Bobbin }
 
 // What one shift may load. These keep its records to a size that fits in memory.
@@ -28,6 +28,13 @@ pub type State {
 }
   // The balls that are listed are the ones that the frame made, each once and in order.
   claim @rack.items == @frame.finished
+
+  // The record of what was loaded is what the spindles were really given.
+  claim @bobbins.size == @frame.spindles.size
+  claim every index, bobbins in @bobbins { bobbins.items == @frame.spindles[index].given }
+  claim every bobbins in @bobbins {
+    every loaded in bobbins.items { loaded.number <= @bobbin_count }
+  }
 
 pub fn State.new(
   spindle_count: SpindleCount,
@@ -73,6 +80,18 @@ fn State.has_room_for(self, bobbin: Bobbin) -> Bool {
 
 // Returns the bobbin's number.
 pub fn State.load(edit self, address: Address, bobbin: Frozen<Bobbin>) -> Int fails Rejection {
+  claim if succeeds {
+    @frame.given()[address - 1]
+      == old @frame.given()[address - 1] + [Loaded { number: result, bobbin }]
+  }
+
+  // No other bobbin of the shift has its number.
+  claim if succeeds {
+    every given in old @frame.given() {
+      every loaded in given { loaded.number != result }
+    }
+  }
+
   if not @has_room_for(bobbin.value) { fail Rejection.full }
   number = @bobbin_count + 1
   if @frame.load(address, number, bobbin) is some(ball) { @rack.push(Finished { address, ball }) }
@@ -119,6 +138,12 @@ pub fn State.ball_count(self) -> Size {
 pub fn State.ball(self, number: Int) -> read Finished fails Rejection {
   claim succeeds == (1 <= number <= @frame.finished.size)
   claim if succeeds { result == @frame.finished[number - 1] }
+
+  // Its pieces are good yarn from the bobbins that its spindle was given.
+  claim if succeeds {
+    spindle = @frame.spindles[result.address - 1]
+    balls.are_good_yarn(result.ball.pieces, spindle.spent + spindle.feeds)
+  }
 
   @rack.get(number - 1) else fail Rejection.missing
 }

@@ -1,25 +1,14 @@
 // Winds a shift's yarn again on spare spindles, to see what other flaw limits would have made of
 // it.
-import ./balls { Recipe }
+import ./history { History }
 import ./limits { Limit }
 import ./spindle { Spindle }
 import ./tally { Tally }
-import ./yarn { Bobbin }
-
-// A bobbin that a spindle was given.
-pub data Loaded {
-  number: Int,
-  bobbin: Frozen<Bobbin>,
-  is_doffed_after: Bool = false,  // Whether a DOFF came after its yarn ran out.
-}
-
-// One spindle's shift so far.
-pub data History { recipe: Recipe, bobbins: List<Loaded>, taken: Size }
 
 pub fn total(histories: [History], tried: [Limit]) -> Tally {
   claim result.is_balanced()
 
-  tally.total(histories.map(history => replay(history, tried)))
+  tally.total(histories.map(each => replay(each, tried)))
 }
 
 fn replay(history: History, tried: [Limit]) -> Tally {
