@@ -16,3 +16,5 @@ pub spec fn after_doff(bobbins: [Loaded]) -> [Loaded] {
   last = bobbins.last() else return bobbins
   bobbins[..bobbins.size - 1] + [Loaded { ..last, is_doffed_after: true }]
 }
+
+pub spec fn length(bobbins: [Loaded]) -> Int { bobbins.sum(loaded => loaded.bobbin.length) }

@@ -1,0 +1,156 @@
+// How the plain outcome changes with a whole stretch of yarn, a LOAD or a DOFF.
+part of plain
+
+// Whether this yarn is all good or all rejected, and no flaw begins partway along it.
+pub spec fn is_stretch(rules: Rules, bobbin: Bobbin, start: Int, end: Int, is_bad: Bool) -> Bool {
+  0 <= start < end <= bobbin.length
+    and every flaw in bobbin.flaws { flaw.start <= start or flaw.start >= end }
+    and every at in start..end { is_rejected(rules, bobbin, at) == is_bad }
+}
+
+pub spec fn Outcome.after_stretch(self, recipe: Recipe, length: Int, is_bad: Bool) -> Outcome {
+  if is_bad { @cut(recipe, length) } else { @grown(recipe, length) }
+}
+
+// The bobbin at this index has run out, and the next one is brought up.
+pub spec fn Outcome.after_bobbin(self, recipe: Recipe, bobbins: [Loaded], index: Int) -> Outcome {
+  require 0 <= index < bobbins.size
+
+  next = bobbins.get(index + 1) else return @broken(recipe)
+  @broken(recipe).ready_for(recipe, bobbins[..index + 1], next)
+}
+
+proof fn a_stretch_is_its_centimeters(
+  ready: Outcome,
+  rules: Rules,
+  bobbin: Bobbin,
+  start: Int,
+  end: Int,
+  is_bad: Bool,
+) {
+  decreases end
+
+  spec before = ready.along(rules, bobbin, start)
+
+  require is_stretch(rules, bobbin, start, end, is_bad) and before.unbroken >= 0
+  require is_bad or before.length + end - start <= rules.recipe.ball_length
+
+  claim ready.along(rules, bobbin, end)
+    == before.counted(cut_at(rules, bobbin, start), passed_at(rules, bobbin, start))
+      .after_stretch(rules.recipe, end - start, is_bad)
+
+  if end > start + 1 {
+    a_stretch_is_its_centimeters(ready, rules, bobbin, start, end - 1, is_bad)
+    prove cut_at(rules, bobbin, end - 1) == 0 and passed_at(rules, bobbin, end - 1) == 0
+  }
+}
+
+proof fn later_bobbins_wait(rules: Rules, bobbins: [Loaded], count: Int, taken: Int) {
+  decreases bobbins.size
+  require 0 <= count <= bobbins.size and taken < history.length(bobbins[..count])
+
+  claim wound(rules, bobbins, taken) == wound(rules, bobbins[..count], taken)
+
+  if count < bobbins.size {
+    prove history.length(bobbins[..count]) <= history.length(bobbins[..bobbins.size - 1])
+    later_bobbins_wait(rules, bobbins[..bobbins.size - 1], count, taken)
+  }
+}
+
+spec fn ready_at(rules: Rules, bobbins: [Loaded], index: Int) -> Outcome {
+  require 0 <= index < bobbins.size
+
+  earlier = bobbins[..index]
+  wound(rules, earlier, history.length(earlier)).ready_for(rules.recipe, earlier, bobbins[index])
+}
+
+proof fn partway(rules: Rules, bobbins: [Loaded], index: Int, at: Int) {
+  require 0 <= index < bobbins.size and 0 <= at < bobbins[index].bobbin.length
+
+  claim wound(rules, bobbins, history.length(bobbins[..index]) + at)
+    == ready_at(rules, bobbins, index).along(rules, bobbins[index].bobbin, at)
+
+  prove history.length(bobbins[..index + 1])
+    == history.length(bobbins[..index]) + bobbins[index].bobbin.length
+
+  later_bobbins_wait(rules, bobbins, index + 1, history.length(bobbins[..index]) + at)
+  prove bobbins[..index + 1][..index] == bobbins[..index]
+}
+
+proof fn at_the_end(rules: Rules, bobbins: [Loaded], index: Int) {
+  require 0 <= index < bobbins.size and not bobbins[index].is_doffed_after
+
+  spec bobbin = bobbins[index].bobbin
+  claim wound(rules, bobbins, history.length(bobbins[..index]) + bobbin.length)
+    == ready_at(rules, bobbins, index)
+      .along(rules, bobbin, bobbin.length)
+      .after_bobbin(rules.recipe, bobbins, index)
+
+  spec used = bobbins[..index + 1]
+  prove history.length(used) == history.length(bobbins[..index]) + bobbin.length
+  prove used[..index] == bobbins[..index]
+  prove wound(rules, used, history.length(used))
+    == ready_at(rules, bobbins, index).along(rules, bobbin, bobbin.length).broken(rules.recipe)
+  if index + 1 < bobbins.size {
+    partway(rules, bobbins, index + 1, 0)
+  } else {
+    prove used == bobbins
+  }
+}
+
+pub proof fn taking_a_stretch(
+  rules: Rules,
+  bobbins: [Loaded],
+  index: Int,
+  start: Int,
+  end: Int,
+  is_bad: Bool,
+) {
+  require 0 <= index < bobbins.size and not bobbins[index].is_doffed_after
+
+  spec bobbin = bobbins[index].bobbin
+  spec offset = history.length(bobbins[..index])
+  spec before = wound(rules, bobbins, offset + start)
+
+  require is_stretch(rules, bobbin, start, end, is_bad) and before.unbroken >= 0
+  require is_bad or before.length + end - start <= rules.recipe.ball_length
+
+  spec after = before.counted(cut_at(rules, bobbin, start), passed_at(rules, bobbin, start))
+    .after_stretch(rules.recipe, end - start, is_bad)
+  claim wound(rules, bobbins, offset + end)
+    == if end < bobbin.length { after } else { after.after_bobbin(rules.recipe, bobbins, index) }
+
+  partway(rules, bobbins, index, start)
+  a_stretch_is_its_centimeters(ready_at(rules, bobbins, index), rules, bobbin, start, end, is_bad)
+  if end < bobbin.length {
+    partway(rules, bobbins, index, end)
+  } else {
+    at_the_end(rules, bobbins, index)
+  }
+}
+
+pub proof fn loading(rules: Rules, bobbins: [Loaded], next: Loaded, taken: Int) {
+  require taken <= history.length(bobbins)
+
+  spec before = wound(rules, bobbins, taken)
+  claim wound(rules, bobbins + [next], taken)
+    == if taken < history.length(bobbins) {
+      before
+    } else {
+      before.ready_for(rules.recipe, bobbins, next)
+    }
+
+  prove (bobbins + [next])[..bobbins.size] == bobbins
+}
+
+pub proof fn doffing(rules: Rules, bobbins: [Loaded]) {
+  spec taken = history.length(bobbins)
+  claim wound(rules, history.after_doff(bobbins), taken)
+    == wound(rules, bobbins, taken).doffed(rules.recipe)
+
+  if bobbins.size > 0 {
+    prove history.after_doff(bobbins)[..bobbins.size - 1] == bobbins[..bobbins.size - 1]
+    prove taken
+      == history.length(bobbins[..bobbins.size - 1]) + bobbins[bobbins.size - 1].bobbin.length
+  }
+}
