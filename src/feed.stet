@@ -1,5 +1,6 @@
 // Draws the yarn off one bobbin, and judges each flaw as its start goes past.
 import ./limits { Limit }
+import ./plain { Rules }
 import ./yarn { Bobbin, Flaw }
 
 // Some yarn that was drawn, which is either all good or all to be cut out.
@@ -46,12 +47,25 @@ pub spec fn Feed.breaks_at(self, at: Int) -> Bool {
   at == @bobbin.length or any i, is_bad in @verdicts { is_bad and @bobbin.flaws[i].end() == at }
 }
 
+// Whether these limits would have given each of its verdicts so far.
+pub spec fn Feed.agrees_with(self, tried: [Limit]) -> Bool {
+  every i, is_bad in @verdicts { is_bad == limits.is_bad(@bobbin.flaws[i], tried) }
+}
+
 // Whether this is the same feed, with perhaps more drawn off it.
 pub spec fn Feed.continues(self, earlier: Feed) -> Bool {
   @number == earlier.number
     and @bobbin == earlier.bobbin
     and @taken >= earlier.taken
     and every at in 0..earlier.taken { @is_rejected(at) == earlier.is_rejected(at) }
+}
+
+// Whether it has drawn one stretch since then, and counted its flaw, as these rules would.
+pub spec fn Feed.follows(self, rules: Rules, earlier: Feed, is_bad: Bool) -> Bool {
+  earlier.agrees_with(rules.limits)
+    and plain.is_stretch(rules, @bobbin.value, earlier.taken, @taken, is_bad)
+    and @rejected - earlier.rejected == plain.cut_at(rules, @bobbin.value, earlier.taken)
+    and @passed() - earlier.passed() == plain.passed_at(rules, @bobbin.value, earlier.taken)
 }
 
 // Draws up to `most` centimeters, of which up to `most_good` may be good yarn.
@@ -91,6 +105,11 @@ pub fn Feed.draw(edit self, in_force: [Limit], most: Size, most_good: Size) -> S
   }
 
   claim @breaks_at(@taken) == (@left() == 0 or (result.is_bad and not @is_cutting()))
+
+  claim if (old self).agrees_with(in_force) { @agrees_with(in_force) }
+  claim every rules: Rules {
+    if @agrees_with(rules.limits) { @follows(rules, old self, result.is_bad) }
+  }
 
   start = @taken
   if @bobbin.flaws.get(@judged) is some(flaw) and flaw.start == start {

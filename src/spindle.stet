@@ -4,9 +4,12 @@ import ./balls { Ball, Core, Piece, Recipe }
 import ./feed { Feed, Stretch }
 import ./history { Loaded }
 import ./limits { Limit }
+import ./plain { Outcome, Rules }
 import ./rejection { Rejection }
 import ./tally { Tally }
 import ./yarn { Bobbin, Lot }
+
+part proofs/spindle
 
 pub type Status = empty | waiting | winding
 
@@ -48,9 +51,51 @@ pub type Spindle {
     feed.number == @given[index].number and feed.bobbin == @given[index].bobbin
   }
 
+  claim every feed in @spent { feed.left() == 0 }
+  claim every index in @spent.size..@given.size { not @given[index].is_doffed_after }
+  claim @tally.taken == history.length(@given[..@spent.size]) + (@feeds.first()?.taken else 0)
+  claim @loaded == history.length(@given)
+  claim if @feeds.is_empty() and @given.last() is some(last) { @core.accepts(last.bobbin.lot) }
+
+  // If one set of limits accounts for all of its verdicts, it has made just what the plain rules
+  // make.
+  claim is_plain(outcome(@core, @tally), @core.recipe, @spent + @feeds, @given, @tally.taken)
+
   // Each piece of each ball is good yarn from one of this spindle's bobbins, and has its dye lot.
   claim balls.are_good_yarn(@core.pieces, @spent + @feeds)
   claim every ball in @made { balls.are_good_yarn(ball.pieces, @spent + @feeds) }
+
+pub spec fn outcome(core: Core, tally: Tally) -> Outcome {
+  Outcome {
+    length: core.length,
+    pieces: core.pieces.size,
+    unbroken: if core.is_unbroken { core.pieces[core.pieces.size - 1].length } else { 0 },
+    in_balls: tally.in_balls,
+    cut_out: tally.cut_out,
+    scrap: tally.scrap,
+    first: tally.first,
+    second: tally.second,
+    short: tally.short,
+    joins: tally.joins,
+    flaws_cut: tally.flaws_cut,
+    flaws_passed: tally.flaws_passed,
+  }
+}
+
+spec fn is_plain(
+  made: Outcome,
+  recipe: Recipe,
+  feeds: [Feed],
+  given: [Loaded],
+  taken: Int,
+) -> Bool {
+  opaque
+  every rules: Rules {
+    if rules.recipe == recipe and every feed in feeds { feed.agrees_with(rules.limits) } {
+      made == plain.wound(rules, given, taken)
+    }
+  }
+}
 
 pub fn Spindle.new(recipe: Recipe) -> Spindle { Spindle { core: Core(recipe) } }
 
@@ -76,6 +121,8 @@ pub fn Spindle.load(edit self, number: Int, bobbin: Frozen<Bobbin>) -> Ball? {
   @loaded += bobbin.length
   ball = make_way(edit @core, edit @tally, @feeds[0].bobbin.lot)
   @made = proof_only(@made + listed(ball))
+  proof plain_after_load(old self, @feeds[@feeds.size - 1], outcome(@core, @tally))
+  prove @spent + @feeds == old @spent + old @feeds + [@feeds[@feeds.size - 1]]
   ball
 }
 
@@ -95,6 +142,8 @@ pub fn Spindle.wind(edit self, in_force: [Limit], most: Size) -> List<Ball> {
   claim @core.recipe == old @core.recipe
   claim every ball in result { ball.recipe == @core.recipe }
   claim @made == old @made + result and @given == old @given
+
+  claim before Feed.draw(_, used, _, _) { used == in_force }
 
   // Broken yarn stays where it is until the carriage comes.
   claim if old @status() is not :winding { self == old self and result.is_empty() }
@@ -143,6 +192,7 @@ pub fn Spindle.doff(edit self) -> Ball? fails Rejection {
   @given = proof_only(history.after_doff(@given))
   ball = doff_core(edit @core, edit @tally)
   @made = proof_only(@made + listed(ball))
+  proof plain_after_doff(old self)
   ball
 }
 
@@ -177,6 +227,8 @@ fn Spindle.take_stretch(edit self, in_force: [Limit], most: Size) -> List<Ball> 
   prove balls.are_good_yarn(@core.pieces, after)
   prove every ball in finished { balls.are_good_yarn(ball.pieces, after) }
 
+  spec drawn = feed
+  spec halfway = outcome(@core, @tally)
   if feed.left() == 0 {
     break_yarn(edit @core, edit @tally)
     prove balls.are_good_yarn(@core.pieces, after)
@@ -187,9 +239,13 @@ fn Spindle.take_stretch(edit self, in_force: [Limit], most: Size) -> List<Ball> 
         and make_way(edit @core, edit @tally, next.bobbin.lot) is some(ball) {
       finished.push(ball)
     }
+
+    prove outcome(@core, @tally) == halfway.after_bobbin(@core.recipe, @given, old @spent.size)
   }
 
   prove @spent + @feeds == after
+  prove after == before.with_item_at(old @spent.size, drawn)
+  proof plain_after_stretch(old self, drawn, stretch.is_bad, outcome(@core, @tally))
   @made = proof_only(@made + finished)
   finished
 }
@@ -210,7 +266,18 @@ fn draw_onto(
 
   proved require tally.is_balanced() and tally.on_spindles == core.length
   claim tally.is_balanced() and tally.on_spindles == core.length
-  claim feed.continues(old feed)
+  claim feed.continues(old feed) and core.recipe == old core.recipe
+  claim feed.taken == old feed.taken + result.0.length
+    and tally.taken == old tally.taken + result.0.length
+  claim result.0.is_bad or result.0.length <= old core.room()
+  claim every rules: Rules {
+    if feed.agrees_with(rules.limits) { feed.follows(rules, old feed, result.0.is_bad) }
+  }
+
+  claim outcome(core, tally)
+    == outcome(old core, old tally)
+      .counted(feed.rejected - old feed.rejected, feed.passed() - old feed.passed())
+      .after_stretch(core.recipe, result.0.length, result.0.is_bad)
   claim every piece in result.1?.pieces else core.pieces {
     (old core).pieces.has(piece) or piece.is_good_yarn_of(feed)
   }
@@ -241,6 +308,8 @@ fn draw_onto(
 }
 
 fn break_yarn(edit core: Core, edit tally: Tally) {
+  claim outcome(core, tally) == outcome(old core, old tally).broken(core.recipe)
+
   tally.scrap += core.break_yarn()
   tally.on_spindles = core.length
 }
@@ -251,6 +320,8 @@ fn make_way(edit core: Core, edit tally: Tally, lot: Lot) -> Ball? {
 }
 
 fn doff_core(edit core: Core, edit tally: Tally) -> Ball? {
+  claim outcome(core, tally) == outcome(old core, old tally).doffed(core.recipe)
+
   ball = try core.doff()
   tally.count_ball(ball)
   tally.on_spindles = 0
