@@ -10,7 +10,18 @@ pub data Loaded {
 }
 
 // One spindle's shift so far.
-pub data History { recipe: Recipe, bobbins: List<Loaded>, taken: Size }
+pub type History {
+  pub readonly recipe: Recipe,
+  pub readonly bobbins: List<Loaded>,
+  pub readonly taken: Size,
+}
+  claim @taken <= length(@bobbins)
+
+pub fn History.new(recipe: Recipe, take bobbins: List<Loaded>, taken: Size) -> History {
+  proved require taken <= length(bobbins)
+
+  History { recipe, bobbins, taken }
+}
 
 pub spec fn after_doff(bobbins: [Loaded]) -> [Loaded] {
   last = bobbins.last() else return bobbins

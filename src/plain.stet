@@ -1,8 +1,9 @@
 // What a spindle makes of its yarn under one set of limits, worked out a centimeter at a time as
 // README.md describes it. This is only for claims. Keep it apart from the code that it checks.
 import ./balls { Recipe }
-import ./history { Loaded }
+import ./history { History, Loaded }
 import ./limits { Limit }
+import ./tally { Tally }
 import ./yarn { Bobbin }
 
 part proofs/plain
@@ -25,6 +26,41 @@ pub spec data Outcome {
   joins: Int = 0,
   flaws_cut: Int = 0,
   flaws_passed: Int = 0,
+}
+
+// Whether every figure is the one that these limits make of the yarn that these spindles took.
+pub spec fn is_report(report: Tally, histories: [History], in_force: [Limit]) -> Bool {
+  report.taken == histories.sum(each => each.taken)
+    and report.in_balls == histories.sum(each => outcome_of(each, in_force).in_balls)
+    and report.on_spindles == histories.sum(each => outcome_of(each, in_force).length)
+    and report.cut_out == histories.sum(each => outcome_of(each, in_force).cut_out)
+    and report.scrap == histories.sum(each => outcome_of(each, in_force).scrap)
+    and report.first == histories.sum(each => outcome_of(each, in_force).first)
+    and report.second == histories.sum(each => outcome_of(each, in_force).second)
+    and report.short == histories.sum(each => outcome_of(each, in_force).short)
+    and report.joins == histories.sum(each => outcome_of(each, in_force).joins)
+    and report.flaws_cut == histories.sum(each => outcome_of(each, in_force).flaws_cut)
+    and report.flaws_passed == histories.sum(each => outcome_of(each, in_force).flaws_passed)
+}
+
+// The same, for one spindle.
+pub spec fn is_tally(figures: Tally, shift: History, in_force: [Limit]) -> Bool {
+  made = outcome_of(shift, in_force)
+  figures.taken == shift.taken
+    and figures.in_balls == made.in_balls
+    and figures.on_spindles == made.length
+    and figures.cut_out == made.cut_out
+    and figures.scrap == made.scrap
+    and figures.first == made.first
+    and figures.second == made.second
+    and figures.short == made.short
+    and figures.joins == made.joins
+    and figures.flaws_cut == made.flaws_cut
+    and figures.flaws_passed == made.flaws_passed
+}
+
+pub spec fn outcome_of(shift: History, in_force: [Limit]) -> Outcome {
+  wound(Rules { recipe: shift.recipe, limits: in_force }, shift.bobbins, shift.taken)
 }
 
 // The outcome once this much has been taken from these bobbins.

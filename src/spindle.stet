@@ -2,7 +2,7 @@
 // depends only on its yarn and the limits.
 import ./balls { Ball, Core, Piece, Recipe }
 import ./feed { Feed, Stretch }
-import ./history { Loaded }
+import ./history { History, Loaded }
 import ./limits { Limit }
 import ./plain { Outcome, Rules }
 import ./rejection { Rejection }
@@ -65,7 +65,7 @@ pub type Spindle {
   claim balls.are_good_yarn(@core.pieces, @spent + @feeds)
   claim every ball in @made { balls.are_good_yarn(ball.pieces, @spent + @feeds) }
 
-pub spec fn outcome(core: Core, tally: Tally) -> Outcome {
+spec fn outcome(core: Core, tally: Tally) -> Outcome {
   Outcome {
     length: core.length,
     pieces: core.pieces.size,
@@ -97,6 +97,11 @@ spec fn is_plain(
   }
 }
 
+// Whether these limits would have given each of its verdicts so far.
+pub spec fn Spindle.agrees_with(self, tried: [Limit]) -> Bool {
+  every feed in @spent + @feeds { feed.agrees_with(tried) }
+}
+
 pub fn Spindle.new(recipe: Recipe) -> Spindle { Spindle { core: Core(recipe) } }
 
 pub fn Spindle.status(self) -> Status {
@@ -115,6 +120,7 @@ pub fn Spindle.load(edit self, number: Int, bobbin: Frozen<Bobbin>) -> Ball? {
   claim @tally.in_balls == old @tally.in_balls + (result?.length else 0)
   claim @made == old @made + listed(result)
   claim @given == old @given + [Loaded { number, bobbin }]
+  claim @spent + @feeds == old @spent + old @feeds + [Feed(number, bobbin)]
 
   @given = proof_only(@given + [Loaded { number, bobbin }])
   @feeds.push(Feed(number, bobbin))
@@ -144,6 +150,7 @@ pub fn Spindle.wind(edit self, in_force: [Limit], most: Size) -> List<Ball> {
   claim @made == old @made + result and @given == old @given
 
   claim before Feed.draw(_, used, _, _) { used == in_force }
+  claim if (old self).agrees_with(in_force) { @agrees_with(in_force) }
 
   // Broken yarn stays where it is until the carriage comes.
   claim if old @status() is not :winding { self == old self and result.is_empty() }
@@ -205,6 +212,7 @@ fn Spindle.take_stretch(edit self, in_force: [Limit], most: Size) -> List<Ball> 
   claim old @tally.taken < @tally.taken <= old @tally.taken + most and @loaded == old @loaded
   claim @tally.in_balls == old @tally.in_balls + result.sum(ball => ball.length)
   claim @made == old @made + result
+  claim if (old self).agrees_with(in_force) { @agrees_with(in_force) }
   claim @has_wound_to_break(old self)
   claim every at in 0..=(old @feeds)[0].taken {
     (@spent + @feeds)[old @spent.size].breaks_at(at) == (old @feeds)[0].breaks_at(at)
@@ -269,6 +277,7 @@ fn draw_onto(
   claim feed.continues(old feed) and core.recipe == old core.recipe
   claim feed.taken == old feed.taken + result.0.length
     and tally.taken == old tally.taken + result.0.length
+  claim if (old feed).agrees_with(in_force) { feed.agrees_with(in_force) }
   claim result.0.is_bad or result.0.length <= old core.room()
   claim every rules: Rules {
     if feed.agrees_with(rules.limits) { feed.follows(rules, old feed, result.0.is_bad) }

@@ -152,7 +152,7 @@ pub fn State.histories(self) -> List<History> {
   var histories = List<History>()
   for index, spindle in @frame.spindles {
     bobbins = @bobbins[index].list()
-    histories.push(History { recipe: @frame.recipe, bobbins, taken: spindle.tally.taken })
+    histories.push(History(@frame.recipe, bobbins, spindle.tally.taken))
   }
 
   histories

@@ -48,7 +48,22 @@ pub fn Tally.count_ball(edit self, ball: Ball) {
   }
 }
 
+pub spec fn Tally.is_total_of(self, tallies: [Tally]) -> Bool {
+  @taken == tallies.sum(each => each.taken)
+    and @in_balls == tallies.sum(each => each.in_balls)
+    and @on_spindles == tallies.sum(each => each.on_spindles)
+    and @cut_out == tallies.sum(each => each.cut_out)
+    and @scrap == tallies.sum(each => each.scrap)
+    and @first == tallies.sum(each => each.first)
+    and @second == tallies.sum(each => each.second)
+    and @short == tallies.sum(each => each.short)
+    and @joins == tallies.sum(each => each.joins)
+    and @flaws_cut == tallies.sum(each => each.flaws_cut)
+    and @flaws_passed == tallies.sum(each => each.flaws_passed)
+}
+
 pub fn total(tallies: [Tally]) -> Tally {
+  claim result.is_total_of(tallies)
   claim if every each in tallies { each.is_balanced() } { result.is_balanced() }
 
   Tally {

@@ -1,23 +1,38 @@
 // Winds a shift's yarn again on spare spindles, to see what other flaw limits would have made of
 // it.
-import ./history { History }
+import ./history { History, Loaded }
 import ./limits { Limit }
-import ./spindle { Spindle }
+import ./plain
+import ./spindle { tally_is_plain, Spindle }
 import ./tally { Tally }
 
 pub fn total(histories: [History], tried: [Limit]) -> Tally {
-  claim result.is_balanced()
+  claim result.is_balanced() and plain.is_report(result, histories, tried)
 
-  tally.total(histories.map(each => replay(each, tried)))
+  tallies = histories.map(each => replay(each, tried))
+  report = tally.total(tallies)
+  proof plain.tallies_add_up(report, tallies, histories, tried)
+  report
 }
 
 fn replay(history: History, tried: [Limit]) -> Tally {
-  claim result.is_balanced() and result.taken <= history.taken
+  claim result.is_balanced() and plain.is_tally(result, history, tried)
 
   var spindle = Spindle(history.recipe)
-  for loaded in history.bobbins {
+  for index, loaded in history.bobbins {
+    invariant spindle.given == history.bobbins[..index] and spindle.core.recipe == history.recipe
+    invariant spindle.tally.taken == min(history.taken, spindle.loaded)
+    invariant spindle.agrees_with(tried)
+    invariant spindle.status() is not :winding or spindle.tally.taken == history.taken
+
     _ = spindle.load(loaded.number, loaded.bobbin)
     while spindle.status() is :waiting and spindle.tally.taken < history.taken {
+      invariant spindle.given
+        == history.bobbins[..index] + [Loaded { ..loaded, is_doffed_after: false }]
+      invariant spindle.core.recipe == history.recipe and spindle.tally.taken <= history.taken
+      invariant spindle.agrees_with(tried)
+      invariant spindle.status() is not :winding or spindle.tally.taken == history.taken
+
       spindle.splice()
       _ = spindle.wind(tried, history.taken - spindle.tally.taken)
     }
@@ -29,5 +44,6 @@ fn replay(history: History, tried: [Limit]) -> Tally {
     }
   }
 
+  proof tally_is_plain(spindle, history, tried)
   spindle.tally
 }

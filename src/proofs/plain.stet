@@ -154,3 +154,15 @@ pub proof fn doffing(rules: Rules, bobbins: [Loaded]) {
       == history.length(bobbins[..bobbins.size - 1]) + bobbins[bobbins.size - 1].bobbin.length
   }
 }
+
+pub proof fn tallies_add_up(
+  report: Tally,
+  tallies: [Tally],
+  histories: [History],
+  in_force: [Limit],
+) {
+  require report.is_total_of(tallies) and tallies.size == histories.size
+  require every index, each in tallies { is_tally(each, histories[index], in_force) }
+
+  claim is_report(report, histories, in_force)
+}

@@ -17,6 +17,15 @@ proof fn is_plain_under(spindle: Spindle, rules: Rules) {
   )
 }
 
+pub proof fn tally_is_plain(spindle: Spindle, shift: History, in_force: [Limit]) {
+  require shift.recipe == spindle.core.recipe and shift.bobbins == spindle.given
+  require shift.taken == spindle.tally.taken and spindle.agrees_with(in_force)
+
+  claim plain.is_tally(spindle.tally, shift, in_force)
+
+  is_plain_under(spindle, Rules { recipe: shift.recipe, limits: in_force })
+}
+
 proof fn plain_after_load(was: Spindle, next: Feed, made: Outcome) {
   spec loaded = Loaded { number: next.number, bobbin: next.bobbin }
   spec before = outcome(was.core, was.tally)
