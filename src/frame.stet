@@ -3,7 +3,7 @@ import ./balls { Ball, Recipe }
 import ./carriage { Address, Carriage }
 import ./feed { Feed }
 import ./history { Loaded }
-import ./limits { Limits }
+import ./limits { Limit, Limits }
 import ./rejection { Rejection }
 import ./spindle { Spindle }
 import ./tally { Tally }
@@ -50,6 +50,8 @@ pub type Frame {
   claim every index, spindle in @spindles { spindle.made == made_by(index + 1, @finished) }
 
 pub fn Frame.new(spindle_count: SpindleCount, recipe: Recipe, take limits: Limits) -> Frame {
+  claim every tried: Limits { result.agrees_with(tried) }
+
   Frame { recipe, limits, spindles: List.filled(spindle_count, Spindle(recipe)) }
 }
 
@@ -60,7 +62,14 @@ pub fn Frame.spindle(self, address: Address) -> read Spindle fails Rejection {
 // The bobbins that each spindle was given.
 pub spec fn Frame.given(self) -> [[Loaded]] { @spindles.map(spindle => spindle.given) }
 
+// Whether these limits would have given every verdict of the shift so far. That's true of limits
+// that have been in force all shift, as the claims on new, load, doff and run show.
+pub spec fn Frame.agrees_with(self, tried: [Limit]) -> Bool {
+  every spindle in @spindles { spindle.agrees_with(tried) }
+}
+
 pub fn Frame.total(self) -> Tally {
+  claim result.is_total_of(@spindles.map(spindle => spindle.tally))
   claim result.taken == result.wound() + result.waste()
   claim result.counts(@finished.map(each => each.ball))
 
@@ -88,6 +97,8 @@ pub fn Frame.load(edit self, address: Address, number: Int, bobbin: Frozen<Bobbi
       old @given()
     }
 
+  claim if (old self).agrees_with(@limits) { @agrees_with(@limits) }
+
   was_empty = @spindle(address).status() is :empty
   if was_empty { @carriage.call(address) }
   ball = @spindles[address - 1].load(number, bobbin)
@@ -105,6 +116,8 @@ pub fn Frame.doff(edit self, address: Address) -> Ball? fails Rejection {
       old @given()
     }
 
+  claim if (old self).agrees_with(@limits) { @agrees_with(@limits) }
+
   edit spindle = @spindles.get(address - 1) else fail Rejection.missing
   ball = spindle.doff()
   @finished = proof_only(@finished + listed(address, ball))
@@ -121,6 +134,7 @@ pub fn Frame.run(edit self, seconds: Seconds) -> List<Finished> {
 
   // Flaws are only ever judged by the limits that are in force.
   claim before Feed.draw(_, in_force, _, _) { in_force == old @limits }
+  claim if (old self).agrees_with(@limits) { @agrees_with(@limits) }
 
   var finished = List<Finished>()
   for _ in 0..seconds {
@@ -140,6 +154,7 @@ fn Frame.tick(edit self, edit finished: List<Finished>) {
   claim (old finished).is_prefix_of(finished)
     and @finished == old @finished + finished[(old finished).size..]
   claim @recipe == old @recipe and @limits == old @limits and @given() == old @given()
+  claim if (old self).agrees_with(@limits) { @agrees_with(@limits) }
 
   @waited += @carriage.calls.size
   served = @carriage.tick()

@@ -6,8 +6,11 @@ import ./carriage { Address }
 import ./frame { Finished, Frame, Seconds, SpindleCount }
 import ./history { History, Loaded }
 import ./ledger { Ledger }
-import ./limits { Limits }
+import ./limits { Limit, Limits }
+import ./plain
 import ./rejection { Rejection }
+import ./spindle { tally_is_plain }
+import ./what_if
 import ./yarn { Bobbin }
 
 // What one shift may load. These keep its records to a size that fits in memory.
@@ -149,6 +152,13 @@ pub fn State.ball(self, number: Int) -> read Finished fails Rejection {
 }
 
 pub fn State.histories(self) -> List<History> {
+  claim result.size == @frame.spindles.size
+  claim every index, spindle in @frame.spindles {
+    result[index].recipe == @frame.recipe
+      and result[index].bobbins == spindle.given
+      and result[index].taken == spindle.tally.taken
+  }
+
   var histories = List<History>()
   for index, spindle in @frame.spindles {
     bobbins = @bobbins[index].list()
@@ -156,4 +166,23 @@ pub fn State.histories(self) -> List<History> {
   }
 
   histories
+}
+
+// WHATIF gives the very report of any real shift that took the same yarn under the limits tried,
+// whenever its bobbins were loaded and however long its spindles waited.
+pub proof fn what_if_is_what_would_happen(asked: State, other: State, tried: [Limit]) {
+  require other.histories() == asked.histories() and other.frame.agrees_with(tried)
+
+  claim if what_if.total(asked.histories(), tried) returns answer
+      and other.frame.total() returns report {
+    answer == report
+  }
+
+  spec histories = other.histories()
+  spec tallies = other.frame.spindles.map(each => each.tally)
+  prove every index, each in tallies { plain.is_tally(each, histories[index], tried) } by {
+    tally_is_plain(other.frame.spindles[index], histories[index], tried)
+  }
+
+  if other.frame.total() returns report { plain.tallies_add_up(report, tallies, histories, tried) }
 }

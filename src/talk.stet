@@ -34,6 +34,9 @@ pub fn handle_connection(edit connection: listener.Connection) {
 }
 
 fn respond(request: Request) -> Text fails Rejection {
+  // Asking changes nothing.
+  claim if request is not :command(_) { shared_state.change never called }
+
   match request {
     :query(query) => shared_state.read(Shared, state => requests.answer(state, query))
     :command(command) =>
