@@ -15,12 +15,19 @@ pub type History {
   pub readonly bobbins: List<Loaded>,
   pub readonly taken: Size,
 }
-  claim @taken <= length(@bobbins)
+  claim is_possible(@bobbins, @taken)
 
 pub fn History.new(recipe: Recipe, take bobbins: List<Loaded>, taken: Size) -> History {
-  proved require taken <= length(bobbins)
+  proved require is_possible(bobbins, taken)
 
   History { recipe, bobbins, taken }
+}
+
+// No more was taken than was loaded, and a DOFF only came once the yarn had run out.
+pub spec fn is_possible(bobbins: [Loaded], taken: Int) -> Bool {
+  taken <= length(bobbins) and every index, loaded in bobbins {
+    if loaded.is_doffed_after { length(bobbins[..index + 1]) <= taken }
+  }
 }
 
 pub spec fn after_doff(bobbins: [Loaded]) -> [Loaded] {

@@ -9,7 +9,7 @@ import ./ledger { Ledger }
 import ./limits { Limit, Limits }
 import ./plain
 import ./rejection { Rejection }
-import ./spindle { tally_is_plain }
+import ./spindle { history_is_possible, tally_is_plain }
 import ./what_if
 import ./yarn { Bobbin }
 
@@ -162,6 +162,7 @@ pub fn State.histories(self) -> List<History> {
   var histories = List<History>()
   for index, spindle in @frame.spindles {
     bobbins = @bobbins[index].list()
+    proof history_is_possible(spindle)
     histories.push(History(@frame.recipe, bobbins, spindle.tally.taken))
   }
 

@@ -18,6 +18,10 @@ pub fn total(histories: [History], tried: [Limit]) -> Tally {
 fn replay(history: History, tried: [Limit]) -> Tally {
   claim result.is_balanced() and plain.is_tally(result, history, tried)
 
+  // It comes to an end, and the panic below is never reached.
+  claim terminates
+  claim before Spindle.doff(spare) { spare.status() is :empty }
+
   var spindle = Spindle(history.recipe)
   for index, loaded in history.bobbins {
     invariant spindle.given == history.bobbins[..index] and spindle.core.recipe == history.recipe
@@ -27,6 +31,7 @@ fn replay(history: History, tried: [Limit]) -> Tally {
 
     _ = spindle.load(loaded.number, loaded.bobbin)
     while spindle.status() is :waiting and spindle.tally.taken < history.taken {
+      decreases history.taken - spindle.tally.taken
       invariant spindle.given
         == history.bobbins[..index] + [Loaded { ..loaded, is_doffed_after: false }]
       invariant spindle.core.recipe == history.recipe and spindle.tally.taken <= history.taken

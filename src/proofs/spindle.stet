@@ -26,6 +26,15 @@ pub proof fn tally_is_plain(spindle: Spindle, shift: History, in_force: [Limit])
   is_plain_under(spindle, Rules { recipe: shift.recipe, limits: in_force })
 }
 
+pub proof fn history_is_possible(spindle: Spindle) {
+  spec given = spindle.given
+  claim history.is_possible(given, spindle.tally.taken)
+
+  prove every count in 0..=spindle.spent.size {
+    history.length(given[..count]) <= history.length(given[..spindle.spent.size])
+  }
+}
+
 proof fn plain_after_load(was: Spindle, next: Feed, made: Outcome) {
   spec loaded = Loaded { number: next.number, bobbin: next.bobbin }
   spec before = outcome(was.core, was.tally)
