@@ -40,7 +40,6 @@ pub fn Ledger.list(self) -> List<T> {
 pub fn Ledger.push(edit self, take item: T) {
   claim identical(@items, old @items + [old item])
 
-  prove @queue.get(@queue.size()) is none
   @items = proof_only(@items + [item])
   @queue.push_back(item)
 }

@@ -179,6 +179,7 @@ pub proof fn what_if_is_what_would_happen(asked: State, other: State, tried: [Li
     answer == report
   }
 
+  // Both are what the plain rules make of the same histories.
   spec histories = other.histories()
   spec tallies = other.frame.spindles.map(each => each.tally)
   prove every index, each in tallies { plain.is_tally(each, histories[index], tried) } by {

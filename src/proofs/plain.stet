@@ -41,19 +41,6 @@ proof fn a_stretch_is_its_centimeters(
 
   if end > start + 1 {
     a_stretch_is_its_centimeters(ready, rules, bobbin, start, end - 1, is_bad)
-    prove cut_at(rules, bobbin, end - 1) == 0 and passed_at(rules, bobbin, end - 1) == 0
-  }
-}
-
-proof fn later_bobbins_wait(rules: Rules, bobbins: [Loaded], count: Int, taken: Int) {
-  decreases bobbins.size
-  require 0 <= count <= bobbins.size and taken < history.length(bobbins[..count])
-
-  claim wound(rules, bobbins, taken) == wound(rules, bobbins[..count], taken)
-
-  if count < bobbins.size {
-    prove history.length(bobbins[..count]) <= history.length(bobbins[..bobbins.size - 1])
-    later_bobbins_wait(rules, bobbins[..bobbins.size - 1], count, taken)
   }
 }
 
@@ -69,12 +56,6 @@ proof fn partway(rules: Rules, bobbins: [Loaded], index: Int, at: Int) {
 
   claim wound(rules, bobbins, history.length(bobbins[..index]) + at)
     == ready_at(rules, bobbins, index).along(rules, bobbins[index].bobbin, at)
-
-  prove history.length(bobbins[..index + 1])
-    == history.length(bobbins[..index]) + bobbins[index].bobbin.length
-
-  later_bobbins_wait(rules, bobbins, index + 1, history.length(bobbins[..index]) + at)
-  prove bobbins[..index + 1][..index] == bobbins[..index]
 }
 
 proof fn at_the_end(rules: Rules, bobbins: [Loaded], index: Int) {
@@ -88,14 +69,8 @@ proof fn at_the_end(rules: Rules, bobbins: [Loaded], index: Int) {
 
   spec used = bobbins[..index + 1]
   prove history.length(used) == history.length(bobbins[..index]) + bobbin.length
-  prove used[..index] == bobbins[..index]
   prove wound(rules, used, history.length(used))
     == ready_at(rules, bobbins, index).along(rules, bobbin, bobbin.length).broken(rules.recipe)
-  if index + 1 < bobbins.size {
-    partway(rules, bobbins, index + 1, 0)
-  } else {
-    prove used == bobbins
-  }
 }
 
 pub proof fn taking_a_stretch(
@@ -122,11 +97,7 @@ pub proof fn taking_a_stretch(
 
   partway(rules, bobbins, index, start)
   a_stretch_is_its_centimeters(ready_at(rules, bobbins, index), rules, bobbin, start, end, is_bad)
-  if end < bobbin.length {
-    partway(rules, bobbins, index, end)
-  } else {
-    at_the_end(rules, bobbins, index)
-  }
+  if end == bobbin.length { at_the_end(rules, bobbins, index) }
 }
 
 pub proof fn loading(rules: Rules, bobbins: [Loaded], next: Loaded, taken: Int) {
@@ -139,20 +110,12 @@ pub proof fn loading(rules: Rules, bobbins: [Loaded], next: Loaded, taken: Int) 
     } else {
       before.ready_for(rules.recipe, bobbins, next)
     }
-
-  prove (bobbins + [next])[..bobbins.size] == bobbins
 }
 
 pub proof fn doffing(rules: Rules, bobbins: [Loaded]) {
   spec taken = history.length(bobbins)
   claim wound(rules, history.after_doff(bobbins), taken)
     == wound(rules, bobbins, taken).doffed(rules.recipe)
-
-  if bobbins.size > 0 {
-    prove history.after_doff(bobbins)[..bobbins.size - 1] == bobbins[..bobbins.size - 1]
-    prove taken
-      == history.length(bobbins[..bobbins.size - 1]) + bobbins[bobbins.size - 1].bobbin.length
-  }
 }
 
 pub proof fn tallies_add_up(

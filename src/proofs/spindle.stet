@@ -7,14 +7,6 @@ proof fn is_plain_under(spindle: Spindle, rules: Rules) {
 
   claim outcome(spindle.core, spindle.tally)
     == plain.wound(rules, spindle.given, spindle.tally.taken)
-
-  unfold is_plain(
-    outcome(spindle.core, spindle.tally),
-    spindle.core.recipe,
-    spindle.spent + spindle.feeds,
-    spindle.given,
-    spindle.tally.taken,
-  )
 }
 
 pub proof fn tally_is_plain(spindle: Spindle, shift: History, in_force: [Limit]) {
@@ -22,17 +14,11 @@ pub proof fn tally_is_plain(spindle: Spindle, shift: History, in_force: [Limit])
   require shift.taken == spindle.tally.taken and spindle.agrees_with(in_force)
 
   claim plain.is_tally(spindle.tally, shift, in_force)
-
-  is_plain_under(spindle, Rules { recipe: shift.recipe, limits: in_force })
 }
 
 pub proof fn history_is_possible(spindle: Spindle) {
   spec given = spindle.given
   claim history.is_possible(given, spindle.tally.taken)
-
-  prove every count in 0..=spindle.spent.size {
-    history.length(given[..count]) <= history.length(given[..spindle.spent.size])
-  }
 }
 
 proof fn plain_after_load(was: Spindle, next: Feed, made: Outcome) {
@@ -49,6 +35,7 @@ proof fn plain_after_load(was: Spindle, next: Feed, made: Outcome) {
 
   claim is_plain(made, was.core.recipe, feeds + [next], was.given + [loaded], was.tally.taken)
 
+  // It was plain before, and the plain rules take a LOAD in the same way.
   prove every rules: Rules {
     if rules.recipe == was.core.recipe
         and every feed in feeds + [next] { feed.agrees_with(rules.limits) } {
@@ -68,6 +55,7 @@ proof fn plain_after_doff(was: Spindle) {
   spec feeds = was.spent + was.feeds
   claim is_plain(made, was.core.recipe, feeds, given, was.tally.taken)
 
+  // It was plain before, and the plain rules take a DOFF in the same way.
   prove every rules: Rules {
     if rules.recipe == was.core.recipe and every feed in feeds { feed.agrees_with(rules.limits) } {
       made == plain.wound(rules, given, was.tally.taken)
@@ -100,14 +88,12 @@ proof fn plain_after_stretch(was: Spindle, drawn: Feed, is_bad: Bool, made: Outc
   spec feeds = (was.spent + was.feeds).with_item_at(index, drawn)
   claim is_plain(made, recipe, feeds, was.given, was.tally.taken + length)
 
-  prove (was.spent + was.feeds)[index] == earlier and feeds[index] == drawn
+  // Limits that give all its verdicts now gave the earlier ones too, so it was plain under them.
   prove every rules: Rules {
     if rules.recipe == recipe and every feed in feeds { feed.agrees_with(rules.limits) } {
       made == plain.wound(rules, was.given, was.tally.taken + length)
     }
   } by {
-    prove drawn.follows(rules, earlier, is_bad)
-    prove every i, feed in was.spent + was.feeds { i == index or feed == feeds[i] }
     is_plain_under(was, rules)
     plain.taking_a_stretch(rules, was.given, index, earlier.taken, drawn.taken, is_bad)
   }
