@@ -97,7 +97,7 @@ pub fn Frame.load(edit self, address: Address, number: Int, bobbin: Frozen<Bobbi
       old @given()
     }
 
-  claim if (old self).agrees_with(@limits) { @agrees_with(@limits) }
+  claim every tried: Limits { @agrees_with(tried) == (old self).agrees_with(tried) }
 
   was_empty = @spindle(address).status() is :empty
   if was_empty { @carriage.call(address) }
@@ -116,7 +116,7 @@ pub fn Frame.doff(edit self, address: Address) -> Ball? fails Rejection {
       old @given()
     }
 
-  claim if (old self).agrees_with(@limits) { @agrees_with(@limits) }
+  claim every tried: Limits { @agrees_with(tried) == (old self).agrees_with(tried) }
 
   edit spindle = @spindles.get(address - 1) else fail Rejection.missing
   ball = spindle.doff()
@@ -132,13 +132,15 @@ pub fn Frame.run(edit self, seconds: Seconds) -> List<Finished> {
     == (old @spindles).sum(spindle => spindle.tally.in_balls) + result.sum(each => each.ball.length)
   claim @finished == old @finished + result and @given() == old @given()
 
+  claim @clock == old @clock + seconds
+
   // Flaws are only ever judged by the limits that are in force.
   claim before Feed.draw(_, in_force, _, _) { in_force == old @limits }
   claim if (old self).agrees_with(@limits) { @agrees_with(@limits) }
 
   var finished = List<Finished>()
-  for _ in 0..seconds {
-    invariant @finished == old @finished + finished
+  for second in 0..seconds {
+    invariant @finished == old @finished + finished and @clock == old @clock + second
 
     @tick(edit finished)
   }
@@ -146,6 +148,12 @@ pub fn Frame.run(edit self, seconds: Seconds) -> List<Finished> {
   proof spindles_count_every_ball(old self)
   proof spindles_count_every_ball(self)
   finished
+}
+
+spec fn is_a_second_later(was: Spindle, now: Spindle) -> Bool {
+  taken = now.tally.taken - was.tally.taken
+  if was.status() is not :winding { return taken == 0 }
+  if now.status() is :winding { taken == speed } else { 1 <= taken <= speed }
 }
 
 // A spindle that calls during a second is first heard in the next, and one that's spliced during a
@@ -156,6 +164,15 @@ fn Frame.tick(edit self, edit finished: List<Finished>) {
   claim @recipe == old @recipe and @limits == old @limits and @given() == old @given()
   claim if (old self).agrees_with(@limits) { @agrees_with(@limits) }
 
+  // The carriage works for exactly this second, and new callers go to the back of its line.
+  claim @clock == old @clock + 1 and Carriage.tick.calls.size == 1
+  claim (old @carriage.calls).is_prefix_of(@carriage.calls)
+    or (old @carriage.calls)[1..].is_prefix_of(@carriage.calls)
+
+  // Only a spindle that was winding takes yarn, and it takes a second's worth unless it has to
+  // stop.
+  claim every index, spindle in @spindles { is_a_second_later((old @spindles)[index], spindle) }
+
   @waited += @carriage.calls.size
   served = @carriage.tick()
   for index in 0..@spindles.size {
@@ -164,11 +181,27 @@ fn Frame.tick(edit self, edit finished: List<Finished>) {
         == if each.status() is :waiting { 1 } else { 0 }
     }
 
+    invariant every other, each in @spindles {
+      was = (old @spindles)[other]
+      if other < index {
+        is_a_second_later(was, each) and (was.status() is :winding or each.status() == was.status())
+      } else {
+        each == was
+      }
+    }
+
     edit spindle = @spindles[index]
     if spindle.status() is not :winding { continue }
     address = index + 1
     wound = spindle.wind(@limits, speed)
     spec added = wound.map(ball => Finished { address, ball })
+    prove every other in 1..=@spindles.size {
+      made_by(other, @finished + added)
+        == made_by(other, @finished) + if other == address { wound } else { [] }
+    } by {
+      adding_balls(@finished, address, wound, other)
+    }
+
     @finished = proof_only(@finished + added)
     for ball in take wound { finished.push(Finished { address, ball }) }
     if spindle.status() is :waiting { @carriage.call(address) }

@@ -32,6 +32,10 @@ pub type Bobbin {
 
 // The flaws may come in any order, but they have to lie on the yarn and not overlap.
 pub fn Bobbin.new(lot: Lot, length: Length, flaws: [Flaw]) -> Bobbin fails Rejection {
+  claim if succeeds {
+    result.lot == lot and result.length == length and is_permutation(result.flaws, flaws)
+  }
+
   if flaws.size > max_flaws { fail Rejection.bad }
   sorted = flaws.sorted_by(flaw => flaw.start)
   if sorted.any(flaw => flaw.end() > length) { fail Rejection.misplaced }

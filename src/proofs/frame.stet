@@ -44,3 +44,8 @@ proof fn first_spindles_add_up(spindles: [Spindle], finished: [Finished], amount
       == finished.sum(each => if each.address == spindles.size { amount(each.ball) } else { 0 })
   }
 }
+
+proof fn adding_balls(finished: [Finished], address: Address, added: [Ball], other: Int) {
+  claim made_by(other, finished + added.map(ball => Finished { address, ball }))
+    == made_by(other, finished) + if other == address { added } else { [] }
+}
