@@ -84,6 +84,44 @@ test "balls are listed a hundred at a time" {
   expect send(edit state, "BALLS 999") == "OK lines=0"
 }
 
+// Reads every page of a listing, as a client would.
+fn all_lines(edit state: State, request: Str) -> List<Text> {
+  var lines = List<Text>()
+  loop {
+    found = send(edit state, "{request} {lines.size}").lines()[1..].map(line => Text(line))
+    if found.is_empty() { return lines }
+    lines.append(found)
+  }
+}
+
+fn field(reply: Str, name: Str) -> Int {
+  numbers = reply.words().filter_map(word => word.strip_prefix("{name}=")?.to_int())
+  numbers.first() else panic("no {name} in {reply}")
+}
+
+test "listings of many pages add up to the report" {
+  var state = state_after([
+    "SHIFT 1000 1 0",
+    "MAKE 1 red 150500 1000 1",
+    "LOAD 2 blue 900{List.filled_by(250, n => " {2 * n + 1}:400x1").join("")}",
+    "MAKE 3 red 80500 100 2",
+    "RUN 86400",
+    "DOFF 2",
+  ])
+  (report, listed) = (send(edit state, "REPORT"), all_lines(edit state, "BALLS"))
+  expect listed.size > 200
+    and listed.map(ball => field(ball, "ball")) == List.filled_by(listed.size, n => n + 1)
+  expect listed.sum(ball => field(ball, "length")) == field(report, "in_balls")
+  expect listed.sum(ball => field(ball, "joins")) == field(report, "joins")
+  for grade in ["first", "second", "short"] {
+    expect listed.count(ball => ball.ends_with(grade)) == field(report, grade) > 0
+  }
+
+  pieces = all_lines(edit state, "PIECES {listed.size}")
+  expect pieces.map(piece => field(piece, "start")) == List.filled_by(251, n => 2 * n)
+  expect pieces.sum(piece => field(piece, "length")) == 650
+}
+
 test "a new shift needs a bare frame, and keeps only the limits" {
   var state = state_after(["LIMITS 150x9", "LOAD 3 red 5000"])
   expect send(edit state, "SHIFT 1000 0 50") == "ERR loaded"
