@@ -61,13 +61,25 @@ A lot is up to 32 letters, digits and hyphens. A bobbin has up to 10 km of yarn 
 The server closes a connection after a line that isn't a command or is over 32 KB, and after five silent minutes. If a reply is lost, POLL before you repeat a LOAD or a MAKE, since each one adds a bobbin.
 
 ## What's proved
-- For each spindle, the yarn loaded is the yarn still on its bobbins plus the yarn taken. For each spindle, the whole frame and each WHATIF, the yarn taken is the yarn wound plus the waste.
-- All the pieces of a ball have one dye lot, and a spindle's unfinished ball is never of another lot than the bobbin it's using.
-- A ball is first quality exactly when its pieces add up to the shift's length, and there are no more joins between them than the shift allows. That each break starts a new piece is only tested.
-- Each flaw is judged as it's reached, and the yarn that's marked for cutting is exactly the flaws that the limits reject. A longer or more extreme flaw never passes where a milder one wouldn't. That the marked yarn is the part that goes to waste is only tested.
-- A waiting spindle takes no yarn, and is in the carriage's line exactly once. The carriage serves only the first in line, from beside it, and gets a second closer to finishing that splice every second.
+- **The balance.** For each spindle, the yarn loaded is the yarn still on its bobbins plus the yarn taken. For each spindle, the whole frame and each WHATIF, the yarn taken is the yarn wound plus the waste.
+- **Pieces.** Each piece of a ball is one unbroken run of one bobbin that its spindle was given, so every cut and every change of bobbin inside a ball counts as a join. No two bobbins of a shift have the same number.
+- **Dye lots.** A piece has its bobbin's dye lot, and all the pieces of a ball have the same one.
+- **Grades.** A ball is first quality exactly when its pieces add up to the shift's length, and there are no more joins between them than the shift allows.
+- **Flaws.** Each flaw is judged once, by the limits in force as it's reached. Exactly the rejected ones are cut out, and no part of one is in any piece, even if the limits change. A longer or more extreme flaw never passes where a milder one wouldn't.
+- **The records.** The balls that are kept for BALLS and PIECES are the ones that the spindles made, each once. REPORT's `first`, `second`, `short`, `joins` and `in_balls` are the totals of just those balls.
+- **Winding.** If the limits haven't changed since the shift's first flaw, every figure of REPORT is what src/plain.stet gives, which states the rules of winding, scrapping and grading a centimeter at a time.
+- **WHATIF.** It changes nothing, and takes exactly the yarn that each spindle took. Every figure is what those plain rules give for the limits tried. So it equals the REPORT of any real shift that took as much of the same bobbins under those limits, with the same recipe and DOFFs.
+- **The carriage.** A winding spindle takes 500 cm a second, until it stops at the end of a cut or a bobbin. A waiting spindle takes no yarn, and is in the carriage's line exactly once. New callers go to the back. The carriage serves only the first in line, from beside it, and gets a second closer to finishing that splice every second.
 
-The rest is only tested: scrapping, WHATIF's other figures, made-up bobbins, reading requests, and the keeping and wording of what's reported. Random shifts are compared with a plain model that winds a centimeter at a time, and test/run.stet runs the built server at its largest sizes and with 64 clients at once.
+The proofs begin with a request that has been read, and end at the values that go into its reply. They're about calls that return, so they don't rule out a panic. Arithmetic and indexes that the compiler couldn't prove safe are checked at run time, and a panic there drops the change that it's in.
+
+## What's only tested
+- Reading requests, passing them to the frame, and the wording and paging of replies.
+- Scrapping, and the counts of flaws, in the REPORT of a shift whose limits changed part-way.
+- The order of spindles that call in the same second, and FRAME's `waited`.
+- That a good LOAD is accepted, the limits on a shift's size, what a new shift keeps, made-up bobbins and `--pace`.
+
+Random pairs of shifts, with changes of limits, are compared reply by reply with a plain model (src/model.tests) that has its own clock and carriage. test/run.stet runs the built server at its largest sizes and with 64 clients at once.
 
 ## The code
-In src/, **feed** draws **yarn** past the **limits**, and a **spindle** winds it into **balls** and keeps a **tally**. The **frame** adds time and the **carriage**, **state** keeps the shift's records, and **what_if** winds them again. **talk** handles a connection, with **protocol** to read its lines and **requests** to answer them.
+In src/, **feed** draws **yarn** past the **limits**, and a **spindle** winds it into **balls** and keeps a **tally**. The **frame** adds time and the **carriage**, **state** keeps the shift's records in **ledger**s, and **what_if** winds each spindle's **history** again. **talk** handles a connection, with **protocol** to read its lines and **requests** to answer them. **plain** and src/proofs/ are only for claims, so a change to how a spindle winds has to be made in **plain** and in the tests' model too.
