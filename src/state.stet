@@ -179,9 +179,10 @@ pub proof fn what_if_is_what_would_happen(asked: State, other: State, tried: [Li
     answer == report
   }
 
-  // Both are what the plain rules make of the same histories.
   spec histories = other.histories()
   spec tallies = other.frame.spindles.map(each => each.tally)
+
+  // Both are what the plain rules make of the same histories.
   prove every index, each in tallies { plain.is_tally(each, histories[index], tried) } by {
     tally_is_plain(other.frame.spindles[index], histories[index], tried)
   }

@@ -69,8 +69,6 @@ proof fn at_the_end(rules: Rules, bobbins: [Loaded], index: Int) {
 
   spec used = bobbins[..index + 1]
   prove history.length(used) == history.length(bobbins[..index]) + bobbin.length
-  prove wound(rules, used, history.length(used))
-    == ready_at(rules, bobbins, index).along(rules, bobbin, bobbin.length).broken(rules.recipe)
 }
 
 pub proof fn taking_a_stretch(

@@ -35,14 +35,15 @@ proof fn plain_after_load(was: Spindle, next: Feed, made: Outcome) {
 
   claim is_plain(made, was.core.recipe, feeds + [next], was.given + [loaded], was.tally.taken)
 
-  // It was plain before, and the plain rules take a LOAD in the same way.
   prove every rules: Rules {
     if rules.recipe == was.core.recipe
         and every feed in feeds + [next] { feed.agrees_with(rules.limits) } {
       made == plain.wound(rules, was.given + [loaded], was.tally.taken)
     }
   } by {
-    is_plain_under(was, rules)
+    is_plain_under(was, rules)  // It was plain before,
+
+    // and the plain rules take a LOAD in the same way.
     plain.loading(rules, was.given, loaded, was.tally.taken)
   }
 }
@@ -55,13 +56,14 @@ proof fn plain_after_doff(was: Spindle) {
   spec feeds = was.spent + was.feeds
   claim is_plain(made, was.core.recipe, feeds, given, was.tally.taken)
 
-  // It was plain before, and the plain rules take a DOFF in the same way.
   prove every rules: Rules {
     if rules.recipe == was.core.recipe and every feed in feeds { feed.agrees_with(rules.limits) } {
       made == plain.wound(rules, given, was.tally.taken)
     }
   } by {
     is_plain_under(was, rules)
+
+    // The plain rules take a DOFF in the same way.
     plain.doffing(rules, was.given)
   }
 }
@@ -88,12 +90,12 @@ proof fn plain_after_stretch(was: Spindle, drawn: Feed, is_bad: Bool, made: Outc
   spec feeds = (was.spent + was.feeds).with_item_at(index, drawn)
   claim is_plain(made, recipe, feeds, was.given, was.tally.taken + length)
 
-  // Limits that give all its verdicts now gave the earlier ones too, so it was plain under them.
   prove every rules: Rules {
     if rules.recipe == recipe and every feed in feeds { feed.agrees_with(rules.limits) } {
       made == plain.wound(rules, was.given, was.tally.taken + length)
     }
   } by {
+    // Limits that give all its verdicts now gave the earlier ones too.
     is_plain_under(was, rules)
     plain.taking_a_stretch(rules, was.given, index, earlier.taken, drawn.taken, is_bad)
   }
