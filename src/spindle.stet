@@ -278,6 +278,7 @@ fn draw_onto(
   claim feed.taken == old feed.taken + result.0.length
     and tally.taken == old tally.taken + result.0.length
   claim if (old feed).agrees_with(in_force) { feed.agrees_with(in_force) }
+  claim every at in (old feed.taken)..feed.taken { feed.is_rejected(at) == result.0.is_bad }
   claim result.0.is_bad or result.0.length <= old core.room()
   claim every rules: Rules {
     if feed.agrees_with(rules.limits) { feed.follows(rules, old feed, result.0.is_bad) }
