@@ -1,4 +1,5 @@
 // These tests run the real main on a simulated network and clock.
+import sim
 import tasks
 import server/scenarios { checkpoint, send_sigterm, wait, write_bytes }
 
@@ -24,6 +25,17 @@ test "the frame runs by itself at its pace, and still shuts down" {
     since = checkpoint()
     send_sigterm()
     expect since.exit_codes() == [0]
+  })
+}
+
+test "the frame makes up the time for which the server was busy" {
+  scenarios.run(main, settings: ["--port", "8090", "--pace", "10"], () => {
+    expect send("mill", "LOAD 1 red 900000") == "OK bobbin=1"
+    wait(1200ms)
+    sim.block_core(3s)
+    wait(1s)
+    expect send("mill", "FRAME").starts_with("OK clock=50 ")
+    expect send("mill", "REPORT").starts_with("OK taken=23000 ")
   })
 }
 
