@@ -39,6 +39,28 @@ test "the frame makes up the time for which the server was busy" {
   })
 }
 
+type Milliseconds = Int where 0 <= it <= 5_000
+
+data Spell { free: Milliseconds, busy: Milliseconds }
+
+test "however the server is held up, the clock is the pace times the real seconds" (
+  pace: Pace,
+  spells: [Spell; 4],
+) {
+  scenarios.run(main, settings: ["--port", "8090", "--pace", "{pace}"], () => {
+    started = Clock.monotonic()
+    for spell in spells {
+      wait(1ms * spell.free)
+      sim.block_core(1ms * spell.busy)
+
+      // It's asked halfway through the next second, so that there's just one right answer.
+      seconds = (Clock.monotonic() - started).seconds() + 1
+      wait(started + 1s * seconds + 500ms - Clock.monotonic())
+      expect send("mill", "FRAME").starts_with("OK clock={pace * seconds} ")
+    }
+  })
+}
+
 test "every client sees the limits that one sets" {
   with_server(() => {
     expect send("mill", "LIMITS") == "OK 300x1 200x4 140x40 60x10"
