@@ -22,4 +22,5 @@
 - `flaws_passed` counts every flaw that the limits let by, even one whose piece was then scrapped.
 - WHATIF repeats each DOFF at the same place in the yarn, even one that found no ball.
 - The clock runs while the frame is idle, and begins again at 0 with each shift.
+- With a `--pace`, seconds that were missed while the server was busy or paused are made up as soon as it's free.
 - A spindle begins to wind in the second after its splice, and the carriage first acts on a call in the second after it's made. Spindles that call in the same second line up by address, and balls that are finished in the same second are numbered by address.

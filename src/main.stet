@@ -18,9 +18,12 @@ data Options is cli.Cli {
   pace: Pace = 1,  // the simulated seconds in each real one (with 0, only RUN moves the frame)
 }
 
+// Each second is due at a fixed time, so those that a busy server misses are made up.
 fn keep_running(pace: Pace) {
   if pace == 0 { return }
-  while tasks.sleep(1s) is :woke {
+  var due = Clock.monotonic() + 1s
+  while tasks.sleep(max(due - Clock.monotonic(), 0s)) is :woke {
+    due += 1s
     tasks.isolated(() => shared_state.change(Shared, (state, _) => state.run(pace))) catch why {
       Log.line("the frame couldn't run: {why}")
     }
