@@ -99,6 +99,10 @@ pub fn Frame.load(edit self, address: Address, number: Int, bobbin: Frozen<Bobbi
 
   claim every tried: Limits { @agrees_with(tried) == (old self).agrees_with(tried) }
 
+  // An empty spindle has to wait for the carriage, at the back of its line.
+  spec starts = succeeds and (old @spindles)[address - 1].status() is :empty
+  claim @carriage.calls == old @carriage.calls + if starts { [address] } else { [] }
+
   was_empty = @spindle(address).status() is :empty
   if was_empty { @carriage.call(address) }
   ball = @spindles[address - 1].load(number, bobbin)
@@ -132,7 +136,8 @@ pub fn Frame.run(edit self, seconds: Seconds) -> List<Finished> {
     == (old @spindles).sum(spindle => spindle.tally.in_balls) + result.sum(each => each.ball.length)
   claim @finished == old @finished + result and @given() == old @given()
 
-  claim @clock == old @clock + seconds
+  // No second is skipped, even while the carriage has nothing to do.
+  claim @clock == old @clock + seconds and Frame.tick.calls.size == seconds
 
   // Flaws are only ever judged by the limits that are in force.
   claim before Feed.draw(_, in_force, _, _) { in_force == old @limits }
@@ -153,7 +158,8 @@ pub fn Frame.run(edit self, seconds: Seconds) -> List<Finished> {
 spec fn is_a_second_later(was: Spindle, now: Spindle) -> Bool {
   taken = now.tally.taken - was.tally.taken
   if was.status() is not :winding { return taken == 0 }
-  if now.status() is :winding { taken == speed } else { 1 <= taken <= speed }
+  now.has_wound_to_break(was)
+    and if now.status() is :winding { taken == 500 } else { 1 <= taken <= 500 }
 }
 
 // A spindle that calls during a second is first heard in the next, and one that's spliced during a
@@ -169,8 +175,8 @@ fn Frame.tick(edit self, edit finished: List<Finished>) {
   claim (old @carriage.calls).is_prefix_of(@carriage.calls)
     or (old @carriage.calls)[1..].is_prefix_of(@carriage.calls)
 
-  // Only a spindle that was winding takes yarn, and it takes a second's worth unless it has to
-  // stop.
+  // Only a spindle that was winding takes yarn. It takes a second's worth, unless it comes to a
+  // break and stops there.
   claim every index, spindle in @spindles { is_a_second_later((old @spindles)[index], spindle) }
 
   @waited += @carriage.calls.size

@@ -171,7 +171,7 @@ pub fn Spindle.wind(edit self, in_force: [Limit], most: Size) -> List<Ball> {
 
 // Whether it has gone on with the same bobbin without passing a break, and is still winding unless
 // it has come to one.
-spec fn Spindle.has_wound_to_break(self, earlier: Spindle) -> Bool {
+pub spec fn Spindle.has_wound_to_break(self, earlier: Spindle) -> Bool {
   start = earlier.feeds.first()?.taken else return false
   feed = (@spent + @feeds).get(earlier.spent.size) else return false
   start < feed.taken
