@@ -60,7 +60,12 @@ pub type Ball {
     == (@length == @recipe.ball_length and @pieces.size <= @recipe.max_joins + 1)
   claim (@grade is :short) == (@length < @recipe.ball_length)
 
-pub fn Ball.lot(self) -> Lot { @pieces[0].lot }
+pub fn Ball.lot(self) -> Lot {
+  claim every piece in @pieces { piece.lot == result }
+
+  @pieces[0].lot
+}
+
 pub fn Ball.joins(self) -> Int { @pieces.size - 1 }
 
 fn grade(recipe: Recipe, length: Size, joins: Int) -> Grade {

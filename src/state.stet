@@ -66,6 +66,15 @@ pub fn State.begin_shift(edit self, recipe: Recipe) fails Rejection {
     spindle.left() == 0 and spindle.core.pieces.is_empty()
   }
 
+  claim @frame.limits == old @frame.limits
+  claim if succeeds {
+    @frame.recipe == recipe
+      and @frame.spindles.size == old @frame.spindles.size
+      and @frame.clock == 0
+      and @frame.finished.is_empty()
+      and every given in @frame.given() { given.is_empty() }
+  }
+
   if @frame.spindles.any(spindle => spindle.status() is not :empty) { fail Rejection.loaded }
   if @frame.spindles.any(spindle => not spindle.core.pieces.is_empty()) {
     fail Rejection.unfinished
@@ -81,8 +90,11 @@ fn State.has_room_for(self, bobbin: Bobbin) -> Bool {
     and loaded + bobbin.length <= max_full_balls * @frame.recipe.ball_length
 }
 
+spec fn State.settings(self) -> (Recipe, [Limit]) { (@frame.recipe, @frame.limits) }
+
 // Returns the bobbin's number.
 pub fn State.load(edit self, address: Address, bobbin: Frozen<Bobbin>) -> Int fails Rejection {
+  claim @settings() == old @settings()
   claim if succeeds {
     @frame.given()[address - 1]
       == old @frame.given()[address - 1] + [Loaded { number: result, bobbin }]
@@ -107,6 +119,18 @@ pub fn State.load(edit self, address: Address, bobbin: Frozen<Bobbin>) -> Int fa
 
 // Returns the ball's number, if there was one to take off.
 pub fn State.doff(edit self, address: Address) -> Int? fails Rejection {
+  claim @settings() == old @settings()
+
+  // The spindle is left bare, and the number is that of the ball that was on it.
+  claim if succeeds {
+    pieces = (old @frame.spindles)[address - 1].core.pieces
+    @frame.spindles[address - 1].core.pieces.is_empty() and match result {
+      some(number) =>
+        number == @frame.finished.size and @frame.finished[number - 1].ball.pieces == pieces
+      none => pieces.is_empty()
+    }
+  }
+
   ball = @frame.doff(address)
 
   // This is recorded even with no ball, since other limits might have left one.
@@ -119,9 +143,15 @@ pub fn State.doff(edit self, address: Address) -> Int? fails Rejection {
   @rack.size()
 }
 
-pub fn State.set_limits(edit self, in_force: Limits) { @frame.limits = in_force }
+pub fn State.set_limits(edit self, in_force: Limits) {
+  claim @settings() == (old @frame.recipe, in_force)
+
+  @frame.limits = in_force
+}
 
 pub fn State.run(edit self, seconds: Seconds) {
+  claim @settings() == old @settings() and @frame.clock == old @frame.clock + seconds
+
   finished = @frame.run(seconds)
   spec added = finished
   for index, each in take finished {
