@@ -56,9 +56,9 @@ A request is one line. The reply is `OK` with any fields, or `ERR WORD explanati
 | `BALLS [AFTER]` | Lists the finished balls |
 | `PIECES BALL [AFTER]` | Lists where each piece of a ball came from |
 
-A lot is up to 32 letters, digits and hyphens. A bobbin has up to 10 km of yarn and 1,000 flaws, which may be from 1% to 1,000% thick and can't overlap. A ball is from 10 m to 10 km, and may be allowed up to 1,000 joins. A shift may load 10,000 bobbins, 500,000 flaws, and yarn for 200,000 balls.
+A lot is up to 32 letters, digits and hyphens. A bobbin has up to 10 km of yarn and 1,000 flaws, which can't overlap. A flaw's or a limit's thickness is from 1% to 1,000%, but not 100%. A seed is from 0 to 2^56. A ball is from 10 m to 10 km, and may be allowed up to 1,000 joins, and `scrap_below` is up to 10 km. A shift may load 10,000 bobbins, 500,000 flaws, and yarn for 200,000 balls.
 
-The server closes a connection after a line that isn't a command or is over 32 KB, and after five silent minutes. If a reply is lost, POLL before you repeat a LOAD or a MAKE, since each one adds a bobbin.
+The server closes a connection after a line that isn't a command or is over 32 KB, when a line takes over 30 seconds to arrive, and after five silent minutes. A line that isn't finished is never carried out. If a reply is lost, POLL before you repeat a LOAD or a MAKE, since each one adds a bobbin.
 
 ## What's proved
 - **The balance.** For each spindle, the yarn loaded is the yarn still on its bobbins plus the yarn taken. For each spindle, the whole frame and each WHATIF, the yarn taken is the yarn wound plus the waste.

@@ -106,6 +106,27 @@ test "a line that's too long is refused" {
   })
 }
 
+test "a line that's cut off or takes over 30 seconds isn't carried out" {
+  with_server(() => {
+    _ = write_bytes("gone", "LOAD 1 red 3", 1s)
+    scenarios.close("gone")
+
+    expect not write_bytes("slow", "LOAD 1 red 3", 29s).is_closed()
+    expect write_bytes("slow", "0", 2s).is_closed()
+    expect send("mill", "LOAD 1 red 300") == "OK bobbin=1"
+  })
+}
+
+test "a connection is closed after five silent minutes" {
+  with_server(() => {
+    expect send("mill", "LIMITS none") == "OK"
+    wait(280s)
+    expect send("mill", "LIMITS") == "OK none"
+    wait(301s)
+    expect write_bytes("mill", "LIMITS\n", 1s).is_closed()
+  })
+}
+
 test "bobbins that are loaded at once get different numbers" {
   with_server(() => {
     replies = simulate(only: [], () => tasks.map_index(3, i => send("client-{i}", "LOAD 1 red 9")))

@@ -29,6 +29,7 @@ test "a line that can't be read is told why" {
     ("SHIFT 1000 1 1000001", :bad),
     ("LOAD 1 red 100 1000001:200x1", :bad),
     ("BALLS 9223372036854775807", :bad),
+    ("MAKE 1 red 100 1 {(1 << 56) + 1}", :bad),
     ("RUN 0", :bad),
     ("RUN 86401", :bad),
     ("POLL", :args),
