@@ -1,6 +1,8 @@
 # Notes
 
 ## Open questions
+- **Should flaws that touch be judged as one?** They're judged separately. So under the limit `200x4`, the flaws `5000:250x3 5003:250x3` both pass and can end up in a first-quality ball, though the same yarn written as `5000:250x6` is cut. Judging them together would need a rule for the thickness of two that differ.
+- **Should a short piece be scrapped even when that saves no join?** It is, since a spindle doesn't know what will follow. So with 200 m balls and `scrap_below` at 200 m, a flawless bobbin of 399.99 m and then a DOFF give one ball and 199.99 m of scrap, which could have been a short ball.
 - **Should the frame's records outlive the server?** SPEC.md describes a simulation and doesn't ask for that, so they're kept in memory, and a restart begins with an empty frame.
 - **What does "would have changed" hold fixed?** The yarn, and not the time. Other limits are tried on exactly the yarn that was taken, so the balls and the waste can be compared directly. The extra waiting for the carriage shows only as a count of cuts.
 - **What becomes of a ball that passes its allowed joins?** It's wound to its full length and graded second, since a full second is worth more than a short ball.
