@@ -70,7 +70,7 @@ The server closes a connection after a line that isn't a command or is over 32 K
 - **Winding.** If the limits haven't changed since the shift's first flaw, every figure of REPORT is what src/plain.stet gives, which states the rules of winding, scrapping and grading a centimeter at a time.
 - **WHATIF.** It changes nothing, and takes exactly the yarn that each spindle took. Every figure is what those plain rules give for the limits tried. So it equals the REPORT of any real shift that took as much of the same bobbins under those limits, with the same SHIFT and DOFFs.
 - **Settings.** The ball length, allowed joins and `scrap_below` are those that SHIFT gave, and the limits are those that LIMITS gave. No other command changes them. A new shift begins with no bobbins and no balls.
-- **The carriage.** RUN works through every second that it's asked for. A winding spindle takes 500 cm a second, until it stops at the end of a cut or a bobbin. After that, and when an empty spindle is loaded, it waits for the carriage. A waiting spindle takes no yarn, and is in the carriage's line exactly once. New callers go to the back. The carriage serves only the first in line, from beside it, and gets a second closer to finishing that splice every second.
+- **The carriage.** RUN works through every second that it's asked for. A winding spindle takes 500 cm a second, until it stops at the end of a cut or a bobbin. It then winds nothing until the carriage has come, and nor does an empty spindle that's been loaded. A waiting spindle takes no yarn, and is in the carriage's line exactly once. New callers go to the back. The carriage serves only the first in line, from beside it, and gets a second closer to finishing that splice every second.
 
 The proofs are about the frame and its records, and not the code that reads a request or writes a reply. They're about calls that return, so they don't rule out a panic. Arithmetic and indexes that the compiler couldn't prove safe are checked at run time, and a panic there drops the change that it's in.
 
