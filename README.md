@@ -33,7 +33,7 @@ Connect with a program such as `nc 127.0.0.1 7000`, and send the lines marked `>
 ## How it winds
 Lengths are in centimeters, and thickness is a percentage of normal.
 
-- **Flaws.** `1200:400x5` starts 1,200 cm along its bobbin, and is 400% thick for 5 cm. The limit `200x4` rejects a flaw of 200% or more that's at least 4 cm long, and `60x10` one of 60% or less that's at least 10 cm long. A flaw that any limit rejects is cut out exactly. The limits begin as `300x1 200x4 140x40 60x10`.
+- **Flaws.** `1200:400x5` starts 1,200 cm along its bobbin, and is 400% thick for 5 cm. The limit `200x4` rejects a flaw of 200% or more that's at least 4 cm long, and `60x10` one of 60% or less that's at least 10 cm long. A flaw that any limit rejects is cut out exactly. One thick or thin place must be written as one flaw, since touching flaws are judged separately. The limits begin as `300x1 200x4 140x40 60x10`.
 - **The carriage.** A spindle takes 500 cm a second. After a cut, and for each new bobbin, it waits for the carriage. That serves spindles in the order they called, and takes a second to move one place and four to splice.
 - **Few joins.** When the yarn is cut or runs out, the ball's last piece is unwound as scrap if it's shorter than the shift's `scrap_below`. So flaws that are close together cost one join, and one near the start of a ball costs none. With `scrap_below` at the ball's length, no ball has a join.
 - **Grades.** A full ball is `first` quality, or `second` if it has more joins than allowed. A ball is `short` if it came off early, for a bobbin of another dye lot or by DOFF.
