@@ -13,6 +13,9 @@ pub data Recipe {
   scrap_below: ScrapLength,  // A piece that breaks off shorter than this isn't worth a join.
 }
 
+// What yarn is wound for: the order with this number, or else stock. Two jobs never share a ball.
+pub data Job { order: Int? = none, recipe: Recipe }
+
 // An unbroken length of yarn, and where it came from.
 pub data Piece { bobbin: Int, lot: Lot, start: Size, length: Size }
 
@@ -27,38 +30,39 @@ pub spec fn Piece.is_good_yarn_of(self, feed: Feed) -> Bool {
     and every at in @start..@end() { not feed.is_rejected(at) }
 }
 
-pub spec fn are_good_yarn(pieces: [Piece], feeds: [Feed]) -> Bool {
+// Whether each one is good yarn from a bobbin that was loaded for this job.
+pub spec fn are_good_yarn(pieces: [Piece], job: Job, feeds: [Feed]) -> Bool {
   every piece in pieces {
-    any feed in feeds { piece.is_good_yarn_of(feed) }
+    any feed in feeds { feed.job == job and piece.is_good_yarn_of(feed) }
   }
 }
 
-pub proof fn good_yarn_stays_good(pieces: [Piece], before: [Feed], after: [Feed]) {
-  require are_good_yarn(pieces, before) and before.size <= after.size
+pub proof fn good_yarn_stays_good(pieces: [Piece], job: Job, before: [Feed], after: [Feed]) {
+  require are_good_yarn(pieces, job, before) and before.size <= after.size
   require every i, feed in before { after[i].continues(feed) }
 
-  claim are_good_yarn(pieces, after)
+  claim are_good_yarn(pieces, job, after)
 }
 
 pub type Grade = first | second | short
 
 // There's a join between each piece and the next.
 pub type Ball {
-  pub readonly recipe: Recipe,
+  pub readonly job: Job,
   pub readonly pieces: List<Piece>,
   pub readonly length: Size,
   pub readonly grade: Grade,
 }
   claim @pieces.size >= 1 and @length == @pieces.sum(piece => piece.length)
-  claim @length <= @recipe.ball_length
+  claim @length <= @job.recipe.ball_length
 
   // Two dye lots are never joined.
   claim every piece in @pieces { piece.lot == @pieces[0].lot }
 
   // A ball is first quality exactly when it has its full length and no more joins than allowed.
   claim (@grade is :first)
-    == (@length == @recipe.ball_length and @pieces.size <= @recipe.max_joins + 1)
-  claim (@grade is :short) == (@length < @recipe.ball_length)
+    == (@length == @job.recipe.ball_length and @pieces.size <= @job.recipe.max_joins + 1)
+  claim (@grade is :short) == (@length < @job.recipe.ball_length)
 
 pub fn Ball.lot(self) -> Lot {
   claim every piece in @pieces { piece.lot == result }
@@ -80,19 +84,19 @@ fn grade(recipe: Recipe, length: Size, joins: Int) -> Grade {
 
 // The core that a ball is being wound on. A full ball is taken off at once.
 pub type Core {
-  pub readonly recipe: Recipe,
+  pub readonly job: Job,
   pub readonly pieces: List<Piece> = [],
   pub readonly length: Size = 0,
   pub readonly is_unbroken: Bool = false,  // Whether more yarn would continue the last piece.
 }
-  claim @length == @pieces.sum(piece => piece.length) and @length < @recipe.ball_length
+  claim @length == @pieces.sum(piece => piece.length) and @length < @job.recipe.ball_length
   claim every piece in @pieces { piece.lot == @pieces[0].lot }
   claim every piece in @pieces { piece.length >= 1 }
   claim if @is_unbroken { @pieces.size >= 1 }
 
-pub fn Core.new(recipe: Recipe) -> Core { Core { recipe } }
+pub fn Core.new(job: Job) -> Core { Core { job } }
 
-pub fn Core.room(self) -> Int { @recipe.ball_length - @length }
+pub fn Core.room(self) -> Int { @job.recipe.ball_length - @length }
 pub fn Core.joins(self) -> Int { max(@pieces.size - 1, 0) }
 
 pub fn Core.accepts(self, lot: Lot) -> Bool { @pieces.is_empty() or @pieces[0].lot == lot }
@@ -125,22 +129,22 @@ pub fn Core.wind(edit self, piece: Piece) -> Ball? {
 
   @is_unbroken = true
   @length += piece.length
-  if @length < @recipe.ball_length { return none }
+  if @length < @job.recipe.ball_length { return none }
   @is_unbroken = false
-  make_ball(@recipe, replace(edit @pieces, []), replace(edit @length, 0))
+  make_ball(@job, replace(edit @pieces, []), replace(edit @length, 0))
 }
 
 // Ends the last piece. If that's too short to be worth a join, it's unwound, and this returns its
 // length.
 pub fn Core.break_yarn(edit self) -> Size {
   claim @length + result == old @length
-  claim result == 0 or result < @recipe.scrap_below
+  claim result == 0 or result < @job.recipe.scrap_below
   claim not @is_unbroken and @pieces.is_prefix_of(old @pieces)
 
   if not @is_unbroken { return 0 }
   @is_unbroken = false
   last_length = @pieces[@pieces.size - 1].length
-  if last_length >= @recipe.scrap_below { return 0 }
+  if last_length >= @job.recipe.scrap_below { return 0 }
   _ = @pieces.pop()
   @length -= last_length
   last_length
@@ -153,13 +157,13 @@ pub fn Core.doff(edit self) -> Ball? {
 
   if @pieces.is_empty() { return none }
   @is_unbroken = false
-  make_ball(@recipe, replace(edit @pieces, []), replace(edit @length, 0))
+  make_ball(@job, replace(edit @pieces, []), replace(edit @length, 0))
 }
 
-fn make_ball(recipe: Recipe, take pieces: List<Piece>, length: Size) -> Ball {
+fn make_ball(job: Job, take pieces: List<Piece>, length: Size) -> Ball {
   proved require pieces.size >= 1 and length == pieces.sum(piece => piece.length)
-  proved require length <= recipe.ball_length
+  proved require length <= job.recipe.ball_length
   proved require every piece in pieces { piece.lot == pieces[0].lot }
 
-  Ball { recipe, grade: grade(recipe, length, pieces.size - 1), pieces, length }
+  Ball { job, grade: grade(job.recipe, length, pieces.size - 1), pieces, length }
 }

@@ -6,7 +6,7 @@ fn red(length: Size, start: Size = 0) -> Piece { Piece { bobbin: 1, lot: "red", 
 fn ball_of(lengths: [Size]) -> Ball {
   require lengths.all(length => length >= 1) and 1 <= lengths.sum() <= recipe.ball_length
 
-  var core = Core(recipe)
+  var core = Core(Job { recipe })
   for length in lengths {
     _ = core.break_yarn()
     if core.wind(red(length)) is some(ball) { return ball }
@@ -24,14 +24,14 @@ test "a ball is graded by its length and its joins" {
 }
 
 test "yarn that hasn't broken makes no join" {
-  var core = Core(recipe)
+  var core = Core(Job { recipe })
   expect core.wind(red(400)) is none
   expect core.wind(red(600, start: 400))?.pieces.size == 1
   expect core.length == 0
 }
 
 test "a piece that's too short to be worth a join is unwound, and its join with it" {
-  var core = Core(recipe)
+  var core = Core(Job { recipe })
   _ = core.wind(red(100))
   expect core.break_yarn() == 0
   _ = core.wind(red(99))
@@ -42,7 +42,7 @@ test "a piece that's too short to be worth a join is unwound, and its join with 
 }
 
 test "an empty core makes no ball, and accepts any lot" {
-  var core = Core(recipe)
+  var core = Core(Job { recipe })
   expect core.doff() is none
   expect core.accepts("blue")
   _ = core.wind(red(1))

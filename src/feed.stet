@@ -1,4 +1,5 @@
 // Draws the yarn off one bobbin, and judges each flaw as its start goes past.
+import ./balls { Job }
 import ./limits { Limit }
 import ./plain { Rules }
 import ./yarn { Bobbin, Flaw }
@@ -9,6 +10,7 @@ pub data Stretch { start: Size, length: Size, is_bad: Bool }
 pub type Feed {
   pub readonly number: Int,
   pub readonly bobbin: Frozen<Bobbin>,
+  pub readonly job: Job,
   pub readonly taken: Size = 0,
   pub readonly judged: Size = 0,  // How many of the bobbin's flaws have been judged.
   pub readonly rejected: Size = 0,  // How many of those were bad.
@@ -29,7 +31,9 @@ pub type Feed {
     @judged >= 1 and @verdicts[@judged - 1] and @bobbin.flaws[@judged - 1].end() == @cut_end
   }
 
-pub fn Feed.new(number: Int, bobbin: Frozen<Bobbin>) -> Feed { Feed { number, bobbin } }
+pub fn Feed.new(number: Int, bobbin: Frozen<Bobbin>, job: Job) -> Feed {
+  Feed { number, bobbin, job }
+}
 
 pub fn Feed.left(self) -> Int { @bobbin.length - @taken }
 pub fn Feed.passed(self) -> Int { @judged - @rejected }
@@ -56,6 +60,7 @@ pub spec fn Feed.agrees_with(self, tried: [Limit]) -> Bool {
 pub spec fn Feed.continues(self, earlier: Feed) -> Bool {
   @number == earlier.number
     and @bobbin == earlier.bobbin
+    and @job == earlier.job
     and @taken >= earlier.taken
     and every at in 0..earlier.taken { @is_rejected(at) == earlier.is_rejected(at) }
 }
@@ -73,7 +78,7 @@ pub fn Feed.draw(edit self, in_force: [Limit], most: Size, most_good: Size) -> S
   proved require @left() >= 1 and most >= 1 and most_good >= 1
   claim result.start == old @taken and @taken == old @taken + result.length
   claim 1 <= result.length <= most and (result.is_bad or result.length <= most_good)
-  claim @number == old @number and @bobbin == old @bobbin
+  claim @number == old @number and @bobbin == old @bobbin and @job == old @job
 
   // No flaw gets by without being judged, and a bad one is cut from its start to its end.
   claim every flaw in @bobbin.flaws {

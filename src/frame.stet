@@ -1,5 +1,5 @@
 // The whole machine: a row of spindles and their carriage, moving a second at a time.
-import ./balls { Ball, Recipe }
+import ./balls { Ball, Job, Recipe }
 import ./carriage { Address, Carriage }
 import ./feed { Feed }
 import ./history { Loaded }
@@ -34,7 +34,9 @@ pub type Frame {
   pub readonly finished: ProofOnly<List<Finished>> = proof_only([]),  // Every ball, in order.
 }
   claim 1 <= @spindles.size <= carriage.max_spindles
-  claim every spindle in @spindles { spindle.core.recipe == @recipe }
+  claim every spindle in @spindles {
+    every loaded in spindle.given { loaded.job == Job { recipe: @recipe } }
+  }
 
   // A spindle is in the carriage's line exactly when it's waiting, and only once.
   claim every address in @carriage.calls { address <= @spindles.size }
@@ -45,14 +47,14 @@ pub type Frame {
 
   // The finished balls are just those that the spindles made and counted.
   claim every each in @finished {
-    each.address <= @spindles.size and each.ball.recipe == @recipe
+    each.address <= @spindles.size and each.ball.job.recipe == @recipe
   }
   claim every index, spindle in @spindles { spindle.made == made_by(index + 1, @finished) }
 
 pub fn Frame.new(spindle_count: SpindleCount, recipe: Recipe, take limits: Limits) -> Frame {
   claim every tried: Limits { result.agrees_with(tried) }
 
-  Frame { recipe, limits, spindles: List.filled(spindle_count, Spindle(recipe)) }
+  Frame { recipe, limits, spindles: List.filled(spindle_count, Spindle()) }
 }
 
 pub fn Frame.spindle(self, address: Address) -> read Spindle fails Rejection {
@@ -84,14 +86,14 @@ spec fn listed(address: Address, ball: Ball?) -> [Finished] {
 // Returns the short ball that had to make way for the bobbin, if any.
 pub fn Frame.load(edit self, address: Address, number: Int, bobbin: Frozen<Bobbin>) -> Ball?
     fails Rejection {
-  claim if succeeds and result is some(ball) { ball.grade is :short and ball.recipe == @recipe }
+  claim if succeeds and result is some(ball) { ball.grade is :short and ball.job.recipe == @recipe }
   claim @finished == old @finished + if succeeds { listed(address, result) } else { [] }
   claim succeeds == (address <= @spindles.size)
   claim @given()
     == if succeeds {
       (old @given()).with_item_at(
         address - 1,
-        old @given()[address - 1] + [Loaded { number, bobbin }],
+        old @given()[address - 1] + [Loaded { number, bobbin, job: Job { recipe: @recipe } }],
       )
     } else {
       old @given()
@@ -105,13 +107,13 @@ pub fn Frame.load(edit self, address: Address, number: Int, bobbin: Frozen<Bobbi
 
   was_empty = @spindle(address).status() is :empty
   if was_empty { @carriage.call(address) }
-  ball = @spindles[address - 1].load(number, bobbin)
+  ball = @spindles[address - 1].load(number, bobbin, Job { recipe: @recipe })
   @finished = proof_only(@finished + listed(address, ball))
   ball
 }
 
 pub fn Frame.doff(edit self, address: Address) -> Ball? fails Rejection {
-  claim if succeeds and result is some(ball) { ball.grade is :short and ball.recipe == @recipe }
+  claim if succeeds and result is some(ball) { ball.grade is :short and ball.job.recipe == @recipe }
   claim @finished == old @finished + if succeeds { listed(address, result) } else { [] }
   claim @given()
     == if succeeds {
@@ -131,7 +133,7 @@ pub fn Frame.doff(edit self, address: Address) -> Ball? fails Rejection {
 // Returns the balls in the order they were finished.
 pub fn Frame.run(edit self, seconds: Seconds) -> List<Finished> {
   // The balls that come off are graded by this frame's recipe, and are all that's counted as balls.
-  claim every each in result { each.ball.recipe == @recipe }
+  claim every each in result { each.ball.job.recipe == @recipe }
   claim @spindles.sum(spindle => spindle.tally.in_balls)
     == (old @spindles).sum(spindle => spindle.tally.in_balls) + result.sum(each => each.ball.length)
   claim @finished == old @finished + result and @given() == old @given()

@@ -1,26 +1,23 @@
 // What a spindle was given during a shift, and how far it has got.
-import ./balls { Recipe }
+import ./balls { Job }
 import ./yarn { Bobbin }
 
 // A bobbin that a spindle was given.
 pub data Loaded {
   number: Int,
   bobbin: Frozen<Bobbin>,
+  job: Job,
   is_doffed_after: Bool = false,  // Whether a DOFF came after its yarn ran out.
 }
 
 // One spindle's shift so far.
-pub type History {
-  pub readonly recipe: Recipe,
-  pub readonly bobbins: List<Loaded>,
-  pub readonly taken: Size,
-}
+pub type History { pub readonly bobbins: List<Loaded>, pub readonly taken: Size }
   claim is_possible(@bobbins, @taken)
 
-pub fn History.new(recipe: Recipe, take bobbins: List<Loaded>, taken: Size) -> History {
+pub fn History.new(take bobbins: List<Loaded>, taken: Size) -> History {
   proved require is_possible(bobbins, taken)
 
-  History { recipe, bobbins, taken }
+  History { bobbins, taken }
 }
 
 // No more was taken than was loaded, and a DOFF only came once the yarn had run out.

@@ -8,6 +8,7 @@ import ./yarn { Bobbin }
 
 part proofs/plain
 
+// What one bobbin is wound by.
 pub data Rules { recipe: Recipe, limits: List<Limit> }
 
 pub spec data Outcome {
@@ -60,27 +61,32 @@ pub spec fn is_tally(figures: Tally, shift: History, in_force: [Limit]) -> Bool 
 }
 
 pub spec fn outcome_of(shift: History, in_force: [Limit]) -> Outcome {
-  wound(Rules { recipe: shift.recipe, limits: in_force }, shift.bobbins, shift.taken)
+  wound(in_force, shift.bobbins, shift.taken)
 }
 
 // The outcome once this much has been taken from these bobbins.
-pub spec fn wound(rules: Rules, bobbins: [Loaded], taken: Int) -> Outcome {
+pub spec fn wound(in_force: [Limit], bobbins: [Loaded], taken: Int) -> Outcome {
   last = bobbins.last() else return Outcome {}
   earlier = bobbins[..bobbins.size - 1]
   start = history.length(earlier)
-  if taken < start { return wound(rules, earlier, taken) }
+  if taken < start { return wound(in_force, earlier, taken) }
 
-  ready = wound(rules, earlier, start).ready_for(rules.recipe, earlier, last)
+  rules = rules_for(last, in_force)
+  ready = wound(in_force, earlier, start).ready_for(earlier, last)
   if taken - start < last.bobbin.length { return ready.along(rules, last.bobbin, taken - start) }
 
   run_out = ready.along(rules, last.bobbin, last.bobbin.length).broken(rules.recipe)
   if last.is_doffed_after { run_out.doffed(rules.recipe) } else { run_out }
 }
 
-// A change of dye lot takes the ball off.
-pub spec fn Outcome.ready_for(self, recipe: Recipe, earlier: [Loaded], next: Loaded) -> Outcome {
-  if earlier.last() is some(last) and last.bobbin.lot != next.bobbin.lot {
-    @doffed(recipe)
+pub spec fn rules_for(loaded: Loaded, in_force: [Limit]) -> Rules {
+  Rules { recipe: loaded.job.recipe, limits: in_force }
+}
+
+// A change of dye lot or of job takes the ball off.
+pub spec fn Outcome.ready_for(self, earlier: [Loaded], next: Loaded) -> Outcome {
+  if earlier.last() is some(last) and (last.bobbin.lot != next.bobbin.lot or last.job != next.job) {
+    @doffed(last.job.recipe)
   } else {
     self
   }

@@ -1,6 +1,6 @@
 // One spindle, which winds its bobbins into balls. It knows nothing of time, so what it makes
 // depends only on its yarn and the limits.
-import ./balls { Ball, Core, Piece, Recipe }
+import ./balls { Ball, Core, Job, Piece, Recipe }
 import ./feed { Feed, Stretch }
 import ./history { History, Loaded }
 import ./limits { Limit }
@@ -33,7 +33,11 @@ pub type Spindle {
   claim @tally.counts(@made)
 
   claim every feed in @feeds { feed.left() >= 1 }
-  claim if @feeds.is_empty() { not @is_threaded } else { @core.accepts(@feeds[0].bobbin.lot) }
+  claim if @feeds.is_empty() {
+    not @is_threaded
+  } else {
+    @core.accepts(@feeds[0].bobbin.lot) and @core.job == @feeds[0].job
+  }
 
   // A piece stays open only while nothing has come between it and the yarn that's next to be drawn,
   // so each cut and each change of bobbin ends one.
@@ -48,22 +52,27 @@ pub type Spindle {
   // It uses the bobbins that it was given, in order.
   claim @given.size == @spent.size + @feeds.size
   claim every index, feed in @spent + @feeds {
-    feed.number == @given[index].number and feed.bobbin == @given[index].bobbin
+    feed.number == @given[index].number
+      and feed.bobbin == @given[index].bobbin
+      and feed.job == @given[index].job
   }
 
   claim every feed in @spent { feed.left() == 0 }
   claim every index in @spent.size..@given.size { not @given[index].is_doffed_after }
   claim @tally.taken == history.length(@given[..@spent.size]) + (@feeds.first()?.taken else 0)
   claim @loaded == history.length(@given)
-  claim if @feeds.is_empty() and @given.last() is some(last) { @core.accepts(last.bobbin.lot) }
+  claim if @feeds.is_empty() and @given.last() is some(last) {
+    @core.accepts(last.bobbin.lot) and @core.job == last.job
+  }
 
   // If one set of limits accounts for all of its verdicts, it has made just what the plain rules
   // make.
-  claim is_plain(outcome(@core, @tally), @core.recipe, @spent + @feeds, @given, @tally.taken)
+  claim is_plain(outcome(@core, @tally), @spent + @feeds, @given, @tally.taken)
 
-  // Each piece of each ball is good yarn from one of this spindle's bobbins, and has its dye lot.
-  claim balls.are_good_yarn(@core.pieces, @spent + @feeds)
-  claim every ball in @made { balls.are_good_yarn(ball.pieces, @spent + @feeds) }
+  // Each piece of each ball is good yarn from one of this spindle's bobbins, and has its dye lot
+  // and its job.
+  claim balls.are_good_yarn(@core.pieces, @core.job, @spent + @feeds)
+  claim every ball in @made { balls.are_good_yarn(ball.pieces, ball.job, @spent + @feeds) }
 
 spec fn outcome(core: Core, tally: Tally) -> Outcome {
   Outcome {
@@ -82,18 +91,10 @@ spec fn outcome(core: Core, tally: Tally) -> Outcome {
   }
 }
 
-spec fn is_plain(
-  made: Outcome,
-  recipe: Recipe,
-  feeds: [Feed],
-  given: [Loaded],
-  taken: Int,
-) -> Bool {
+spec fn is_plain(made: Outcome, feeds: [Feed], given: [Loaded], taken: Int) -> Bool {
   opaque
-  every rules: Rules {
-    if rules.recipe == recipe and every feed in feeds { feed.agrees_with(rules.limits) } {
-      made == plain.wound(rules, given, taken)
-    }
+  every tried: List<Limit> {
+    if every feed in feeds { feed.agrees_with(tried) } { made == plain.wound(tried, given, taken) }
   }
 }
 
@@ -102,7 +103,10 @@ pub spec fn Spindle.agrees_with(self, tried: [Limit]) -> Bool {
   every feed in @spent + @feeds { feed.agrees_with(tried) }
 }
 
-pub fn Spindle.new(recipe: Recipe) -> Spindle { Spindle { core: Core(recipe) } }
+// Each bobbin brings its own job, so no yarn is ever wound by this one.
+const no_job = Job { recipe: Recipe { ball_length: 1_000, max_joins: 0, scrap_below: 0 } }
+
+pub fn Spindle.new() -> Spindle { Spindle { core: Core(no_job) } }
 
 pub fn Spindle.status(self) -> Status {
   if @feeds.is_empty() { :empty } else if @is_threaded { :winding } else { :waiting }
@@ -115,17 +119,17 @@ pub fn Spindle.lot(self) -> Lot? { @feeds.first()?.bobbin.lot else @core.pieces.
 pub fn Spindle.left(self) -> Int { @loaded - @tally.taken }
 
 // Adds a bobbin after the others. Returns the short ball that had to make way for it, if any.
-pub fn Spindle.load(edit self, number: Int, bobbin: Frozen<Bobbin>) -> Ball? {
+pub fn Spindle.load(edit self, number: Int, bobbin: Frozen<Bobbin>, job: Job) -> Ball? {
   claim @loaded == old @loaded + bobbin.length and @tally.taken == old @tally.taken
   claim @tally.in_balls == old @tally.in_balls + (result?.length else 0)
   claim @made == old @made + listed(result)
-  claim @given == old @given + [Loaded { number, bobbin }]
-  claim @spent + @feeds == old @spent + old @feeds + [Feed(number, bobbin)]
+  claim @given == old @given + [Loaded { number, bobbin, job }]
+  claim @spent + @feeds == old @spent + old @feeds + [Feed(number, bobbin, job)]
 
-  @given = proof_only(@given + [Loaded { number, bobbin }])
-  @feeds.push(Feed(number, bobbin))
+  @given = proof_only(@given + [Loaded { number, bobbin, job }])
+  @feeds.push(Feed(number, bobbin, job))
   @loaded += bobbin.length
-  ball = make_way(edit @core, edit @tally, @feeds[0].bobbin.lot)
+  ball = make_way(edit @core, edit @tally, @feeds[0])
   @made = proof_only(@made + listed(ball))
   proof plain_after_load(old self, @feeds[@feeds.size - 1], outcome(@core, @tally))
   prove @spent + @feeds == old @spent + old @feeds + [@feeds[@feeds.size - 1]]
@@ -145,8 +149,7 @@ pub fn Spindle.wind(edit self, in_force: [Limit], most: Size) -> List<Ball> {
   claim @tally.in_balls == old @tally.in_balls + result.sum(ball => ball.length)
   claim @loaded == old @loaded and @tally.taken <= old @tally.taken + most
   claim @status() is not :winding or @tally.taken == old @tally.taken + most
-  claim @core.recipe == old @core.recipe
-  claim every ball in result { ball.recipe == @core.recipe }
+  claim every ball in result { ball.job == old @core.job }
   claim @made == old @made + result and @given == old @given
 
   claim before Feed.draw(_, used, _, _) { used == in_force }
@@ -227,28 +230,27 @@ fn Spindle.take_stretch(edit self, in_force: [Limit], most: Size) -> List<Ball> 
 
   spec after = @spent + @feeds
   prove after[@spent.size] == @feeds[0]
-  proof balls.good_yarn_stays_good((old @core).pieces, before, after)
-  prove every ball in @made { balls.are_good_yarn(ball.pieces, after) } by {
-    balls.good_yarn_stays_good(ball.pieces, before, after)
+  proof balls.good_yarn_stays_good((old @core).pieces, @core.job, before, after)
+  prove every ball in @made { balls.are_good_yarn(ball.pieces, ball.job, after) } by {
+    balls.good_yarn_stays_good(ball.pieces, ball.job, before, after)
   }
 
-  prove balls.are_good_yarn(@core.pieces, after)
-  prove every ball in finished { balls.are_good_yarn(ball.pieces, after) }
+  prove balls.are_good_yarn(@core.pieces, @core.job, after)
+  prove every ball in finished { balls.are_good_yarn(ball.pieces, ball.job, after) }
 
   spec drawn = feed
   spec halfway = outcome(@core, @tally)
   if feed.left() == 0 {
     break_yarn(edit @core, edit @tally)
-    prove balls.are_good_yarn(@core.pieces, after)
+    prove balls.are_good_yarn(@core.pieces, @core.job, after)
     @is_threaded = false
     @spent = proof_only(@spent + [@feeds[0]])
     _ = @feeds.remove(0)
-    if @feeds.first() is some(next)
-        and make_way(edit @core, edit @tally, next.bobbin.lot) is some(ball) {
+    if @feeds.first() is some(next) and make_way(edit @core, edit @tally, next) is some(ball) {
       finished.push(ball)
     }
 
-    prove outcome(@core, @tally) == halfway.after_bobbin(@core.recipe, @given, old @spent.size)
+    prove outcome(@core, @tally) == halfway.after_bobbin(@given, old @spent.size)
   }
 
   prove @spent + @feeds == after
@@ -274,7 +276,7 @@ fn draw_onto(
 
   proved require tally.is_balanced() and tally.on_spindles == core.length
   claim tally.is_balanced() and tally.on_spindles == core.length
-  claim feed.continues(old feed) and core.recipe == old core.recipe
+  claim feed.continues(old feed) and core.job == old core.job
   claim feed.taken == old feed.taken + result.0.length
     and tally.taken == old tally.taken + result.0.length
   claim if (old feed).agrees_with(in_force) { feed.agrees_with(in_force) }
@@ -287,7 +289,7 @@ fn draw_onto(
   claim outcome(core, tally)
     == outcome(old core, old tally)
       .counted(feed.rejected - old feed.rejected, feed.passed() - old feed.passed())
-      .after_stretch(core.recipe, result.0.length, result.0.is_bad)
+      .after_stretch(core.job.recipe, result.0.length, result.0.is_bad)
   claim every piece in result.1?.pieces else core.pieces {
     (old core).pieces.has(piece) or piece.is_good_yarn_of(feed)
   }
@@ -318,19 +320,22 @@ fn draw_onto(
 }
 
 fn break_yarn(edit core: Core, edit tally: Tally) {
-  claim outcome(core, tally) == outcome(old core, old tally).broken(core.recipe)
+  claim outcome(core, tally) == outcome(old core, old tally).broken(core.job.recipe)
 
   tally.scrap += core.break_yarn()
   tally.on_spindles = core.length
 }
 
-// A ball of another dye lot has to come off, however short it is.
-fn make_way(edit core: Core, edit tally: Tally, lot: Lot) -> Ball? {
-  if core.accepts(lot) { none } else { doff_core(edit core, edit tally) }
+// A ball of another dye lot or for another job has to come off, however short it is.
+fn make_way(edit core: Core, edit tally: Tally, next: Feed) -> Ball? {
+  if core.accepts(next.bobbin.lot) and core.job == next.job { return none }
+  ball = doff_core(edit core, edit tally)
+  core = Core(next.job)
+  ball
 }
 
 fn doff_core(edit core: Core, edit tally: Tally) -> Ball? {
-  claim outcome(core, tally) == outcome(old core, old tally).doffed(core.recipe)
+  claim outcome(core, tally) == outcome(old core, old tally).doffed(core.job.recipe)
 
   ball = try core.doff()
   tally.count_ball(ball)

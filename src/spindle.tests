@@ -1,8 +1,6 @@
 import ./yarn { Flaw }
 
-fn new_spindle() -> Spindle {
-  Spindle(Recipe { ball_length: 1_000, max_joins: 1, scrap_below: 100 })
-}
+const stock = Job { recipe: Recipe { ball_length: 1_000, max_joins: 1, scrap_below: 100 } }
 
 // Makes a bobbin with a bad flaw of 10 cm at each of these places.
 fn bobbin(lot: Lot, length: yarn.Length, flaws: [yarn.Position]) -> Frozen<Bobbin> {
@@ -21,9 +19,9 @@ fn wind_all(edit spindle: Spindle) -> List<Text> {
 }
 
 test "a spindle stops after a cut, and winds nothing until it's spliced" {
-  var spindle = new_spindle()
+  var spindle = Spindle()
   expect spindle.status() == :empty
-  _ = spindle.load(1, bobbin("red", 900, [300]))
+  _ = spindle.load(1, bobbin("red", 900, [300]), stock)
   expect spindle.status() == :waiting
   spindle.splice()
   for _ in 0..2 {
@@ -34,34 +32,50 @@ test "a spindle stops after a cut, and winds nothing until it's spliced" {
 }
 
 test "each cut and each change of bobbin is a join" {
-  var spindle = new_spindle()
-  _ = spindle.load(1, bobbin("red", 1_320, [400, 1_110]))
-  _ = spindle.load(2, bobbin("red", 1_700, []))
+  var spindle = Spindle()
+  _ = spindle.load(1, bobbin("red", 1_320, [400, 1_110]), stock)
+  _ = spindle.load(2, bobbin("red", 1_700, []), stock)
   expect wind_all(edit spindle)
     == ["red first [400, 600]", "red second [100, 200, 700]", "red first [1000]"]
 }
 
 test "flaws that are close together cost one join, and one near the start of a ball costs none" {
-  var spindle = new_spindle()
-  _ = spindle.load(1, bobbin("red", 2_170, [400, 410, 470, 1_160]))
+  var spindle = Spindle()
+  _ = spindle.load(1, bobbin("red", 2_170, [400, 410, 470, 1_160]), stock)
   expect wind_all(edit spindle) == ["red first [400, 600]", "red first [1000]"]
   expect spindle.tally.scrap == 50 + 80 and spindle.tally.cut_out == 40
 }
 
 test "a new dye lot ends the ball, whether its bobbin was waiting or comes later" {
-  var spindle = new_spindle()
-  _ = spindle.load(1, bobbin("red", 600, []))
-  expect spindle.load(2, bobbin("blue", 700, [])) is none
+  var spindle = Spindle()
+  _ = spindle.load(1, bobbin("red", 600, []), stock)
+  expect spindle.load(2, bobbin("blue", 700, []), stock) is none
   expect wind_all(edit spindle) == ["red short [600]"]
-  expect spindle.load(3, bobbin("red", 500, []))?.length == 700
+  expect spindle.load(3, bobbin("red", 500, []), stock)?.length == 700
   expect spindle.tally.short == 2
 }
 
 test "an unfinished ball can be taken off once the yarn has run out" {
-  var spindle = new_spindle()
+  var spindle = Spindle()
   expect spindle.doff() is none
-  _ = spindle.load(1, bobbin("red", 610, [600]))
+  _ = spindle.load(1, bobbin("red", 610, [600]), stock)
   expect spindle.doff() fails :loaded
   expect wind_all(edit spindle).is_empty()
   expect spindle.doff()?.length == 600
+}
+
+test "each bobbin is wound by its own job's recipe, and a new job ends the ball" {
+  longer = Job { order: 1, recipe: Recipe { ball_length: 2_000, max_joins: 0, scrap_below: 0 } }
+  var spindle = Spindle()
+  _ = spindle.load(1, bobbin("red", 600, []), stock)
+  _ = spindle.load(2, bobbin("red", 2_310, [50]), longer)
+  _ = spindle.load(3, bobbin("red", 400, []), Job { ..longer, order: 2 })
+  _ = spindle.load(4, bobbin("red", 1_060, [50]), stock)
+  expect wind_all(edit spindle) == [
+    "red short [600]",
+    "red second [50, 1950]",
+    "red short [300]",
+    "red short [400]",
+    "red first [1000]",
+  ]
 }

@@ -1,7 +1,7 @@
 // The state that all connections share. A change runs on a draft, so if it's rejected or panics,
 // the state stays as it was.
 import shared_state { SharedState, Visitor }
-import ./balls { Recipe }
+import ./balls { Job, Recipe }
 import ./carriage { Address }
 import ./frame { Finished, Frame, Seconds, SpindleCount }
 import ./history { History, Loaded }
@@ -97,7 +97,8 @@ pub fn State.load(edit self, address: Address, bobbin: Frozen<Bobbin>) -> Int fa
   claim @settings() == old @settings()
   claim if succeeds {
     @frame.given()[address - 1]
-      == old @frame.given()[address - 1] + [Loaded { number: result, bobbin }]
+      == old @frame.given()[address - 1]
+        + [Loaded { number: result, bobbin, job: Job { recipe: @frame.recipe } }]
   }
 
   // No other bobbin of the shift has its number.
@@ -111,7 +112,7 @@ pub fn State.load(edit self, address: Address, bobbin: Frozen<Bobbin>) -> Int fa
   number = @bobbin_count + 1
   if @frame.load(address, number, bobbin) is some(ball) { @rack.push(Finished { address, ball }) }
 
-  @bobbins[address - 1].push(Loaded { number, bobbin })
+  @bobbins[address - 1].push(Loaded { number, bobbin, job: Job { recipe: @frame.recipe } })
   @flaw_count += bobbin.flaws.size
   @bobbin_count = number
   number
@@ -175,7 +176,7 @@ pub fn State.ball(self, number: Int) -> read Finished fails Rejection {
   // Its pieces are good yarn from the bobbins that its spindle was given.
   claim if succeeds {
     spindle = @frame.spindles[result.address - 1]
-    balls.are_good_yarn(result.ball.pieces, spindle.spent + spindle.feeds)
+    balls.are_good_yarn(result.ball.pieces, result.ball.job, spindle.spent + spindle.feeds)
   }
 
   @rack.get(number - 1) else fail Rejection.missing
@@ -184,16 +185,14 @@ pub fn State.ball(self, number: Int) -> read Finished fails Rejection {
 pub fn State.histories(self) -> List<History> {
   claim result.size == @frame.spindles.size
   claim every index, spindle in @frame.spindles {
-    result[index].recipe == @frame.recipe
-      and result[index].bobbins == spindle.given
-      and result[index].taken == spindle.tally.taken
+    result[index].bobbins == spindle.given and result[index].taken == spindle.tally.taken
   }
 
   var histories = List<History>()
   for index, spindle in @frame.spindles {
     bobbins = @bobbins[index].list()
     proof history_is_possible(spindle)
-    histories.push(History(@frame.recipe, bobbins, spindle.tally.taken))
+    histories.push(History(bobbins, spindle.tally.taken))
   }
 
   histories

@@ -36,7 +36,8 @@ pub spec fn Tally.counts(self, finished: [Ball]) -> Bool {
 
 pub fn Tally.count_ball(edit self, ball: Ball) {
   // Only a ball of full length, with no more joins than allowed, is counted as first quality.
-  spec is_first = ball.length == ball.recipe.ball_length and ball.joins() <= ball.recipe.max_joins
+  spec is_first =
+    ball.length == ball.job.recipe.ball_length and ball.joins() <= ball.job.recipe.max_joins
   claim @first == old @first + if is_first { 1 } else { 0 }
 
   @in_balls += ball.length

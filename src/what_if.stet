@@ -22,19 +22,19 @@ fn replay(history: History, tried: [Limit]) -> Tally {
   claim terminates
   claim before Spindle.doff(spare) { spare.status() is :empty }
 
-  var spindle = Spindle(history.recipe)
+  var spindle = Spindle()
   for index, loaded in history.bobbins {
-    invariant spindle.given == history.bobbins[..index] and spindle.core.recipe == history.recipe
+    invariant spindle.given == history.bobbins[..index]
     invariant spindle.tally.taken == min(history.taken, spindle.loaded)
     invariant spindle.agrees_with(tried)
     invariant spindle.status() is not :winding or spindle.tally.taken == history.taken
 
-    _ = spindle.load(loaded.number, loaded.bobbin)
+    _ = spindle.load(loaded.number, loaded.bobbin, loaded.job)
     while spindle.status() is :waiting and spindle.tally.taken < history.taken {
       decreases history.taken - spindle.tally.taken
       invariant spindle.given
         == history.bobbins[..index] + [Loaded { ..loaded, is_doffed_after: false }]
-      invariant spindle.core.recipe == history.recipe and spindle.tally.taken <= history.taken
+      invariant spindle.tally.taken <= history.taken
       invariant spindle.agrees_with(tried)
       invariant spindle.status() is not :winding or spindle.tally.taken == history.taken
 

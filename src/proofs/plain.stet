@@ -13,11 +13,12 @@ pub spec fn Outcome.after_stretch(self, recipe: Recipe, length: Int, is_bad: Boo
 }
 
 // The bobbin at this index has run out, and the next one is brought up.
-pub spec fn Outcome.after_bobbin(self, recipe: Recipe, bobbins: [Loaded], index: Int) -> Outcome {
+pub spec fn Outcome.after_bobbin(self, bobbins: [Loaded], index: Int) -> Outcome {
   require 0 <= index < bobbins.size
 
+  recipe = bobbins[index].job.recipe
   next = bobbins.get(index + 1) else return @broken(recipe)
-  @broken(recipe).ready_for(recipe, bobbins[..index + 1], next)
+  @broken(recipe).ready_for(bobbins[..index + 1], next)
 }
 
 proof fn a_stretch_is_its_centimeters(
@@ -44,35 +45,36 @@ proof fn a_stretch_is_its_centimeters(
   }
 }
 
-spec fn ready_at(rules: Rules, bobbins: [Loaded], index: Int) -> Outcome {
+spec fn ready_at(in_force: [Limit], bobbins: [Loaded], index: Int) -> Outcome {
   require 0 <= index < bobbins.size
 
   earlier = bobbins[..index]
-  wound(rules, earlier, history.length(earlier)).ready_for(rules.recipe, earlier, bobbins[index])
+  wound(in_force, earlier, history.length(earlier)).ready_for(earlier, bobbins[index])
 }
 
-proof fn partway(rules: Rules, bobbins: [Loaded], index: Int, at: Int) {
+proof fn partway(in_force: [Limit], bobbins: [Loaded], index: Int, at: Int) {
   require 0 <= index < bobbins.size and 0 <= at < bobbins[index].bobbin.length
 
-  claim wound(rules, bobbins, history.length(bobbins[..index]) + at)
-    == ready_at(rules, bobbins, index).along(rules, bobbins[index].bobbin, at)
+  claim wound(in_force, bobbins, history.length(bobbins[..index]) + at)
+    == ready_at(in_force, bobbins, index)
+      .along(rules_for(bobbins[index], in_force), bobbins[index].bobbin, at)
 }
 
-proof fn at_the_end(rules: Rules, bobbins: [Loaded], index: Int) {
+proof fn at_the_end(in_force: [Limit], bobbins: [Loaded], index: Int) {
   require 0 <= index < bobbins.size and not bobbins[index].is_doffed_after
 
   spec bobbin = bobbins[index].bobbin
-  claim wound(rules, bobbins, history.length(bobbins[..index]) + bobbin.length)
-    == ready_at(rules, bobbins, index)
-      .along(rules, bobbin, bobbin.length)
-      .after_bobbin(rules.recipe, bobbins, index)
+  claim wound(in_force, bobbins, history.length(bobbins[..index]) + bobbin.length)
+    == ready_at(in_force, bobbins, index)
+      .along(rules_for(bobbins[index], in_force), bobbin, bobbin.length)
+      .after_bobbin(bobbins, index)
 
   spec used = bobbins[..index + 1]
   prove history.length(used) == history.length(bobbins[..index]) + bobbin.length
 }
 
 pub proof fn taking_a_stretch(
-  rules: Rules,
+  in_force: [Limit],
   bobbins: [Loaded],
   index: Int,
   start: Int,
@@ -82,38 +84,44 @@ pub proof fn taking_a_stretch(
   require 0 <= index < bobbins.size and not bobbins[index].is_doffed_after
 
   spec bobbin = bobbins[index].bobbin
+  spec rules = rules_for(bobbins[index], in_force)
   spec offset = history.length(bobbins[..index])
-  spec before = wound(rules, bobbins, offset + start)
+  spec before = wound(in_force, bobbins, offset + start)
 
   require is_stretch(rules, bobbin, start, end, is_bad) and before.unbroken >= 0
   require is_bad or before.length + end - start <= rules.recipe.ball_length
 
   spec after = before.counted(cut_at(rules, bobbin, start), passed_at(rules, bobbin, start))
     .after_stretch(rules.recipe, end - start, is_bad)
-  claim wound(rules, bobbins, offset + end)
-    == if end < bobbin.length { after } else { after.after_bobbin(rules.recipe, bobbins, index) }
+  claim wound(in_force, bobbins, offset + end)
+    == if end < bobbin.length { after } else { after.after_bobbin(bobbins, index) }
 
-  partway(rules, bobbins, index, start)
-  a_stretch_is_its_centimeters(ready_at(rules, bobbins, index), rules, bobbin, start, end, is_bad)
-  if end == bobbin.length { at_the_end(rules, bobbins, index) }
+  partway(in_force, bobbins, index, start)
+  a_stretch_is_its_centimeters(
+    ready_at(in_force, bobbins, index),
+    rules,
+    bobbin,
+    start,
+    end,
+    is_bad,
+  )
+  if end == bobbin.length { at_the_end(in_force, bobbins, index) }
 }
 
-pub proof fn loading(rules: Rules, bobbins: [Loaded], next: Loaded, taken: Int) {
+pub proof fn loading(in_force: [Limit], bobbins: [Loaded], next: Loaded, taken: Int) {
   require taken <= history.length(bobbins)
 
-  spec before = wound(rules, bobbins, taken)
-  claim wound(rules, bobbins + [next], taken)
-    == if taken < history.length(bobbins) {
-      before
-    } else {
-      before.ready_for(rules.recipe, bobbins, next)
-    }
+  spec before = wound(in_force, bobbins, taken)
+  claim wound(in_force, bobbins + [next], taken)
+    == if taken < history.length(bobbins) { before } else { before.ready_for(bobbins, next) }
 }
 
-pub proof fn doffing(rules: Rules, bobbins: [Loaded]) {
+pub proof fn doffing(in_force: [Limit], bobbins: [Loaded]) {
+  require bobbins.size >= 1
+
   spec taken = history.length(bobbins)
-  claim wound(rules, history.after_doff(bobbins), taken)
-    == wound(rules, bobbins, taken).doffed(rules.recipe)
+  claim wound(in_force, history.after_doff(bobbins), taken)
+    == wound(in_force, bobbins, taken).doffed(bobbins[bobbins.size - 1].job.recipe)
 }
 
 pub proof fn tallies_add_up(
