@@ -1,4 +1,5 @@
 // The whole machine: a row of spindles and their carriage, moving a second at a time.
+import shared_state { Visitor }
 import ./balls { Ball, Job, Recipe }
 import ./carriage { Address, Carriage }
 import ./feed { Feed }
@@ -55,6 +56,12 @@ pub fn Frame.new(spindle_count: SpindleCount, recipe: Recipe, take limits: Limit
   claim every tried: Limits { result.agrees_with(tried) }
 
   Frame { recipe, limits, spindles: List.filled(spindle_count, Spindle()) }
+}
+
+pub fn Frame.visit_tables(edit self, edit visitor: Visitor) {
+  claim @finished == old @finished and @given() == old @given()
+
+  for edit spindle in @spindles { spindle.visit_tables(edit visitor) }
 }
 
 pub fn Frame.spindle(self, address: Address) -> read Spindle fails Rejection {

@@ -1,8 +1,10 @@
 // One spindle, which winds its bobbins into balls. It knows nothing of time, so what it makes
 // depends only on its yarn and the limits.
+import shared_state { Visitor }
 import ./balls { Ball, Core, Job, Piece, Recipe }
 import ./feed { Feed, Stretch }
 import ./history { History, Loaded }
+import ./ledger { Ledger }
 import ./limits { Limit }
 import ./plain { Outcome, Rules }
 import ./rejection { Rejection }
@@ -19,6 +21,7 @@ pub type Spindle {
   pub readonly loaded: Size = 0,        // The length of all the bobbins that it was ever given.
   pub readonly tally: Tally = Tally {},
   is_threaded: Bool = false,
+  used: Ledger<Loaded> = Ledger(),  // The bobbins that came before `feeds`.
 
   // These are only for proofs: all the bobbins that it was given, those that have run out, and the
   // balls that have come off.
@@ -57,6 +60,7 @@ pub type Spindle {
       and feed.job == @given[index].job
   }
 
+  claim @used.items == @given[..@spent.size]
   claim every feed in @spent { feed.left() == 0 }
   claim every index in @spent.size..@given.size { not @given[index].is_doffed_after }
   claim @tally.taken == history.length(@given[..@spent.size]) + (@feeds.first()?.taken else 0)
@@ -108,6 +112,8 @@ const no_job = Job { recipe: Recipe { ball_length: 1_000, max_joins: 0, scrap_be
 
 pub fn Spindle.new() -> Spindle { Spindle { core: Core(no_job) } }
 
+pub fn Spindle.visit_tables(edit self, edit visitor: Visitor) { @used.visit(edit visitor) }
+
 pub fn Spindle.status(self) -> Status {
   if @feeds.is_empty() { :empty } else if @is_threaded { :winding } else { :waiting }
 }
@@ -117,6 +123,17 @@ pub fn Spindle.lot(self) -> Lot? { @feeds.first()?.bobbin.lot else @core.pieces.
 
 // The yarn that's still on bobbins.
 pub fn Spindle.left(self) -> Int { @loaded - @tally.taken }
+
+pub fn Spindle.history(self) -> History {
+  claim result.bobbins == @given and result.taken == @tally.taken
+
+  proof history_is_possible(self)
+  History(@used.list() + @feeds.map(feed => as_loaded(feed)), @tally.taken)
+}
+
+fn as_loaded(feed: Feed) -> Loaded {
+  Loaded { number: feed.number, bobbin: feed.bobbin, job: feed.job }
+}
 
 // Adds a bobbin after the others. Returns the short ball that had to make way for it, if any.
 pub fn Spindle.load(edit self, number: Int, bobbin: Frozen<Bobbin>, job: Job) -> Ball? {
@@ -199,6 +216,12 @@ pub fn Spindle.doff(edit self) -> Ball? fails Rejection {
   claim @loaded == old @loaded and @tally.taken == old @tally.taken
 
   if not @feeds.is_empty() { fail Rejection.loaded }
+
+  // This is recorded even with no ball, since other limits might have left one.
+  if @used.get(@used.size() - 1) is some(last) {
+    @used.replace_last(Loaded { ..last, is_doffed_after: true })
+  }
+
   @given = proof_only(history.after_doff(@given))
   ball = doff_core(edit @core, edit @tally)
   @made = proof_only(@made + listed(ball))
@@ -245,7 +268,7 @@ fn Spindle.take_stretch(edit self, in_force: [Limit], most: Size) -> List<Ball> 
     prove balls.are_good_yarn(@core.pieces, @core.job, after)
     @is_threaded = false
     @spent = proof_only(@spent + [@feeds[0]])
-    _ = @feeds.remove(0)
+    @used.push(as_loaded(@feeds.remove(0)))
     if @feeds.first() is some(next) and make_way(edit @core, edit @tally, next) is some(ball) {
       finished.push(ball)
     }

@@ -9,7 +9,7 @@ import ./ledger { Ledger }
 import ./limits { Limit, Limits }
 import ./plain
 import ./rejection { Rejection }
-import ./spindle { history_is_possible, tally_is_plain }
+import ./spindle { tally_is_plain }
 import ./what_if
 import ./yarn { Bobbin }
 
@@ -25,18 +25,14 @@ pub shared port Shared = SharedState<State>
 pub type State {
   pub readonly frame: Frame,
   rack: Ledger<Finished> = Ledger(),  // The finished balls, in order.
-  bobbins: List<Ledger<Loaded>>,      // All that each spindle was given, in order.
   bobbin_count: Int = 0,
   flaw_count: Int = 0,
 }
   // The balls that are listed are the ones that the frame made, each once and in order.
   claim @rack.items == @frame.finished
 
-  // The record of what was loaded is what the spindles were really given.
-  claim @bobbins.size == @frame.spindles.size
-  claim every index, bobbins in @bobbins { bobbins.items == @frame.spindles[index].given }
-  claim every bobbins in @bobbins {
-    every loaded in bobbins.items { loaded.number <= @bobbin_count }
+  claim every spindle in @frame.spindles {
+    every loaded in spindle.given { loaded.number <= @bobbin_count }
   }
 
 pub fn State.new(
@@ -44,15 +40,12 @@ pub fn State.new(
   recipe: Recipe = usual_recipe,
   take in_force: Limits = limits.usual,
 ) -> State {
-  State {
-    frame: Frame(spindle_count, recipe, in_force),
-    bobbins: List.filled_by(spindle_count, _ => Ledger<Loaded>()),
-  }
+  State { frame: Frame(spindle_count, recipe, in_force) }
 }
 
 fn State.visit_tables(edit self, edit visitor: Visitor) {
   @rack.visit(edit visitor)
-  for edit bobbins in @bobbins { bobbins.visit(edit visitor) }
+  @frame.visit_tables(edit visitor)
 }
 
 pub fn new(spindle_count: SpindleCount) -> SharedState<State> {
@@ -112,7 +105,6 @@ pub fn State.load(edit self, address: Address, bobbin: Frozen<Bobbin>) -> Int fa
   number = @bobbin_count + 1
   if @frame.load(address, number, bobbin) is some(ball) { @rack.push(Finished { address, ball }) }
 
-  @bobbins[address - 1].push(Loaded { number, bobbin, job: Job { recipe: @frame.recipe } })
   @flaw_count += bobbin.flaws.size
   @bobbin_count = number
   number
@@ -133,13 +125,6 @@ pub fn State.doff(edit self, address: Address) -> Int? fails Rejection {
   }
 
   ball = @frame.doff(address)
-
-  // This is recorded even with no ball, since other limits might have left one.
-  edit bobbins = @bobbins[address - 1]
-  if bobbins.get(bobbins.size() - 1) is some(last) {
-    bobbins.replace_last(Loaded { ..last, is_doffed_after: true })
-  }
-
   @rack.push(Finished { address, ball: try ball })
   @rack.size()
 }
@@ -188,14 +173,7 @@ pub fn State.histories(self) -> List<History> {
     result[index].bobbins == spindle.given and result[index].taken == spindle.tally.taken
   }
 
-  var histories = List<History>()
-  for index, spindle in @frame.spindles {
-    bobbins = @bobbins[index].list()
-    proof history_is_possible(spindle)
-    histories.push(History(bobbins, spindle.tally.taken))
-  }
-
-  histories
+  @frame.spindles.map(spindle => spindle.history())
 }
 
 // WHATIF gives the very report of any real shift that took the same yarn under the limits tried,

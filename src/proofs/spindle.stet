@@ -15,7 +15,7 @@ pub proof fn tally_is_plain(spindle: Spindle, shift: History, in_force: [Limit])
   claim plain.is_tally(spindle.tally, shift, in_force)
 }
 
-pub proof fn history_is_possible(spindle: Spindle) {
+proof fn history_is_possible(spindle: Spindle) {
   spec given = spindle.given
   claim history.is_possible(given, spindle.tally.taken)
 }
