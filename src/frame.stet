@@ -5,6 +5,7 @@ import ./carriage { Address, Carriage }
 import ./feed { Feed }
 import ./history { Loaded }
 import ./limits { Limit, Limits }
+import ./orders { Book, Order }
 import ./rejection { Rejection }
 import ./spindle { Spindle }
 import ./tally { Tally }
@@ -30,6 +31,7 @@ pub type Frame {
   pub limits: Limits,
   pub readonly spindles: List<Spindle>,
   pub readonly carriage: Carriage = Carriage(),
+  pub readonly book: Book = Book(),
   pub readonly clock: Int = 0,  // In seconds.
   pub readonly waited: Int = 0,  // The seconds that spindles have spent waiting for the carriage.
   pub readonly finished: ProofOnly<List<Finished>> = proof_only([]),  // Every ball, in order.
@@ -89,6 +91,9 @@ pub fn Frame.total(self) -> Tally {
 spec fn listed(address: Address, ball: Ball?) -> [Finished] {
   if ball is some(each) { [Finished { address, ball: each }] } else { [] }
 }
+
+// Returns the order's number.
+pub fn Frame.place(edit self, order: Order) -> Int fails Rejection { @book.place(order) }
 
 // Returns the short ball that had to make way for the bobbin, if any.
 pub fn Frame.load(edit self, address: Address, number: Int, bobbin: Frozen<Bobbin>) -> Ball?

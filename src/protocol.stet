@@ -4,6 +4,7 @@ import ./carriage { Address }
 import ./frame { Seconds }
 import ./limits { Limit, Limits }
 import ./made_up
+import ./orders { BallCount, Order }
 import ./rejection { Rejection }
 import ./yarn { Bobbin, Flaw, Length, Lot, Position, Thickness }
 
@@ -16,9 +17,11 @@ pub type Query =
   | report
   | balls(after: Size)
   | pieces(ball: Size, after: Size)
+  | orders(after: Size)
 
 pub type Command =
   | begin_shift(Recipe)
+  | place(Order)
   | load(address: Address, bobbin: Bobbin)
   | set_limits(Limits)
   | run(Seconds)
@@ -28,6 +31,12 @@ pub fn parse(line: [u8]) -> Request fails Rejection {
   words = (line.utf8() else fail Rejection.unknown).words().list()
   match words[..] {
     ["SHIFT", length, joins, scrap] => :command(:begin_shift(parse_recipe(length, joins, scrap)))
+    ["ORDER", shop, lot, count, length, joins, scrap] => :command(:place(Order {
+      shop: parse_lot(shop),
+      lot: parse_lot(lot),
+      count: BallCount.of(parse_number(count)) else fail Rejection.bad,
+      recipe: parse_recipe(length, joins, scrap),
+    }))
     ["LOAD", address, lot, length, ..] => {
       flaws = words[4..].map(word => parse_flaw(word))
       :command(:load(parse_address(address), Bobbin(parse_lot(lot), parse_length(length), flaws)))
@@ -48,6 +57,8 @@ pub fn parse(line: [u8]) -> Request fails Rejection {
     ["BALLS", after] => :query(:balls(parse_size(after)))
     ["PIECES", ball] => :query(:pieces(parse_size(ball), 0))
     ["PIECES", ball, after] => :query(:pieces(parse_size(ball), parse_size(after)))
+    ["ORDERS"] => :query(:orders(0))
+    ["ORDERS", after] => :query(:orders(parse_size(after)))
     ["WHATIF", _, ..] => :what_if(parse_limits(words[1..]))
     [word, ..] if is_command(word) => fail Rejection.args
     else => fail Rejection.unknown
@@ -56,7 +67,7 @@ pub fn parse(line: [u8]) -> Request fails Rejection {
 
 fn is_command(word: Str) -> Bool {
   word is "SHIFT" | "LOAD" | "MAKE" | "RUN" | "DOFF" | "POLL" | "FRAME" | "REPORT" | "BALLS"
-    | "PIECES" | "WHATIF"
+    | "PIECES" | "WHATIF" | "ORDER" | "ORDERS"
 }
 
 fn parse_recipe(length: Str, joins: Str, scrap: Str) -> Recipe {

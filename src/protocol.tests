@@ -30,6 +30,12 @@ test "a line that can't be read is told why" {
     ("LOAD 1 red 100 1000001:200x1", :bad),
     ("BALLS 9223372036854775807", :bad),
     ("MAKE 1 red 100 1 {(1 << 56) + 1}", :bad),
+    ("ORDER ann red 1 1000 0", :args),
+    ("ORDER ann_b red 1 1000 0 0", :bad),
+    ("ORDER ann #1 1 1000 0 0", :bad),
+    ("ORDER ann red 200001 1000 0 0", :bad),
+    ("ORDER ann red 1 999 0 0", :bad),
+    ("ORDERS 1 2", :args),
     ("RUN 0", :bad),
     ("RUN 86401", :bad),
     ("POLL", :args),

@@ -4,6 +4,7 @@ import ./carriage { Address }
 import ./frame { Finished, Frame }
 import ./history { History }
 import ./limits { Limit }
+import ./orders { Book }
 import ./protocol { Command, Query }
 import ./rejection { Rejection }
 import ./state { State }
@@ -18,6 +19,7 @@ pub fn carry_out(edit state: State, command: Command) -> Text fails Rejection {
       state.begin_shift(recipe)
       "OK"
     }
+    :place(order) => "OK order={state.place(order)}"
     :load(address, bobbin) => "OK bobbin={state.load(address, Frozen.of(bobbin))}"
     :set_limits(in_force) => {
       state.set_limits(in_force)
@@ -46,6 +48,10 @@ pub fn answer(state: State, query: Query) -> Text fails Rejection {
     :pieces(ball, after) => {
       pieces = state.ball(ball).ball.pieces
       page(pieces.size, after, number => describe_piece(number, pieces[number - 1]))
+    }
+    :orders(after) => {
+      book = state.frame.book
+      page(book.orders.size, after, number => describe_order(book, number))
     }
   }
 }
@@ -107,4 +113,13 @@ fn describe_ball(number: Int, finished: Finished) -> Text {
 
 fn describe_piece(number: Int, piece: Piece) -> Text {
   "piece={number} bobbin={piece.bobbin} start={piece.start} length={piece.length}"
+}
+
+fn describe_order(book: Book, number: Int) -> Text {
+  (order, progress) = (book.order(number), book.progress[number - 1])
+  status = if book.is_filled(number) { "filled" } else { "open" }
+  "order={number} shop={order.shop} lot={order.lot} count={order.count} status={status}"
+    + " packed={progress.packed} spare={progress.spare} second={progress.second}"
+    + " short={progress.short} taken={progress.taken} waste={progress.waste}"
+    + " returned={progress.returned}"
 }

@@ -4,7 +4,7 @@ import ./model { Model, Place, Rules, Yarn }
 // Handles a request as talk.stet does, and leaves the explanation out of a rejection.
 fn send(edit state: State, line: Str) -> Text {
   var draft = copy state
-  reply = respond(edit draft, line) catch reason { return "ERR {reason.name}" }
+  reply = respond(edit draft, line) catch reason { return "ERR {reason.word}" }
   state = draft
   reply
 }
@@ -192,6 +192,35 @@ test "a DOFF that found nothing still takes off the ball that other limits would
     .starts_with("OK taken=1500 wound=0 waste=1500 first=0 second=0 short=0 ")
   expect send(edit state, "WHATIF none")
     .starts_with("OK taken=1500 wound=1500 waste=0 first=0 second=0 short=1 ")
+}
+
+// ## Orders
+
+test "orders are numbered from 1 in each shift, and SHIFT forgets even open ones" {
+  var state = State(3)
+  expect send(edit state, "ORDERS") == "OK lines=0"
+  expect send(edit state, "ORDER ann red 2 1200 0 0") == "OK order=1"
+  expect send(edit state, "ORDER ann red 0 1200 0 0") == "ERR bad"
+  expect send(edit state, "ORDER bob-2 blue 200000 1000000 1000 1000000") == "OK order=2"
+  expect send(edit state, "ORDERS 1")
+    == "OK lines=1\norder=2 shop=bob-2 lot=blue count=200000 status=open"
+      + " packed=0 spare=0 second=0 short=0 taken=0 waste=0 returned=0"
+  expect send(edit state, "FRAME").contains(" ball_length=20000 max_joins=1 scrap_below=1000 ")
+  expect send(edit state, "SHIFT 20000 1 1000") == "OK"
+  expect send(edit state, "ORDERS") == "OK lines=0"
+  expect send(edit state, "ORDER cy red 1 1000 0 0") == "OK order=1"
+}
+
+test "a shift has room for 1,000 orders, which are listed a hundred at a time" {
+  var state = State(3)
+  for n in 1..=1_000 {
+    expect send(edit state, "ORDER ann red {n} 1000 0 0") == "OK order={n}"
+  }
+
+  expect send(edit state, "ORDER ann red 1 1000 0 0") == "ERR full"
+  expect send(edit state, "ORDERS").lines().size == 101
+  expect all_lines(edit state, "ORDERS").map(order => field(order, "count"))
+    == List.filled_by(1_000, n => n + 1)
 }
 
 // ## Random shifts

@@ -7,6 +7,7 @@ import ./frame { Finished, Frame, Seconds, SpindleCount }
 import ./history { History, Loaded }
 import ./ledger { Ledger }
 import ./limits { Limit, Limits }
+import ./orders { Order }
 import ./plain
 import ./rejection { Rejection }
 import ./spindle { tally_is_plain }
@@ -65,6 +66,7 @@ pub fn State.begin_shift(edit self, recipe: Recipe) fails Rejection {
       and @frame.spindles.size == old @frame.spindles.size
       and @frame.clock == 0
       and @frame.finished.is_empty()
+      and @frame.book.orders.is_empty()
       and every given in @frame.given() { given.is_empty() }
   }
 
@@ -84,6 +86,13 @@ fn State.has_room_for(self, bobbin: Bobbin) -> Bool {
 }
 
 spec fn State.settings(self) -> (Recipe, [Limit]) { (@frame.recipe, @frame.limits) }
+
+// Returns the order's number.
+pub fn State.place(edit self, order: Order) -> Int fails Rejection {
+  claim @settings() == old @settings()
+
+  @frame.place(order)
+}
 
 // Returns the bobbin's number.
 pub fn State.load(edit self, address: Address, bobbin: Frozen<Bobbin>) -> Int fails Rejection {

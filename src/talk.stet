@@ -49,7 +49,7 @@ fn respond(request: Request) -> Text fails Rejection {
   }
 }
 
-fn error_line(reason: Rejection) -> Text { "ERR {reason.name} {reason.explanation}\n" }
+fn error_line(reason: Rejection) -> Text { "ERR {reason.word} {reason.explanation}\n" }
 
 pub fn send_goodbye(socket: net.Conn, reason: listener.EndReason) {
   match reason {
