@@ -9,7 +9,7 @@ import ./orders { Book, Order }
 import ./rejection { Rejection }
 import ./spindle { Spindle }
 import ./tally { Tally }
-import ./yarn { Bobbin }
+import ./yarn { Bobbin, Lot }
 
 part proofs/frame
 
@@ -37,9 +37,9 @@ pub type Frame {
   pub readonly finished: ProofOnly<List<Finished>> = proof_only([]),  // Every ball, in order.
 }
   claim 1 <= @spindles.size <= carriage.max_spindles
-  claim every spindle in @spindles {
-    every loaded in spindle.given { loaded.job == Job { recipe: @recipe } }
-  }
+
+  // Stock is wound by the shift's recipe, and an order's yarn has that order's lot and recipe.
+  claim every spindle in @spindles { is_rightly_loaded(spindle.given, @recipe, @book.orders) }
 
   // A spindle is in the carriage's line exactly when it's waiting, and only once.
   claim every address in @carriage.calls { address <= @spindles.size }
@@ -50,9 +50,18 @@ pub type Frame {
 
   // The finished balls are just those that the spindles made and counted.
   claim every each in @finished {
-    each.address <= @spindles.size and each.ball.job.recipe == @recipe
+    each.address <= @spindles.size
+      and is_right(each.ball.job, each.ball.lot(), @recipe, @book.orders)
   }
   claim every index, spindle in @spindles { spindle.made == made_by(index + 1, @finished) }
+
+spec fn is_right(job: Job, lot: Lot, stock: Recipe, placed: [Frozen<Order>]) -> Bool {
+  orders.allow(placed, job, lot) and (job.order is not none or job.recipe == stock)
+}
+
+spec fn is_rightly_loaded(given: [Loaded], stock: Recipe, placed: [Frozen<Order>]) -> Bool {
+  every loaded in given { is_right(loaded.job, loaded.bobbin.lot, stock, placed) }
+}
 
 pub fn Frame.new(spindle_count: SpindleCount, recipe: Recipe, take limits: Limits) -> Frame {
   claim every tried: Limits { result.agrees_with(tried) }
@@ -95,17 +104,28 @@ spec fn listed(address: Address, ball: Ball?) -> [Finished] {
 // Returns the order's number.
 pub fn Frame.place(edit self, order: Order) -> Int fails Rejection { @book.place(order) }
 
+// What a bobbin for this order, or else for stock, is wound for.
+pub fn Frame.job(self, order: Int?) -> Job fails Rejection {
+  Job { order, recipe: if order is some(number) { @book.order(number).recipe } else { @recipe } }
+}
+
 // Returns the short ball that had to make way for the bobbin, if any.
-pub fn Frame.load(edit self, address: Address, number: Int, bobbin: Frozen<Bobbin>) -> Ball?
-    fails Rejection {
-  claim if succeeds and result is some(ball) { ball.grade is :short and ball.job.recipe == @recipe }
+pub fn Frame.load(
+  edit self,
+  address: Address,
+  number: Int,
+  bobbin: Frozen<Bobbin>,
+  job: Job,
+) -> Ball? fails Rejection {
+  proved require is_right(job, bobbin.lot, @recipe, @book.orders)
+  claim if succeeds and result is some(ball) { ball.grade is :short }
   claim @finished == old @finished + if succeeds { listed(address, result) } else { [] }
   claim succeeds == (address <= @spindles.size)
   claim @given()
     == if succeeds {
       (old @given()).with_item_at(
         address - 1,
-        old @given()[address - 1] + [Loaded { number, bobbin, job: Job { recipe: @recipe } }],
+        old @given()[address - 1] + [Loaded { number, bobbin, job }],
       )
     } else {
       old @given()
@@ -119,13 +139,14 @@ pub fn Frame.load(edit self, address: Address, number: Int, bobbin: Frozen<Bobbi
 
   was_empty = @spindle(address).status() is :empty
   if was_empty { @carriage.call(address) }
-  ball = @spindles[address - 1].load(number, bobbin, Job { recipe: @recipe })
+  ball = @spindles[address - 1].load(number, bobbin, job)
+  @book.count_loaded(job, bobbin.length)
   @finished = proof_only(@finished + listed(address, ball))
   ball
 }
 
 pub fn Frame.doff(edit self, address: Address) -> Ball? fails Rejection {
-  claim if succeeds and result is some(ball) { ball.grade is :short and ball.job.recipe == @recipe }
+  claim if succeeds and result is some(ball) { ball.grade is :short }
   claim @finished == old @finished + if succeeds { listed(address, result) } else { [] }
   claim @given()
     == if succeeds {
@@ -144,8 +165,12 @@ pub fn Frame.doff(edit self, address: Address) -> Ball? fails Rejection {
 
 // Returns the balls in the order they were finished.
 pub fn Frame.run(edit self, seconds: Seconds) -> List<Finished> {
-  // The balls that come off are graded by this frame's recipe, and are all that's counted as balls.
-  claim every each in result { each.ball.job.recipe == @recipe }
+  // The balls that come off are graded by this frame's recipe or their order's, and are all that's
+  // counted as balls.
+  claim every each in result {
+    is_right(each.ball.job, each.ball.lot(), @recipe, @book.orders)
+  }
+
   claim @spindles.sum(spindle => spindle.tally.in_balls)
     == (old @spindles).sum(spindle => spindle.tally.in_balls) + result.sum(each => each.ball.length)
   claim @finished == old @finished + result and @given() == old @given()
@@ -213,7 +238,13 @@ fn Frame.tick(edit self, edit finished: List<Finished>) {
     edit spindle = @spindles[index]
     if spindle.status() is not :winding { continue }
     address = index + 1
+    (job, before) = (spindle.core.job, spindle.tally)
     wound = spindle.wind(@limits, speed)
+    @book.count_taken(
+      job,
+      spindle.tally.taken - before.taken,
+      spindle.tally.waste() - before.waste(),
+    )
     spec added = wound.map(ball => Finished { address, ball })
     prove every other in 1..=@spindles.size {
       made_by(other, @finished + added)

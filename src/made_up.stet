@@ -13,6 +13,10 @@ table Kind   | mildest: Int | worst: Int | shortest: Int | longest: Int {
 
 // The same seed always gives the same bobbin.
 pub fn bobbin(lot: Lot, length: Length, flaw_count: Size, seed: Size) -> Bobbin fails Rejection {
+  Bobbin(lot, length, flaws(length, flaw_count, seed))
+}
+
+pub fn flaws(length: Length, flaw_count: Size, seed: Size) -> List<Flaw> fails Rejection {
   if flaw_count > yarn.max_flaws or flaw_count > length { fail Rejection.bad }
   var rng = random.new(seed)
 
@@ -20,18 +24,18 @@ pub fn bobbin(lot: Lot, length: Length, flaw_count: Size, seed: Size) -> Bobbin 
   offsets = List.filled_by(flaw_count, _ => rng.below(length - flaw_count + 1)).sorted()
   starts = List.filled_by(flaw_count, index => offsets[index] + index)
 
-  var flaws = List<Flaw>()
+  var made = List<Flaw>()
   for index, start in starts {
     kind = Kind.all[rng.below(Kind.all.size)]
     room = (starts.get(index + 1) else length) - start
-    flaws.push(Flaw {
+    made.push(Flaw {
       start,
       thickness: leaning_to_first(edit rng, kind.mildest, kind.worst),
       length: min(leaning_to_first(edit rng, kind.shortest, kind.longest), room),
     })
   }
 
-  Bobbin(lot, length, flaws)
+  made
 }
 
 // Mild flaws are much more common than severe ones.

@@ -1,5 +1,5 @@
 // The shops' orders, and how far each has got.
-import ./balls { Recipe }
+import ./balls { Job, Recipe }
 import ./rejection { Rejection }
 import ./yarn { Lot }
 
@@ -19,6 +19,7 @@ pub data Progress {
   short: Size = 0,
 
   // These are lengths.
+  loaded: Size = 0,
   taken: Size = 0,
   waste: Size = 0,
   returned: Size = 0,
@@ -54,4 +55,20 @@ pub fn Book.order(self, number: Int) -> read Frozen<Order> fails Rejection {
 
 pub fn Book.is_filled(self, number: Int) -> Bool {
   @progress[number - 1].packed == @orders[number - 1].count
+}
+
+// Whether yarn of this lot may be wound for this job. An order's has the order's lot and recipe.
+pub spec fn allow(orders: [Frozen<Order>], job: Job, lot: Lot) -> Bool {
+  number = job.order else return true
+  orders.get(number - 1) is some(order) and order.recipe == job.recipe and order.lot == lot
+}
+
+pub fn Book.count_loaded(edit self, job: Job, length: Size) {
+  if job.order is some(number) { @progress[number - 1].loaded += length }
+}
+
+pub fn Book.count_taken(edit self, job: Job, taken: Size, waste: Size) {
+  edit progress = @progress[(job.order else return) - 1]
+  progress.taken += taken
+  progress.waste += waste
 }

@@ -23,6 +23,7 @@ pub type Command =
   | begin_shift(Recipe)
   | place(Order)
   | load(address: Address, bobbin: Bobbin)
+  | load_for(address: Address, order: Size, length: Length, flaws: List<Flaw>)
   | set_limits(Limits)
   | run(Seconds)
   | doff(Address)
@@ -37,6 +38,12 @@ pub fn parse(line: [u8]) -> Request fails Rejection {
       count: BallCount.of(parse_number(count)) else fail Rejection.bad,
       recipe: parse_recipe(length, joins, scrap),
     }))
+    ["LOAD", address, lot, length, ..] if lot.strip_prefix("#") is some(order) =>
+      parse_load_for(address, order, length, words[4..].map(word => parse_flaw(word)))
+    ["MAKE", address, lot, length, count, seed] if lot.strip_prefix("#") is some(order) => {
+      flaws = made_up.flaws(parse_length(length), parse_size(count), parse_size(seed))
+      parse_load_for(address, order, length, flaws)
+    }
     ["LOAD", address, lot, length, ..] => {
       flaws = words[4..].map(word => parse_flaw(word))
       :command(:load(parse_address(address), Bobbin(parse_lot(lot), parse_length(length), flaws)))
@@ -68,6 +75,18 @@ pub fn parse(line: [u8]) -> Request fails Rejection {
 fn is_command(word: Str) -> Bool {
   word is "SHIFT" | "LOAD" | "MAKE" | "RUN" | "DOFF" | "POLL" | "FRAME" | "REPORT" | "BALLS"
     | "PIECES" | "WHATIF" | "ORDER" | "ORDERS"
+}
+
+// The bobbin can't be made yet, since its lot is the order's.
+fn parse_load_for(address: Str, order: Str, length: Str, flaws: [Flaw]) -> Request {
+  :command(
+    :load_for(
+      parse_address(address),
+      parse_size(order),
+      parse_length(length),
+      yarn.arranged(parse_length(length), flaws),
+    )
+  )
 }
 
 fn parse_recipe(length: Str, joins: Str, scrap: Str) -> Recipe {

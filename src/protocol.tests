@@ -36,6 +36,10 @@ test "a line that can't be read is told why" {
     ("ORDER ann red 200001 1000 0 0", :bad),
     ("ORDER ann red 1 999 0 0", :bad),
     ("ORDERS 1 2", :args),
+    ("LOAD 1 # 100", :bad),
+    ("LOAD 1 #red 100", :bad),
+    ("LOAD 1 #1 100 99:200x2", :misplaced),
+    ("MAKE 1 #1 100 101 1", :bad),
     ("RUN 0", :bad),
     ("RUN 86401", :bad),
     ("POLL", :args),

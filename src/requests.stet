@@ -10,6 +10,7 @@ import ./rejection { Rejection }
 import ./state { State }
 import ./tally { Tally }
 import ./what_if
+import ./yarn { Bobbin }
 
 const page_size = 100
 
@@ -21,6 +22,10 @@ pub fn carry_out(edit state: State, command: Command) -> Text fails Rejection {
     }
     :place(order) => "OK order={state.place(order)}"
     :load(address, bobbin) => "OK bobbin={state.load(address, Frozen.of(bobbin))}"
+    :load_for(address, order, length, flaws) => {
+      bobbin = Bobbin(state.frame.book.order(order).lot, length, flaws)
+      "OK bobbin={state.load(address, Frozen.of(bobbin), order)}"
+    }
     :set_limits(in_force) => {
       state.set_limits(in_force)
       "OK"

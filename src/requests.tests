@@ -223,6 +223,42 @@ test "a shift has room for 1,000 orders, which are listed a hundred at a time" {
     == List.filled_by(1_000, n => n + 1)
 }
 
+fn order_line(edit state: State, number: Int) -> Text {
+  send(edit state, "ORDERS {number - 1}").lines()[1]
+}
+
+test "a bobbin for an order has the order's lot, and is wound by the order's settings" {
+  var state = state_after(["ORDER ann red 9 1000 0 200", "LOAD 1 #1 1500 100:400x5 600:400x5"])
+  expect send(edit state, "MAKE 2 #1 1000 0 1") == "OK bobbin=2"
+  expect send(edit state, "RUN 60") == "OK clock=60 balls=2"
+  expect send(edit state, "BALLS") == """
+    OK lines=2
+    ball=1 spindle=2 lot=red length=1000 joins=0 grade=first
+    ball=2 spindle=1 lot=red length=1000 joins=1 grade=second
+    """
+  expect order_line(edit state, 1).ends_with(" taken=2500 waste=110 returned=0")
+  expect send(edit state, "WHATIF 400x5") == send(edit state, "REPORT")
+  for line in ["LOAD 1 #0 100", "LOAD 1 #2 100", "MAKE 1 #2 100 0 1", "LOAD 4 #1 100"] {
+    expect send(edit state, line) == "ERR missing"
+  }
+}
+
+test "each order's yarn, and stock's, is rounded up to whole balls for the shift's limit" {
+  var state = state_after(["ORDER ann red 1 1000 0 0", "ORDER bob red 1 3000 0 0"])
+  for _ in 0..199 {
+    expect send(edit state, "LOAD 1 #1 1000000").starts_with("OK")
+  }
+
+  for line in ["LOAD 1 #1 997001", "LOAD 2 #2 1", "LOAD 3 red 1"] {
+    expect send(edit state, line).starts_with("OK")
+  }
+
+  for (lot, room) in [("#1", 999), ("#2", 2_999), ("blue", 19_999)] {
+    expect send(edit state, "LOAD 1 {lot} {room + 1}") == "ERR full"
+    expect send(edit state, "LOAD 1 {lot} {room}").starts_with("OK")
+  }
+}
+
 // ## Random shifts
 
 // Most lengths are round, so that flaws, ends of bobbins and ends of balls often coincide.

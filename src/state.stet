@@ -1,7 +1,7 @@
 // The state that all connections share. A change runs on a draft, so if it's rejected or panics,
 // the state stays as it was.
 import shared_state { SharedState, Visitor }
-import ./balls { Job, Recipe }
+import ./balls { Recipe }
 import ./carriage { Address }
 import ./frame { Finished, Frame, Seconds, SpindleCount }
 import ./history { History, Loaded }
@@ -78,11 +78,23 @@ pub fn State.begin_shift(edit self, recipe: Recipe) fails Rejection {
   self = State(@frame.spindles.size, recipe, @frame.limits)
 }
 
-fn State.has_room_for(self, bobbin: Bobbin) -> Bool {
-  loaded = @frame.spindles.sum(spindle => spindle.loaded)
+fn State.has_room_for(self, bobbin: Bobbin, order: Int?) -> Bool {
   @bobbin_count < max_bobbins
     and @flaw_count + bobbin.flaws.size <= max_flaws
-    and loaded + bobbin.length <= max_full_balls * @frame.recipe.ball_length
+    and @balls_loaded_with(bobbin.length, order) <= max_full_balls
+}
+
+// Each order's yarn is rounded up to whole balls, and so is stock's.
+fn State.balls_loaded_with(self, length: Size, order: Int?) -> Int {
+  book = @frame.book
+  var balls = 0, stock = @frame.spindles.sum(spindle => spindle.loaded) + length
+  for index, progress in book.progress {
+    loaded = progress.loaded + if order == index + 1 { length } else { 0 }
+    balls += loaded.ceil_div(book.orders[index].recipe.ball_length)
+    stock -= loaded
+  }
+
+  balls + stock.ceil_div(@frame.recipe.ball_length)
 }
 
 spec fn State.settings(self) -> (Recipe, [Limit]) { (@frame.recipe, @frame.limits) }
@@ -94,13 +106,18 @@ pub fn State.place(edit self, order: Order) -> Int fails Rejection {
   @frame.place(order)
 }
 
-// Returns the bobbin's number.
-pub fn State.load(edit self, address: Address, bobbin: Frozen<Bobbin>) -> Int fails Rejection {
+// Loads a bobbin for an order, or else for stock, and returns the bobbin's number.
+pub fn State.load(edit self, address: Address, bobbin: Frozen<Bobbin>, order: Int? = none) -> Int
+    fails Rejection {
+  proved require if order is some(number) {
+    @frame.book.orders.get(number - 1) is some(placed) and placed.lot == bobbin.lot
+  }
+
   claim @settings() == old @settings()
   claim if succeeds {
     @frame.given()[address - 1]
       == old @frame.given()[address - 1]
-        + [Loaded { number: result, bobbin, job: Job { recipe: @frame.recipe } }]
+        + [Loaded { number: result, bobbin, job: @frame.job(order) }]
   }
 
   // No other bobbin of the shift has its number.
@@ -110,9 +127,12 @@ pub fn State.load(edit self, address: Address, bobbin: Frozen<Bobbin>) -> Int fa
     }
   }
 
-  if not @has_room_for(bobbin.value) { fail Rejection.full }
+  job = @frame.job(order)
+  if not @has_room_for(bobbin.value, order) { fail Rejection.full }
   number = @bobbin_count + 1
-  if @frame.load(address, number, bobbin) is some(ball) { @rack.push(Finished { address, ball }) }
+  if @frame.load(address, number, bobbin, job) is some(ball) {
+    @rack.push(Finished { address, ball })
+  }
 
   @flaw_count += bobbin.flaws.size
   @bobbin_count = number

@@ -30,12 +30,16 @@ pub type Bobbin {
     every earlier in 0..later { @flaws[earlier].end() <= @flaws[later].start }
   }
 
-// The flaws may come in any order, but they have to lie on the yarn and not overlap.
 pub fn Bobbin.new(lot: Lot, length: Length, flaws: [Flaw]) -> Bobbin fails Rejection {
   claim if succeeds {
     result.lot == lot and result.length == length and is_permutation(result.flaws, flaws)
   }
 
+  Bobbin { lot, length, flaws: arranged(length, flaws) }
+}
+
+// The flaws may come in any order, but they have to lie on the yarn and not overlap.
+pub fn arranged(length: Length, flaws: [Flaw]) -> List<Flaw> fails Rejection {
   if flaws.size > max_flaws { fail Rejection.bad }
   sorted = flaws.sorted_by(flaw => flaw.start)
   if sorted.any(flaw => flaw.end() > length) { fail Rejection.misplaced }
@@ -43,5 +47,5 @@ pub fn Bobbin.new(lot: Lot, length: Length, flaws: [Flaw]) -> Bobbin fails Rejec
     if sorted[i - 1].end() > sorted[i].start { fail Rejection.misplaced }
   }
 
-  Bobbin { lot, length, flaws: sorted }
+  sorted
 }
