@@ -5,7 +5,7 @@ import ./carriage { Address, Carriage }
 import ./feed { Feed }
 import ./history { Loaded }
 import ./limits { Limit, Limits }
-import ./orders { Book, Order }
+import ./orders { Book, Finished, Order }
 import ./rejection { Rejection }
 import ./spindle { Spindle }
 import ./tally { Tally }
@@ -18,9 +18,6 @@ pub const speed = 500  // In centimeters a second.
 pub type SpindleCount = Int where 1 <= it <= carriage.max_spindles
 pub type Seconds = Int where 1 <= it <= 86_400
 
-// A ball, and the spindle that made it.
-pub data Finished { address: Address, ball: Ball }
-
 // The balls among these that one spindle made.
 pub spec fn made_by(address: Int, finished: [Finished]) -> [Ball] {
   finished.filter(each => each.address == address).map(each => each.ball)
@@ -32,9 +29,8 @@ pub type Frame {
   pub readonly spindles: List<Spindle>,
   pub readonly carriage: Carriage = Carriage(),
   pub readonly book: Book = Book(),
-  pub readonly clock: Int = 0,  // In seconds.
+  pub readonly clock: Int = 0,   // In seconds.
   pub readonly waited: Int = 0,  // The seconds that spindles have spent waiting for the carriage.
-  pub readonly finished: ProofOnly<List<Finished>> = proof_only([]),  // Every ball, in order.
 }
   claim 1 <= @spindles.size <= carriage.max_spindles
 
@@ -49,11 +45,11 @@ pub type Frame {
   }
 
   // The finished balls are just those that the spindles made and counted.
-  claim every each in @finished {
+  claim every each in @book.received {
     each.address <= @spindles.size
       and is_right(each.ball.job, each.ball.lot(), @recipe, @book.orders)
   }
-  claim every index, spindle in @spindles { spindle.made == made_by(index + 1, @finished) }
+  claim every index, spindle in @spindles { spindle.made == made_by(index + 1, @book.received) }
 
 spec fn is_right(job: Job, lot: Lot, stock: Recipe, placed: [Frozen<Order>]) -> Bool {
   orders.allow(placed, job, lot) and (job.order is not none or job.recipe == stock)
@@ -70,7 +66,7 @@ pub fn Frame.new(spindle_count: SpindleCount, recipe: Recipe, take limits: Limit
 }
 
 pub fn Frame.visit_tables(edit self, edit visitor: Visitor) {
-  claim @finished == old @finished and @given() == old @given()
+  claim @finished() == old @finished() and @given() == old @given()
 
   for edit spindle in @spindles { spindle.visit_tables(edit visitor) }
 }
@@ -78,6 +74,9 @@ pub fn Frame.visit_tables(edit self, edit visitor: Visitor) {
 pub fn Frame.spindle(self, address: Address) -> read Spindle fails Rejection {
   @spindles.get(address - 1) else fail Rejection.missing
 }
+
+// Every ball, in order.
+pub spec fn Frame.finished(self) -> [Finished] { @book.received }
 
 // The bobbins that each spindle was given.
 pub spec fn Frame.given(self) -> [[Loaded]] { @spindles.map(spindle => spindle.given) }
@@ -91,14 +90,14 @@ pub spec fn Frame.agrees_with(self, tried: [Limit]) -> Bool {
 pub fn Frame.total(self) -> Tally {
   claim result.is_total_of(@spindles.map(spindle => spindle.tally))
   claim result.taken == result.wound() + result.waste()
-  claim result.counts(@finished.map(each => each.ball))
+  claim result.counts(@finished().map(each => each.ball))
 
   proof spindles_count_every_ball(self)
   tally.total(@spindles.map(spindle => spindle.tally))
 }
 
-spec fn listed(address: Address, ball: Ball?) -> [Finished] {
-  if ball is some(each) { [Finished { address, ball: each }] } else { [] }
+spec fn listed(finished: Finished?) -> [Finished] {
+  if finished is some(each) { [each] } else { [] }
 }
 
 // Returns the order's number.
@@ -106,7 +105,10 @@ pub fn Frame.place(edit self, order: Order) -> Int fails Rejection { @book.place
 
 // What a bobbin for this order, or else for stock, is wound for.
 pub fn Frame.job(self, order: Int?) -> Job fails Rejection {
-  Job { order, recipe: if order is some(number) { @book.order(number).recipe } else { @recipe } }
+  number = order else return Job { recipe: @recipe }
+  recipe = @book.order(number).recipe
+  if @book.is_filled(number) { fail Rejection.filled }
+  Job { order, recipe }
 }
 
 // Returns the short ball that had to make way for the bobbin, if any.
@@ -116,10 +118,13 @@ pub fn Frame.load(
   number: Int,
   bobbin: Frozen<Bobbin>,
   job: Job,
-) -> Ball? fails Rejection {
+) -> Finished? fails Rejection {
   proved require is_right(job, bobbin.lot, @recipe, @book.orders)
-  claim if succeeds and result is some(ball) { ball.grade is :short }
-  claim @finished == old @finished + if succeeds { listed(address, result) } else { [] }
+  claim if succeeds and result is some(each) {
+    each.ball.grade is :short and each.address == address
+  }
+
+  claim @finished() == old @finished() + if succeeds { listed(result) } else { [] }
   claim succeeds == (address <= @spindles.size)
   claim @given()
     == if succeeds {
@@ -141,13 +146,15 @@ pub fn Frame.load(
   if was_empty { @carriage.call(address) }
   ball = @spindles[address - 1].load(number, bobbin, job)
   @book.count_loaded(job, bobbin.length)
-  @finished = proof_only(@finished + listed(address, ball))
-  ball
+  @book.receive(address, try ball)
 }
 
-pub fn Frame.doff(edit self, address: Address) -> Ball? fails Rejection {
-  claim if succeeds and result is some(ball) { ball.grade is :short }
-  claim @finished == old @finished + if succeeds { listed(address, result) } else { [] }
+pub fn Frame.doff(edit self, address: Address) -> Finished? fails Rejection {
+  claim if succeeds and result is some(each) {
+    each.ball.grade is :short and each.address == address
+  }
+
+  claim @finished() == old @finished() + if succeeds { listed(result) } else { [] }
   claim @given()
     == if succeeds {
       (old @given()).with_item_at(address - 1, history.after_doff(old @given()[address - 1]))
@@ -158,9 +165,8 @@ pub fn Frame.doff(edit self, address: Address) -> Ball? fails Rejection {
   claim every tried: Limits { @agrees_with(tried) == (old self).agrees_with(tried) }
 
   edit spindle = @spindles.get(address - 1) else fail Rejection.missing
-  ball = spindle.doff()
-  @finished = proof_only(@finished + listed(address, ball))
-  ball
+  ball = try spindle.doff()
+  @book.receive(address, ball)
 }
 
 // Returns the balls in the order they were finished.
@@ -173,7 +179,7 @@ pub fn Frame.run(edit self, seconds: Seconds) -> List<Finished> {
 
   claim @spindles.sum(spindle => spindle.tally.in_balls)
     == (old @spindles).sum(spindle => spindle.tally.in_balls) + result.sum(each => each.ball.length)
-  claim @finished == old @finished + result and @given() == old @given()
+  claim @finished() == old @finished() + result and @given() == old @given()
 
   // No second is skipped, even while the carriage has nothing to do.
   claim @clock == old @clock + seconds and Frame.tick.calls.size == seconds
@@ -184,7 +190,7 @@ pub fn Frame.run(edit self, seconds: Seconds) -> List<Finished> {
 
   var finished = List<Finished>()
   for second in 0..seconds {
-    invariant @finished == old @finished + finished and @clock == old @clock + second
+    invariant @finished() == old @finished() + finished and @clock == old @clock + second
 
     @tick(edit finished)
   }
@@ -205,7 +211,7 @@ spec fn is_a_second_later(was: Spindle, now: Spindle) -> Bool {
 // second begins to wind in the next.
 fn Frame.tick(edit self, edit finished: List<Finished>) {
   claim (old finished).is_prefix_of(finished)
-    and @finished == old @finished + finished[(old finished).size..]
+    and @finished() == old @finished() + finished[(old finished).size..]
   claim @recipe == old @recipe and @limits == old @limits and @given() == old @given()
   claim if (old self).agrees_with(@limits) { @agrees_with(@limits) }
 
@@ -245,16 +251,7 @@ fn Frame.tick(edit self, edit finished: List<Finished>) {
       spindle.tally.taken - before.taken,
       spindle.tally.waste() - before.waste(),
     )
-    spec added = wound.map(ball => Finished { address, ball })
-    prove every other in 1..=@spindles.size {
-      made_by(other, @finished + added)
-        == made_by(other, @finished) + if other == address { wound } else { [] }
-    } by {
-      adding_balls(@finished, address, wound, other)
-    }
-
-    @finished = proof_only(@finished + added)
-    for ball in take wound { finished.push(Finished { address, ball }) }
+    for ball in take wound { finished.push(@book.receive(address, ball)) }
     if spindle.status() is :waiting { @carriage.call(address) }
   }
 

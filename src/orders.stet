@@ -1,5 +1,6 @@
 // The shops' orders, and how far each has got.
-import ./balls { Job, Recipe }
+import ./balls { Ball, Grade, Job, Recipe }
+import ./carriage { Address }
 import ./rejection { Rejection }
 import ./yarn { Lot }
 
@@ -9,6 +10,19 @@ pub type Shop = Lot  // A shop's name is written like a lot.
 pub type BallCount = Int where 1 <= it <= 200_000
 
 pub data Order { shop: Shop, lot: Lot, count: BallCount, recipe: Recipe }
+
+// Whether it's what the shop asked for.
+pub spec fn Order.is_met_by(self, ball: Ball) -> Bool {
+  ball.grade is :first
+    and ball.pieces.sum(piece => piece.length) == @recipe.ball_length
+    and ball.pieces.size - 1 <= @recipe.max_joins
+    and every piece in ball.pieces { piece.lot == @lot }
+}
+
+// A ball, the spindle that made it, and whether it was packed for its order.
+pub data Finished { address: Address, ball: Ball, is_packed: Bool }
+
+pub fn Finished.is_packed_for(self, order: Int) -> Bool { @is_packed and @ball.job.order == order }
 
 // One order's balls and yarn, on all spindles.
 pub data Progress {
@@ -29,8 +43,37 @@ pub data Progress {
 pub type Book {
   pub readonly orders: List<Frozen<Order>> = [],
   pub readonly progress: List<Progress> = [],
+  pub readonly received: ProofOnly<List<Finished>> = proof_only([]),  // Every ball, even stock's.
 }
   claim @orders.size == @progress.size <= max_orders
+
+  // An order is packed only with balls that meet it.
+  claim every each in @received {
+    match each.ball.job.order {
+      some(number) => 1 <= number <= @orders.size
+        and (not each.is_packed or @orders[number - 1].is_met_by(each.ball))
+      none => not each.is_packed
+    }
+  }
+
+  // It never gets more than its count, and no ball is spare until it has them all.
+  claim every index, progress in @progress {
+    progress.packed <= @orders[index].count
+      and (progress.spare == 0 or progress.packed == @orders[index].count)
+  }
+
+  claim every index, progress in @progress { progress.counts(index + 1, @received) }
+
+spec fn Progress.counts(self, order: Int, balls: [Finished]) -> Bool {
+  @packed == balls.count(each => each.is_packed_for(order))
+    and @packed + @spare == graded(:first, order, balls)
+    and @second == graded(:second, order, balls)
+    and @short == graded(:short, order, balls)
+}
+
+spec fn graded(grade: Grade, order: Int, balls: [Finished]) -> Int {
+  balls.count(each => each.ball.job.order == order and each.ball.grade == grade)
+}
 
 pub fn Book.new() -> Book { Book {} }
 
@@ -71,4 +114,30 @@ pub fn Book.count_taken(edit self, job: Job, taken: Size, waste: Size) {
   edit progress = @progress[(job.order else return) - 1]
   progress.taken += taken
   progress.waste += waste
+}
+
+// Counts a ball that has just come off, and packs it if its order still wants it.
+pub fn Book.receive(edit self, address: Address, take ball: Ball) -> Finished {
+  proved require allow(@orders, ball.job, ball.lot())
+  claim result.address == address and result.ball == old ball
+  claim @received == old @received + [result] and @orders == old @orders
+  claim result.is_packed
+    == (result.ball.grade is :first
+      and result.ball.job.order is some(number)
+      and not (old self).is_filled(number))
+
+  var is_packed = false
+  if ball.job.order is some(number) {
+    is_packed = ball.grade is :first and not @is_filled(number)
+    edit progress = @progress[number - 1]
+    match ball.grade {
+      :first => if is_packed { progress.packed += 1 } else { progress.spare += 1 }
+      :second => progress.second += 1
+      :short => progress.short += 1
+    }
+  }
+
+  finished = Finished { address, ball, is_packed }
+  @received = proof_only(@received + [finished])
+  finished
 }

@@ -18,6 +18,7 @@ pub type Query =
   | balls(after: Size)
   | pieces(ball: Size, after: Size)
   | orders(after: Size)
+  | packed(order: Size, after: Size)
 
 pub type Command =
   | begin_shift(Recipe)
@@ -66,6 +67,8 @@ pub fn parse(line: [u8]) -> Request fails Rejection {
     ["PIECES", ball, after] => :query(:pieces(parse_size(ball), parse_size(after)))
     ["ORDERS"] => :query(:orders(0))
     ["ORDERS", after] => :query(:orders(parse_size(after)))
+    ["PACKED", order] => :query(:packed(parse_size(order), 0))
+    ["PACKED", order, after] => :query(:packed(parse_size(order), parse_size(after)))
     ["WHATIF", _, ..] => :what_if(parse_limits(words[1..]))
     [word, ..] if is_command(word) => fail Rejection.args
     else => fail Rejection.unknown
@@ -74,7 +77,7 @@ pub fn parse(line: [u8]) -> Request fails Rejection {
 
 fn is_command(word: Str) -> Bool {
   word is "SHIFT" | "LOAD" | "MAKE" | "RUN" | "DOFF" | "POLL" | "FRAME" | "REPORT" | "BALLS"
-    | "PIECES" | "WHATIF" | "ORDER" | "ORDERS"
+    | "PIECES" | "WHATIF" | "ORDER" | "ORDERS" | "PACKED"
 }
 
 // The bobbin can't be made yet, since its lot is the order's.

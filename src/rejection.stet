@@ -6,6 +6,7 @@ pub table Rejection | word: Str    | explanation: Str {
   misplaced         | "misplaced"  | "the flaws overlap, or run past the end of the bobbin"
   missing           | "missing"    | "there's no such spindle or ball"
   no_order          | "missing"    | "there's no such order"
+  filled            | "filled"     | "the order has been filled"
   loaded            | "loaded"     | "there's still yarn to wind"
   unfinished        | "unfinished" | "a spindle still has an unfinished ball"
   full              | "full"       | "the shift has no room for this bobbin"

@@ -1,10 +1,10 @@
 // Carries out each request, and words its reply. README.md explains the replies' fields.
 import ./balls { Piece }
 import ./carriage { Address }
-import ./frame { Finished, Frame }
+import ./frame { Frame }
 import ./history { History }
 import ./limits { Limit }
-import ./orders { Book }
+import ./orders { Book, Finished }
 import ./protocol { Command, Query }
 import ./rejection { Rejection }
 import ./state { State }
@@ -57,6 +57,10 @@ pub fn answer(state: State, query: Query) -> Text fails Rejection {
     :orders(after) => {
       book = state.frame.book
       page(book.orders.size, after, number => describe_order(book, number))
+    }
+    :packed(order, after) => {
+      numbers = state.packed(order, after, page_size)
+      page(numbers.size, 0, line => describe_ball(numbers[line - 1], state.ball(numbers[line - 1])))
     }
   }
 }
@@ -111,7 +115,7 @@ fn describe_tally(tally: Tally) -> Text {
 }
 
 fn describe_ball(number: Int, finished: Finished) -> Text {
-  Finished { address, ball } = finished
+  Finished { address, ball, .. } = finished
   "ball={number} spindle={address} lot={ball.lot()} length={ball.length} joins={ball.joins()}"
     + " grade={ball.grade.name}"
 }

@@ -259,6 +259,60 @@ test "each order's yarn, and stock's, is rounded up to whole balls for the shift
   }
 }
 
+test "one lot is wound for stock and two orders, and each has its own balls" {
+  var state = state_after([
+    "ORDER ann red 5 1000 1 0",
+    "ORDER bob red 5 2000 1 0",
+    "LOAD 1 red 1500",
+    "LOAD 1 #1 1300",
+    "LOAD 1 #2 2500",
+    "RUN 60",
+  ])
+  expect send(edit state, "BALLS") == """
+    OK lines=4
+    ball=1 spindle=1 lot=red length=1500 joins=0 grade=short
+    ball=2 spindle=1 lot=red length=1000 joins=0 grade=first
+    ball=3 spindle=1 lot=red length=300 joins=0 grade=short
+    ball=4 spindle=1 lot=red length=2000 joins=0 grade=first
+    """
+  expect order_line(edit state, 1)
+    .ends_with(" status=open packed=1 spare=0 second=0 short=1 taken=1300 waste=0 returned=0")
+  expect order_line(edit state, 2)
+    .ends_with(" status=open packed=1 spare=0 second=0 short=0 taken=2500 waste=0 returned=0")
+  expect send(edit state, "PACKED 2")
+    == "OK lines=1\nball=4 spindle=1 lot=red length=2000 joins=0 grade=first"
+  expect send(edit state, "DOFF 1") == "OK ball=5"
+  expect order_line(edit state, 2).contains(" short=1 ")
+  expect send(edit state, "SHIFT 20000 1 1000") == "OK"
+  expect send(edit state, "ORDERS") == "OK lines=0"
+  expect send(edit state, "PACKED 1") == "ERR missing"
+}
+
+test "a first that comes after the order is filled is spare, and no more yarn can be loaded" {
+  var state =
+    state_after(["ORDER ann red 1 4000 0 0", "LOAD 2 #1 4000", "LOAD 1 #1 4000", "RUN 60"])
+  expect order_line(edit state, 1).contains(" status=filled packed=1 spare=1 ")
+  expect send(edit state, "PACKED 1")
+    == "OK lines=1\nball=1 spindle=2 lot=red length=4000 joins=0 grade=first"
+  expect send(edit state, "LOAD 1 #1 100") == "ERR filled"
+  expect send(edit state, "MAKE 1 #1 100 0 1") == "ERR filled"
+}
+
+test "packed balls are listed a hundred at a time, after a ball's number" {
+  var state = state_after([
+    "SHIFT 1000 0 0",
+    "ORDER ann red 150 1000 0 0",
+    "LOAD 1 red 150000",
+    "LOAD 2 #1 150000",
+    "RUN 600",
+  ])
+  theirs = all_lines(edit state, "BALLS").filter(ball => field(ball, "spindle") == 2)
+  expect send(edit state, "PACKED 1") == "OK lines=100\n{theirs[..100].join("\n")}"
+  expect send(edit state, "PACKED 1 {field(theirs[99], "ball")}")
+    == "OK lines=50\n{theirs[100..].join("\n")}"
+  for after in [300, 1 << 56] { expect send(edit state, "PACKED 1 {after}") == "OK lines=0" }
+}
+
 // ## Random shifts
 
 // Most lengths are round, so that flaws, ends of bobbins and ends of balls often coincide.

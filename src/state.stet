@@ -3,11 +3,11 @@
 import shared_state { SharedState, Visitor }
 import ./balls { Recipe }
 import ./carriage { Address }
-import ./frame { Finished, Frame, Seconds, SpindleCount }
+import ./frame { Frame, Seconds, SpindleCount }
 import ./history { History, Loaded }
 import ./ledger { Ledger }
 import ./limits { Limit, Limits }
-import ./orders { Order }
+import ./orders { Finished, Order }
 import ./plain
 import ./rejection { Rejection }
 import ./spindle { tally_is_plain }
@@ -30,7 +30,7 @@ pub type State {
   flaw_count: Int = 0,
 }
   // The balls that are listed are the ones that the frame made, each once and in order.
-  claim @rack.items == @frame.finished
+  claim @rack.items == @frame.finished()
 
   claim every spindle in @frame.spindles {
     every loaded in spindle.given { loaded.number <= @bobbin_count }
@@ -65,7 +65,7 @@ pub fn State.begin_shift(edit self, recipe: Recipe) fails Rejection {
     @frame.recipe == recipe
       and @frame.spindles.size == old @frame.spindles.size
       and @frame.clock == 0
-      and @frame.finished.is_empty()
+      and @frame.finished().is_empty()
       and @frame.book.orders.is_empty()
       and every given in @frame.given() { given.is_empty() }
   }
@@ -130,9 +130,7 @@ pub fn State.load(edit self, address: Address, bobbin: Frozen<Bobbin>, order: In
   job = @frame.job(order)
   if not @has_room_for(bobbin.value, order) { fail Rejection.full }
   number = @bobbin_count + 1
-  if @frame.load(address, number, bobbin, job) is some(ball) {
-    @rack.push(Finished { address, ball })
-  }
+  if @frame.load(address, number, bobbin, job) is some(ball) { @rack.push(ball) }
 
   @flaw_count += bobbin.flaws.size
   @bobbin_count = number
@@ -148,13 +146,13 @@ pub fn State.doff(edit self, address: Address) -> Int? fails Rejection {
     pieces = (old @frame.spindles)[address - 1].core.pieces
     @frame.spindles[address - 1].core.pieces.is_empty() and match result {
       some(number) =>
-        number == @frame.finished.size and @frame.finished[number - 1].ball.pieces == pieces
+        number == @frame.finished().size and @frame.finished()[number - 1].ball.pieces == pieces
       none => pieces.is_empty()
     }
   }
 
   ball = @frame.doff(address)
-  @rack.push(Finished { address, ball: try ball })
+  @rack.push(try ball)
   @rack.size()
 }
 
@@ -177,15 +175,15 @@ pub fn State.run(edit self, seconds: Seconds) {
 }
 
 pub fn State.ball_count(self) -> Size {
-  claim result == @frame.finished.size
+  claim result == @frame.finished().size
 
   @rack.size()
 }
 
 // Balls are numbered from 1.
 pub fn State.ball(self, number: Int) -> read Finished fails Rejection {
-  claim succeeds == (1 <= number <= @frame.finished.size)
-  claim if succeeds { result == @frame.finished[number - 1] }
+  claim succeeds == (1 <= number <= @frame.finished().size)
+  claim if succeeds { result == @frame.finished()[number - 1] }
 
   // Its pieces are good yarn from the bobbins that its spindle was given.
   claim if succeeds {
@@ -194,6 +192,20 @@ pub fn State.ball(self, number: Int) -> read Finished fails Rejection {
   }
 
   @rack.get(number - 1) else fail Rejection.missing
+}
+
+// The numbers of the first `most` balls after this one that were packed for an order.
+pub fn State.packed(self, order: Size, after: Size, most: Size) -> List<Int> fails Rejection {
+  claim succeeds == (1 <= order <= @frame.book.orders.size)
+
+  _ = @frame.book.order(order)
+  var numbers = List<Int>()
+  for index in after..@rack.size() {
+    if numbers.size == most { break }
+    if @ball(index + 1).is_packed_for(order) { numbers.push(index + 1) }
+  }
+
+  numbers
 }
 
 pub fn State.histories(self) -> List<History> {

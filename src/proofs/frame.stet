@@ -3,7 +3,7 @@ part of frame
 
 proof fn spindles_count_every_ball(frame: Frame) {
   spec spindles = frame.spindles
-  spec made = frame.finished.map(each => each.ball)
+  spec made = frame.finished().map(each => each.ball)
   claim spindles.sum(each => each.tally.first) == made.count(ball => ball.grade is :first) by {
     adds_up(frame, ball => if ball.grade is :first { 1 } else { 0 })
   }
@@ -27,9 +27,9 @@ proof fn spindles_count_every_ball(frame: Frame) {
 
 proof fn adds_up(frame: Frame, amount: fn(Ball) -> Int) {
   claim frame.spindles.sum(spindle => spindle.made.sum(amount))
-    == frame.finished.sum(each => amount(each.ball))
+    == frame.finished().sum(each => amount(each.ball))
 
-  first_spindles_add_up(frame.spindles, frame.finished, amount)
+  first_spindles_add_up(frame.spindles, frame.finished(), amount)
 }
 
 proof fn first_spindles_add_up(spindles: [Spindle], finished: [Finished], amount: fn(Ball) -> Int) {
@@ -43,9 +43,4 @@ proof fn first_spindles_add_up(spindles: [Spindle], finished: [Finished], amount
     prove made_by(spindles.size, finished).sum(amount)
       == finished.sum(each => if each.address == spindles.size { amount(each.ball) } else { 0 })
   }
-}
-
-proof fn adding_balls(finished: [Finished], address: Address, added: [Ball], other: Int) {
-  claim made_by(other, finished + added.map(ball => Finished { address, ball }))
-    == made_by(other, finished) + if other == address { added } else { [] }
 }
