@@ -1,14 +1,18 @@
 // What a spindle was given during a shift, and how far it has got.
 import ./balls { Job }
-import ./yarn { Bobbin }
+import ./yarn { Bobbin, Position }
 
-// A bobbin that a spindle was given.
+// A bobbin that a spindle was given. One that was given up while still queued isn't recorded.
 pub data Loaded {
   number: Int,
   bobbin: Frozen<Bobbin>,
   job: Job,
+  given_up_at: Position? = none,  // It counts as having run out there.
   is_doffed_after: Bool = false,  // Whether a DOFF came after its yarn ran out.
 }
+
+// How much of its yarn was there to be taken.
+pub spec fn Loaded.length(self) -> Int { @given_up_at else @bobbin.length }
 
 // One spindle's shift so far.
 pub type History { pub readonly bobbins: List<Loaded>, pub readonly taken: Size }
@@ -20,10 +24,14 @@ pub fn History.new(take bobbins: List<Loaded>, taken: Size) -> History {
   History { bobbins, taken }
 }
 
-// No more was taken than was loaded, and a DOFF only came once the yarn had run out.
+// No more was taken than was loaded, a DOFF only came once the yarn had run out, and a bobbin was
+// only given up at a place that had been reached.
 pub spec fn is_possible(bobbins: [Loaded], taken: Int) -> Bool {
   taken <= length(bobbins) and every index, loaded in bobbins {
-    if loaded.is_doffed_after { length(bobbins[..index + 1]) <= taken }
+    if loaded.is_doffed_after or loaded.given_up_at is not none {
+      length(bobbins[..index + 1]) <= taken
+        and (loaded.given_up_at is none or loaded.length() < loaded.bobbin.length)
+    }
   }
 }
 
@@ -32,4 +40,4 @@ pub spec fn after_doff(bobbins: [Loaded]) -> [Loaded] {
   bobbins[..bobbins.size - 1] + [Loaded { ..last, is_doffed_after: true }]
 }
 
-pub spec fn length(bobbins: [Loaded]) -> Int { bobbins.sum(loaded => loaded.bobbin.length) }
+pub spec fn length(bobbins: [Loaded]) -> Int { bobbins.sum(loaded => loaded.length()) }

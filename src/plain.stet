@@ -73,9 +73,9 @@ pub spec fn wound(in_force: [Limit], bobbins: [Loaded], taken: Int) -> Outcome {
 
   rules = rules_for(last, in_force)
   ready = wound(in_force, earlier, start).ready_for(earlier, last)
-  if taken - start < last.bobbin.length { return ready.along(rules, last.bobbin, taken - start) }
+  if taken - start < last.length() { return ready.along(rules, last.bobbin, taken - start) }
 
-  run_out = ready.along(rules, last.bobbin, last.bobbin.length).broken(rules.recipe)
+  run_out = ready.along(rules, last.bobbin, last.length()).broken(rules.recipe)
   if last.is_doffed_after { run_out.doffed(rules.recipe) } else { run_out }
 }
 

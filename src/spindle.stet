@@ -6,6 +6,7 @@ import ./feed { Feed, Stretch }
 import ./history { History, Loaded }
 import ./ledger { Ledger }
 import ./limits { Limit }
+import ./orders { Book }
 import ./plain { Outcome, Rules }
 import ./rejection { Rejection }
 import ./tally { Tally }
@@ -19,6 +20,7 @@ pub type Spindle {
   pub readonly core: Core,
   pub readonly feeds: List<Feed> = [],  // The bobbin that's in use, and then those that follow it.
   pub readonly loaded: Size = 0,        // The length of all the bobbins that it was ever given.
+  pub readonly returned: Size = 0,      // The yarn that was left on those that it gave up.
   pub readonly tally: Tally = Tally {},
   is_threaded: Bool = false,
   used: Ledger<Loaded> = Ledger(),  // The bobbins that came before `feeds`.
@@ -29,9 +31,9 @@ pub type Spindle {
   pub readonly spent: ProofOnly<List<Feed>> = proof_only([]),
   pub readonly made: ProofOnly<List<Ball>> = proof_only([]),
 }
-  // All that was loaded is still on a bobbin or was taken, and all that was taken is wound or
-  // waste.
-  claim @loaded == @feeds.sum(feed => feed.left()) + @tally.taken
+  // All that was loaded is still on a bobbin, or was taken or returned, and all that was taken is
+  // wound or waste.
+  claim @loaded == @feeds.sum(feed => feed.left()) + @tally.taken + @returned
   claim @tally.is_balanced() and @tally.on_spindles == @core.length
   claim @tally.counts(@made)
 
@@ -61,10 +63,16 @@ pub type Spindle {
   }
 
   claim @used.items == @given[..@spent.size]
-  claim every feed in @spent { feed.left() == 0 }
-  claim every index in @spent.size..@given.size { not @given[index].is_doffed_after }
+  claim every index, feed in @spent {
+    @given[index].given_up_at == if feed.left() == 0 { none } else { feed.taken }
+  }
+
+  claim every index in @spent.size..@given.size {
+    not @given[index].is_doffed_after and @given[index].given_up_at is none
+  }
+
   claim @tally.taken == history.length(@given[..@spent.size]) + (@feeds.first()?.taken else 0)
-  claim @loaded == history.length(@given)
+  claim @loaded == history.length(@given) + @returned
   claim if @feeds.is_empty() and @given.last() is some(last) {
     @core.accepts(last.bobbin.lot) and @core.job == last.job
   }
@@ -122,7 +130,12 @@ pub fn Spindle.status(self) -> Status {
 pub fn Spindle.lot(self) -> Lot? { @feeds.first()?.bobbin.lot else @core.pieces.first()?.lot }
 
 // The yarn that's still on bobbins.
-pub fn Spindle.left(self) -> Int { @loaded - @tally.taken }
+pub fn Spindle.left(self) -> Int { @loaded - @tally.taken - @returned }
+
+// Whether it has an unfinished ball, or is part-way through a cut.
+pub fn Spindle.is_partway(self) -> Bool {
+  not @core.pieces.is_empty() or (@feeds.first() is some(feed) and feed.is_cutting())
+}
 
 pub fn Spindle.history(self) -> History {
   claim result.bobbins == @given and result.taken == @tally.taken
@@ -227,6 +240,56 @@ pub fn Spindle.doff(edit self) -> Ball? fails Rejection {
   @made = proof_only(@made + listed(ball))
   proof plain_after_doff(old self)
   ball
+}
+
+// Whether this job's order is filled, and the spindle has nothing of it to finish.
+pub fn Spindle.is_done_with(self, job: Job, book: Book) -> Bool {
+  job.order is some(order)
+    and book.is_filled(order)
+    and not (@core.job.order == order and @is_partway())
+}
+
+// Gives up its bobbins for the orders that it's done with, and returns them.
+pub fn Spindle.give_up(edit self, book: Book) -> List<Feed> {
+  claim result == (old @feeds).filter(feed => (old self).is_done_with(feed.job, book))
+  claim @feeds == (old @feeds).filter(feed => not (old self).is_done_with(feed.job, book))
+  claim @returned == old @returned + result.sum(feed => feed.left())
+  claim @loaded == old @loaded and @tally == old @tally and @made == old @made
+
+  unwanted = @feeds.filter(feed => @is_done_with(feed.job, book))
+  if unwanted.is_empty() { return [] }
+  is_current_unwanted = @is_done_with(@feeds[0].job, book)
+  @keep_queued(@feeds[1..].filter(feed => not @is_done_with(feed.job, book)))
+  if is_current_unwanted { @give_up_current() }
+  unwanted
+}
+
+// Gives up the bobbins that follow the current one, apart from these.
+fn Spindle.keep_queued(edit self, take kept: List<Feed>) {
+  proved require @feeds.size >= 1 and every feed in kept { @feeds[1..].has(feed) }
+
+  @returned += @feeds[1..].sum(feed => feed.left()) - kept.sum(feed => feed.left())
+  @given = proof_only(@given[..@spent.size + 1] + kept.map(feed => as_loaded(feed)))
+  @feeds.truncate(1)
+  @feeds.append(kept)
+}
+
+// The current bobbin comes off as if it had run out here, and the rest of its yarn is returned.
+pub fn Spindle.give_up_current(edit self) {
+  proved require @feeds.size >= 1
+
+  feed = @feeds.remove(0)
+  loaded = Loaded { ..as_loaded(feed), given_up_at: feed.taken }
+  @given = proof_only(@given.with_item_at(@spent.size, loaded))
+  @spent = proof_only(@spent + [feed])
+  @used.push(loaded)
+  @returned += feed.left()
+  @is_threaded = false
+  break_yarn(edit @core, edit @tally)
+  if @feeds.first() is some(next) {
+    ball = make_way(edit @core, edit @tally, next)
+    @made = proof_only(@made + listed(ball))
+  }
 }
 
 spec fn listed(ball: Ball?) -> [Ball] {

@@ -1,3 +1,4 @@
+import ./what_if
 import ./yarn { Flaw }
 
 const stock = Job { recipe: Recipe { ball_length: 1_000, max_joins: 1, scrap_below: 100 } }
@@ -78,4 +79,61 @@ test "each bobbin is wound by its own job's recipe, and a new job ends the ball"
     "red short [400]",
     "red first [1000]",
   ]
+}
+
+const for_ann = Job { ..stock, order: 1 }
+
+// Ann's order is for one ball, which another spindle has wound.
+fn filled_book() -> Book {
+  var book = Book(), other = Spindle()
+  _ = book.place(orders.Order { shop: "ann", lot: "red", count: 1, recipe: stock.recipe })
+  _ = other.load(9, bobbin("red", 1_000, []), for_ann)
+  other.splice()
+  for ball in other.wind([], 1_000) { _ = book.receive(2, ball) }
+
+  book
+}
+
+fn give_up_numbers(edit spindle: Spindle) -> List<Int> {
+  spindle.give_up(filled_book()).map(feed => feed.number)
+}
+
+test "a filled order's bobbins are given up once there's no ball or cut of it to finish" {
+  var spindle = Spindle()
+  _ = spindle.load(1, bobbin("red", 3_000, [50]), for_ann)
+  _ = spindle.load(2, bobbin("red", 700, []), stock)
+  _ = spindle.load(3, bobbin("red", 500, []), for_ann)
+  spindle.splice()
+  for length in [50, 9] {
+    _ = spindle.wind(limits.usual, length)
+    expect give_up_numbers(edit spindle).is_empty()
+  }
+
+  _ = spindle.wind(limits.usual, 1)
+  expect give_up_numbers(edit spindle) == [1, 3]
+  expect spindle.returned == 2_940 + 500 and spindle.left() == 700
+  expect spindle.history().bobbins.map(each => (each.number, each.given_up_at else -1))
+    == [(1, 60), (2, -1)]
+}
+
+test "giving up a queued bobbin doesn't stop the one that's being wound" {
+  var spindle = Spindle()
+  _ = spindle.load(1, bobbin("red", 700, []), stock)
+  _ = spindle.load(2, bobbin("red", 500, []), for_ann)
+  spindle.splice()
+  _ = spindle.wind(limits.usual, 500)
+  expect give_up_numbers(edit spindle) == [2]
+  expect spindle.status() == :winding and spindle.core.length == 500
+}
+
+test "other limits are tried on a bobbin just as far as where it was given up" {
+  var spindle = Spindle()
+  _ = spindle.load(1, bobbin("red", 3_000, [995]), for_ann)
+  _ = spindle.load(2, bobbin("red", 700, []), stock)
+  spindle.splice()
+  _ = spindle.wind([], 1_000)
+  expect give_up_numbers(edit spindle) == [1]
+  expect what_if.total([spindle.history()], []) == spindle.tally
+  expect what_if.total([spindle.history()], [Limit { thickness: 400, length: 10 }])
+    == Tally { taken: 1_000, in_balls: 995, cut_out: 5, short: 1, flaws_cut: 1 }
 }

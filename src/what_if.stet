@@ -25,23 +25,26 @@ fn replay(history: History, tried: [Limit]) -> Tally {
   var spindle = Spindle()
   for index, loaded in history.bobbins {
     invariant spindle.given == history.bobbins[..index]
-    invariant spindle.tally.taken == min(history.taken, spindle.loaded)
+    invariant spindle.tally.taken == min(history.taken, spindle.loaded - spindle.returned)
     invariant spindle.agrees_with(tried)
     invariant spindle.status() is not :winding or spindle.tally.taken == history.taken
 
     _ = spindle.load(loaded.number, loaded.bobbin, loaded.job)
-    while spindle.status() is :waiting and spindle.tally.taken < history.taken {
-      decreases history.taken - spindle.tally.taken
+    end = if loaded.given_up_at is some(at) { spindle.tally.taken + at } else { history.taken }
+    while spindle.status() is :waiting and spindle.tally.taken < end {
+      decreases end - spindle.tally.taken
       invariant spindle.given
-        == history.bobbins[..index] + [Loaded { ..loaded, is_doffed_after: false }]
-      invariant spindle.tally.taken <= history.taken
+        == history.bobbins[..index]
+          + [Loaded { ..loaded, given_up_at: none, is_doffed_after: false }]
+      invariant spindle.tally.taken <= end
       invariant spindle.agrees_with(tried)
-      invariant spindle.status() is not :winding or spindle.tally.taken == history.taken
+      invariant spindle.status() is not :winding or spindle.tally.taken == end
 
       spindle.splice()
-      _ = spindle.wind(tried, history.taken - spindle.tally.taken)
+      _ = spindle.wind(tried, end - spindle.tally.taken)
     }
 
+    if loaded.given_up_at is not none { spindle.give_up_current() }
     if loaded.is_doffed_after {
       _ = spindle.doff() catch _ {
         panic("a spindle is only doffed once its yarn has all been taken")
