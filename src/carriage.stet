@@ -11,7 +11,9 @@ pub type Carriage {
   pub readonly position: Address = 1,
   pub readonly calls: List<Address> = [],
   pub readonly seconds_spent: Size = 0,  // On the splice that it's making.
+  pub readonly heard: Size = 0,          // How many of the calls came before its latest second.
 }
+  claim @heard <= @calls.size
   claim @seconds_spent < splice_seconds
   claim if @seconds_spent > 0 { @calls.first() == @position }
 
@@ -52,6 +54,7 @@ pub fn Carriage.tick(edit self) -> Address? {
     }
   }
 
+  @heard = @calls.size
   next = try @calls.first()
   if next != @position {
     @position += (next - @position).sign()
@@ -61,5 +64,23 @@ pub fn Carriage.tick(edit self) -> Address? {
   @seconds_spent += 1
   if @seconds_spent < splice_seconds { return none }
   @seconds_spent = 0
+  @heard -= 1
   @calls.remove(0)
+}
+
+// Ends a second with just these spindles in line. Those that were in it before the second keep
+// their places, and the others follow in the order given.
+pub fn Carriage.line_up(edit self, waiting: [Address]) {
+  spec staying = (old @calls)[..old @heard].filter(address => waiting.has(address))
+  claim @calls == staying + waiting.filter(address => not staying.has(address))
+  claim @position == old @position
+
+  // A splice is dropped only if its spindle leaves.
+  claim @seconds_spent
+    == if staying.first() == (old @calls).first() { old @seconds_spent } else { 0 }
+
+  kept = @calls[..@heard].filter(address => waiting.has(address))
+  if kept.first() != @calls.first() { @seconds_spent = 0 }
+  @calls = kept + waiting.filter(address => not kept.has(address))
+  @heard = kept.size
 }

@@ -9,3 +9,14 @@ test "callers are served in order, after the time that it takes to reach them" {
   expect served == [(8, 5), (16, 1), (21, 2)]
   expect carriage.status() == :idle and carriage.position == 2
 }
+
+test "a splice is dropped if its spindle leaves the line, and goes on if it stays" {
+  for (waiting, calls, seconds_spent) in [([2, 3, 4], [3, 2, 4], 0), ([1, 2, 4], [1, 2, 4], 2)] {
+    var carriage = Carriage()
+    for address in [1, 3] { carriage.call(address) }
+    for _ in 0..2 { _ = carriage.tick() }
+    carriage.call(4)
+    carriage.line_up(waiting.map(address => Address(address)))
+    expect carriage.calls == calls and carriage.seconds_spent == seconds_spent
+  }
+}

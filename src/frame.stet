@@ -192,7 +192,7 @@ pub fn Frame.run(edit self, seconds: Seconds) -> List<Finished> {
   for second in 0..seconds {
     invariant @finished() == old @finished() + finished and @clock == old @clock + second
 
-    @tick(edit finished)
+    if @tick(edit finished) { @give_up_bobbins() }
   }
 
   proof spindles_count_every_ball(old self)
@@ -208,8 +208,9 @@ spec fn is_a_second_later(was: Spindle, now: Spindle) -> Bool {
 }
 
 // A spindle that calls during a second is first heard in the next, and one that's spliced during a
-// second begins to wind in the next.
-fn Frame.tick(edit self, edit finished: List<Finished>) {
+// second begins to wind in the next. Returns whether a spindle filled an order or came to the end
+// of its work for a filled one, since only then can there be bobbins to give up.
+fn Frame.tick(edit self, edit finished: List<Finished>) -> Bool {
   claim (old finished).is_prefix_of(finished)
     and @finished() == old @finished() + finished[(old finished).size..]
   claim @recipe == old @recipe and @limits == old @limits and @given() == old @given()
@@ -226,6 +227,7 @@ fn Frame.tick(edit self, edit finished: List<Finished>) {
 
   @waited += @carriage.calls.size
   served = @carriage.tick()
+  var is_any_done = false
   for index in 0..@spindles.size {
     invariant every other, each in @spindles {
       @carriage.calls.count(call => call == other + 1) + (if served == other + 1 { 1 } else { 0 })
@@ -245,7 +247,7 @@ fn Frame.tick(edit self, edit finished: List<Finished>) {
     if spindle.status() is not :winding { continue }
     address = index + 1
     (job, before) = (spindle.core.job, spindle.tally)
-    wound = spindle.wind(@limits, speed)
+    wound = spindle.wind(@limits, speed, @book.wanted(job))
     @book.count_taken(
       job,
       spindle.tally.taken - before.taken,
@@ -253,8 +255,20 @@ fn Frame.tick(edit self, edit finished: List<Finished>) {
     )
     for ball in take wound { finished.push(@book.receive(address, ball)) }
     if spindle.status() is :waiting { @carriage.call(address) }
+    if spindle.is_done_with(job, @book) { is_any_done = true }
   }
 
   if served is some(address) { @spindles[address - 1].splice() }
   @clock += 1
+  is_any_done
+}
+
+fn Frame.give_up_bobbins(edit self) {
+  var waiting = List<Address>()
+  for index, edit spindle in @spindles {
+    for feed in spindle.give_up(@book) { @book.count_returned(feed.job, feed.left()) }
+    if spindle.status() is :waiting { waiting.push(index + 1) }
+  }
+
+  @carriage.line_up(waiting)
 }

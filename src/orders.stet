@@ -100,6 +100,12 @@ pub fn Book.is_filled(self, number: Int) -> Bool {
   @progress[number - 1].packed == @orders[number - 1].count
 }
 
+// How many more first-quality balls this job needs. Stock has no end.
+pub fn Book.wanted(self, job: Job) -> Size? {
+  index = (try job.order) - 1
+  Size(@orders[index].count - @progress[index].packed)
+}
+
 // Whether yarn of this lot may be wound for this job. An order's has the order's lot and recipe.
 pub spec fn allow(orders: [Frozen<Order>], job: Job, lot: Lot) -> Bool {
   number = job.order else return true
@@ -114,6 +120,10 @@ pub fn Book.count_taken(edit self, job: Job, taken: Size, waste: Size) {
   edit progress = @progress[(job.order else return) - 1]
   progress.taken += taken
   progress.waste += waste
+}
+
+pub fn Book.count_returned(edit self, job: Job, length: Size) {
+  if job.order is some(number) { @progress[number - 1].returned += length }
 }
 
 // Counts a ball that has just come off, and packs it if its order still wants it.

@@ -173,12 +173,15 @@ pub fn Spindle.splice(edit self) {
   @is_threaded = true
 }
 
-// Takes up to `most` centimeters from the bobbin, stopping early if the yarn breaks. Returns the
-// balls that were finished.
-pub fn Spindle.wind(edit self, in_force: [Limit], most: Size) -> List<Ball> {
+// Takes up to `most` centimeters from the bobbin, stopping early if the yarn breaks. Once it has
+// made the first-quality balls that are `wanted`, it only finishes a ball or a cut that it has
+// begun. Returns the balls that were finished.
+pub fn Spindle.wind(edit self, in_force: [Limit], most: Size, wanted: Size? = none) -> List<Ball> {
   claim @tally.in_balls == old @tally.in_balls + result.sum(ball => ball.length)
   claim @loaded == old @loaded and @tally.taken <= old @tally.taken + most
-  claim @status() is not :winding or @tally.taken == old @tally.taken + most
+  claim @status() is not :winding
+    or @tally.taken == old @tally.taken + most
+    or @has_made(wanted, old @tally.first)
   claim every ball in result { ball.job == old @core.job }
   claim @made == old @made + result and @given == old @given
 
@@ -189,17 +192,26 @@ pub fn Spindle.wind(edit self, in_force: [Limit], most: Size) -> List<Ball> {
   claim if old @status() is not :winding { self == old self and result.is_empty() }
 
   // It stops at the first break that it comes to, and nowhere else.
-  claim if old @status() is :winding and most >= 1 { @has_wound_to_break(old self) }
+  claim if old @status() is :winding
+      and most >= 1
+      and not (old self).has_made(wanted, old @tally.first) {
+    @has_wound_to_break(old self)
+  }
 
   var finished = List<Ball>()
-  target = @tally.taken + most
-  while @is_threaded and @tally.taken < target {
+  (target, firsts_before) = (@tally.taken + most, @tally.first)
+  while @is_threaded and @tally.taken < target and not @has_made(wanted, firsts_before) {
     invariant identical(self, old self) or (old @is_threaded and @has_wound_to_break(old self))
 
     finished.append(@take_stretch(in_force, target - @tally.taken))
   }
 
   finished
+}
+
+// Whether it has made the firsts that were wanted, and has nothing left to finish.
+fn Spindle.has_made(self, wanted: Size?, firsts_before: Size) -> Bool {
+  wanted is some(count) and @tally.first - firsts_before >= count and not @is_partway()
 }
 
 // Whether it has gone on with the same bobbin without passing a break, and is still winding unless
