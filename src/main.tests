@@ -144,6 +144,36 @@ test "a bobbin that's loaded as a shift begins is never lost" {
   })
 }
 
+test "clients that order, load and run at once get their own orders, and no yarn is lost" {
+  with_server(() => {
+    expect send("mill", "ORDER ann red 2 1000 0 0") == "OK order=1"
+    replies = simulate(only: [], () => tasks.map_index(3, i => {
+      placed = send("client-{i}", "ORDER bob blue 1 1000 0 0")
+      loaded = send("client-{i}", "LOAD {i + 1} #1 5000")
+      expect send("client-{i}", "RUN 60").starts_with("OK")
+      (placed, loaded)
+    }))
+
+    expect replies.map(reply => reply.0).sorted() == ["OK order=2", "OK order=3", "OK order=4"]
+
+    // A bobbin either comes before the order is filled, or is refused.
+    accepted = replies.count(reply => reply.1.starts_with("OK bobbin="))
+    expect replies.count(reply => reply.1 == "ERR filled the order has been filled") == 3 - accepted
+    expect send("mill", "ORDERS")
+      .lines()[1]
+      .ends_with(
+        " packed=2 spare=0 second=0 short=0 taken=2000 waste=0 returned={5_000 * accepted - 2_000}"
+      )
+  })
+}
+
+test "a missing order is explained as one, and a missing spindle as it always was" {
+  with_server(() => {
+    expect send("mill", "PACKED 1") == "ERR missing there's no such order"
+    expect send("mill", "POLL 13") == "ERR missing there's no such spindle or ball"
+  })
+}
+
 test "a shutdown doesn't wait for an idle client" {
   with_server(() => {
     expect send("mill", "LOAD 1 red 100") == "OK bobbin=1"

@@ -7,21 +7,38 @@ pub data Yarn { lot: Text, length: Int, places: List<Place> }
 pub data Rules { ball_length: Int, max_joins: Int, scrap_below: Int }
 
 data Run { bobbin: Int, start: Int, length: Int }
-data Made { address: Int, lot: Text, runs: List<Run>, grade: Text }
+data Made { address: Int, lot: Text, order: Int, runs: List<Run>, grade: Text }
 
 fn Made.length(self) -> Int { @runs.sum(run => run.length) }
 
-type Event = load(number: Int, yarn: Yarn) | doff
+// Stock is order 0.
+data Spool { number: Int, yarn: Yarn, order: Int, rules: Rules }
+
+data Placed {
+  shop: Text,
+  lot: Text,
+  count: Int,
+  rules: Rules,
+  packed: List<Int> = [],  // The balls' numbers.
+  taken: Int = 0,
+  waste: Int = 0,
+  returned: Int = 0,
+}
+
+fn Placed.is_filled(self) -> Bool { @packed.size == @count }
+
+type Event = load(Spool) | doff | run_out
 
 // ## One spindle
 
 type Winder {
   address: Int,
   rules: Rules,
+  order: Int = 0,
   events: List<(Int, Event)> = [],  // Each with the yarn that had been taken by then.
-  bobbins: List<(Int, Yarn)> = [],  // Each with its number.
-  at: Int = 0,                      // How far along the first bobbin it is.
-  to_cut: Int = 0,                  // What's left of the flaw that it's cutting out.
+  bobbins: List<Spool> = [],
+  at: Int = 0,      // How far along the first bobbin it is.
+  to_cut: Int = 0,  // What's left of the flaw that it's cutting out.
   is_spliced: Bool = false,
   lot: Text = "",
   runs: List<Run> = [],  // The unfinished ball.
@@ -64,7 +81,7 @@ fn Winder.take_off(edit self, edit made: List<Made>) {
   }
 
   if not @runs.is_empty() {
-    made.push(Made { address: @address, lot: @lot, runs: @runs, grade })
+    made.push(Made { address: @address, lot: @lot, order: @order, runs: @runs, grade })
   }
 
   @runs = []
@@ -72,25 +89,42 @@ fn Winder.take_off(edit self, edit made: List<Made>) {
 }
 
 fn Winder.look_at_next_bobbin(edit self, edit made: List<Made>) {
-  lot = copy (@bobbins.first() else return).1.lot
-  if lot != @lot { @take_off(edit made) }
-  @lot = lot
+  next = copy (@bobbins.first() else return)
+  if next.yarn.lot != @lot or next.order != @order { @take_off(edit made) }
+  @lot = next.yarn.lot
+  @order = next.order
+  @rules = next.rules
+}
+
+fn Winder.run_out(edit self, edit made: List<Made>) {
+  @break_yarn()
+  @is_spliced = false
+  @at = 0
+  @to_cut = 0
+  _ = @bobbins.remove(0)
+  @look_at_next_bobbin(edit made)
+}
+
+fn Winder.is_finished_with(self, order: Int, orders: [Placed]) -> Bool {
+  has_begun = @order == order and (not @runs.is_empty() or @to_cut > 0)
+  order != 0 and orders[order - 1].is_filled() and not has_begun
 }
 
 fn Winder.apply(edit self, event: Event, edit made: List<Made>) {
   @events.push((@taken, event))
   match event {
     :doff => @take_off(edit made)
-    :load(number, yarn) => {
-      @bobbins.push((number, yarn))
+    :run_out => @run_out(edit made)
+    :load(spool) => {
+      @bobbins.push(spool)
       @look_at_next_bobbin(edit made)
     }
   }
 }
 
 fn Winder.take_centimeter(edit self, limits: [(Int, Int)], edit made: List<Made>) {
-  (number, length) = (@bobbins[0].0, @bobbins[0].1.length)
-  if @bobbins[0].1.places.first_where(place => place.start == @at) is some(place) {
+  (number, length) = (@bobbins[0].number, @bobbins[0].yarn.length)
+  if @bobbins[0].yarn.places.first_where(place => place.start == @at) is some(place) {
     if is_rejected(place, limits) {
       @flaws_cut += 1
       @to_cut = place.length
@@ -113,17 +147,26 @@ fn Winder.take_centimeter(edit self, limits: [(Int, Int)], edit made: List<Made>
 
   @taken += 1
   @at += 1
-  if @at == length {
-    @break_yarn()
-    @is_spliced = false
-    @at = 0
-    _ = @bobbins.remove(0)
-    @look_at_next_bobbin(edit made)
+  if @at == length { @run_out(edit made) }
+}
+
+fn Winder.give_up(edit self, edit orders: List<Placed>, edit made: List<Made>) {
+  is_unwanted = @bobbins.map(spool => @is_finished_with(spool.order, orders))
+  for index in reverse 0..is_unwanted.size {
+    if not is_unwanted[index] { continue }
+    spool = copy @bobbins[index]
+    if index == 0 {
+      orders[spool.order - 1].returned += spool.yarn.length - @at
+      @apply(:run_out, edit made)
+    } else {
+      orders[spool.order - 1].returned += spool.yarn.length
+      _ = @bobbins.remove(index)
+      @events.retain(((_, event)) => event != :load(spool))
+    }
   }
 }
 
-// The spindle that other limits would have left, with each LOAD and DOFF at the same place in the
-// yarn.
+// The spindle that other limits would have left, with each event at the same place in the yarn.
 fn Winder.again(self, limits: [(Int, Int)], edit made: List<Made>) -> Winder {
   var spare = Winder { address: @address, rules: @rules }
   for (taken, event) in @events {
@@ -143,6 +186,7 @@ pub type Model {
   limits: List<(Int, Int)>,
   winders: List<Winder>,
   made: List<Made> = [],
+  orders: List<Placed> = [],
   bobbin_count: Int = 0,
   clock: Int = 0,
   waited: Int = 0,
@@ -167,8 +211,18 @@ fn Model.pass_a_second(edit self) {
   @waited += @winders.count(winder => winder.is_waiting())
   for edit winder in @winders {
     for _ in 0..500 {
-      if not winder.is_spliced { break }
+      if not winder.is_spliced or winder.is_finished_with(winder.order, @orders) { break }
+      (order, waste, ball_count) = (winder.order, winder.cut_out + winder.scrap, @made.size)
       winder.take_centimeter(@limits, edit @made)
+      if order == 0 { continue }
+      edit placed = @orders[order - 1]
+      placed.taken += 1
+      placed.waste += winder.cut_out + winder.scrap - waste
+      for index in ball_count..@made.size {
+        if @made[index].grade == "first" and not placed.is_filled() {
+          placed.packed.push(index + 1)
+        }
+      }
     }
   }
 
@@ -186,6 +240,14 @@ fn Model.pass_a_second(edit self) {
     @seconds_splicing = 0
     served = @line.remove(0)
     @winders[served - 1].is_spliced = true
+  }
+
+  for edit winder in @winders {
+    winder.give_up(edit @orders, edit @made)
+    if winder.bobbins.is_empty() and @line.find(winder.address) is some(place) {
+      _ = @line.remove(place)
+      if place == 0 { @seconds_splicing = 0 }
+    }
   }
 
   @hear_calls()
@@ -209,9 +271,25 @@ pub fn Model.run(edit self, seconds: Int) -> Text {
   "OK clock={@clock} balls={@made.size}"
 }
 
-pub fn Model.load(edit self, address: Int, yarn: Yarn) -> Text {
+pub fn Model.order(edit self, shop: Str, lot: Str, count: Int, rules: Rules) -> Text {
+  @orders.push(Placed { shop, lot, count, rules })
+  "OK order={@orders.size}"
+}
+
+pub fn Model.load(edit self, address: Int, yarn: Yarn) -> Text { @mount(address, yarn, 0, @rules) }
+
+pub fn Model.load_for(edit self, address: Int, order: Int, yarn: Yarn) -> Text {
+  placed = copy (@orders.get(order - 1) else return "ERR missing")
+  if placed.is_filled() { return "ERR filled" }
+  @mount(address, Yarn { ..yarn, lot: placed.lot }, order, placed.rules)
+}
+
+fn Model.mount(edit self, address: Int, yarn: Yarn, order: Int, rules: Rules) -> Text {
   @bobbin_count += 1
-  @winders[address - 1].apply(:load(@bobbin_count, yarn), edit @made)
+  @winders[address - 1].apply(
+    :load(Spool { number: @bobbin_count, yarn, order, rules }),
+    edit @made,
+  )
   @hear_calls()
   "OK bobbin={@bobbin_count}"
 }
@@ -235,7 +313,7 @@ pub fn Model.poll(self, address: Int) -> Text {
   }
 
   lot: Str = if winder.bobbins.is_empty() and winder.runs.is_empty() { "*" } else { winder.lot }
-  left = winder.bobbins.sum(((_, yarn)) => yarn.length) - winder.at
+  left = winder.bobbins.sum(spool => spool.yarn.length) - winder.at
   in_balls = @made.filter(ball => ball.address == address).sum(ball => ball.length())
   "OK status={status} lot={lot} bobbins={winder.bobbins.size} left={left}"
     + " ball_length={winder.ball_length()} ball_joins={max(winder.runs.size - 1, 0)}"
@@ -267,12 +345,32 @@ pub fn Model.what_if(self, limits: [(Int, Int)]) -> Text {
   totals(spares, made)
 }
 
+fn Model.ball_line(self, number: Int) -> Text {
+  ball = @made[number - 1]
+  "ball={number} spindle={ball.address} lot={ball.lot} length={ball.length()}"
+    + " joins={ball.runs.size - 1} grade={ball.grade}"
+}
+
 pub fn Model.balls(self, after: Size) -> Text {
+  listing(List.filled_by(@made.size, index => @ball_line(index + 1)), after)
+}
+
+pub fn Model.list_packed(self, order: Int, after: Size) -> Text {
+  placed = @orders.get(order - 1) else return "ERR missing"
+  listing(placed.packed.filter(number => number > after).map(number => @ball_line(number)), 0)
+}
+
+pub fn Model.list_orders(self, after: Size) -> Text {
   var lines = List<Text>()
-  for index, ball in @made {
+  for index, placed in @orders {
+    grades = @made.filter(ball => ball.order == index + 1).map(ball => ball.grade)
     lines.push(
-      "ball={index + 1} spindle={ball.address} lot={ball.lot} length={ball.length()}"
-        + " joins={ball.runs.size - 1} grade={ball.grade}"
+      "order={index + 1} shop={placed.shop} lot={placed.lot} count={placed.count}"
+        + " status={if placed.is_filled() { "filled" } else { "open" }} packed={placed.packed.size}"
+        + " spare={grades.count(grade => grade == "first") - placed.packed.size}"
+        + " second={grades.count(grade => grade == "second")}"
+        + " short={grades.count(grade => grade == "short")}"
+        + " taken={placed.taken} waste={placed.waste} returned={placed.returned}"
     )
   }
 

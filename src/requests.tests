@@ -503,6 +503,7 @@ fn expect_reply(edit state: State, line: Str, expected: Str) {
 fn expect_same_progress(edit state: State, plain: Model) {
   expect_reply(edit state, "FRAME", plain.frame())
   expect_reply(edit state, "REPORT", plain.report())
+  expect_reply(edit state, "ORDERS", plain.list_orders(0))
   for address in 1..=3 {
     expect_reply(edit state, "POLL {address}", plain.poll(address))
   }
@@ -516,6 +517,12 @@ fn expect_same_records(edit state: State, plain: Model, edit rng: Rng) {
   for number in 1..=state.ball_count() + 1 {
     for after in [0, 1] {
       expect_reply(edit state, "PIECES {number} {after}", plain.pieces(number, after))
+    }
+  }
+
+  for order in 0..=state.frame.book.orders.size + 1 {
+    for after in [0, state.ball_count() / 2] {
+      expect_reply(edit state, "PACKED {order} {after}", plain.list_packed(order, after))
     }
   }
 
@@ -547,6 +554,24 @@ fn take_some_step(edit state: State, edit plain: Model, edit rng: Rng) {
   }
 }
 
+// Places an order, or loads several bobbins for the latest ones. Counts are small, so that orders
+// are often filled while other spindles still have their yarn.
+fn take_some_order_step(edit state: State, edit plain: Model, edit rng: Rng) {
+  if rng.chance(0.4) {
+    (count, rules) = (1 + rng.below(3), some_rules(edit rng))
+    lot = if rng.chance(0.8) { "red" } else { "blue" }
+    expected = plain.order("ann", lot, count, rules)
+    expect_reply(edit state, "ORDER ann {lot} {count} {rules_text(rules)}", expected)
+  }
+
+  for _ in 0..rng.below(5) {
+    (address, yarn) = (1 + rng.below(3), some_yarn(edit rng))
+    order = max(state.frame.book.orders.size - rng.below(2), 0)
+    line = "LOAD {address} {yarn_text(Yarn { ..yarn, lot: "#{order}" })}"
+    expect_reply(edit state, line, plain.load_for(address, order, yarn))
+  }
+}
+
 // Winds all the yarn and takes off the last balls, so that another shift can begin.
 fn clear_frame(edit state: State, edit plain: Model) {
   while state.frame.spindles.any(spindle => spindle.left() > 0) {
@@ -558,7 +583,7 @@ fn clear_frame(edit state: State, edit plain: Model) {
   }
 }
 
-test "every reply in two random shifts is the one that a plain model gives" (seed: u32) {
+fn compare_two_shifts(seed: u32, has_orders: Bool) {
   var rng = random.new(seed)
   in_force = some_limits(edit rng)
   var state = state_after(["LIMITS {limits_text(in_force)}"])
@@ -568,6 +593,7 @@ test "every reply in two random shifts is the one that a plain model gives" (see
     expect plain.shift(rules) == "OK"
     expect_reply(edit state, "SHIFT {rules_text(rules)}", "OK")
     for _ in 0..40 {
+      if has_orders and rng.chance(0.3) { take_some_order_step(edit state, edit plain, edit rng) }
       take_some_step(edit state, edit plain, edit rng)
       expect_same_progress(edit state, plain)
     }
@@ -577,4 +603,14 @@ test "every reply in two random shifts is the one that a plain model gives" (see
     expect_same_progress(edit state, plain)
     expect_same_records(edit state, plain, edit rng)
   }
+}
+
+test "every reply in two random shifts is the one that a plain model gives" (seed: u32) {
+  compare_two_shifts(seed, has_orders: false)
+}
+
+test "every reply in two random shifts with orders is the one that a plain model gives" (
+  seed: u32,
+) {
+  compare_two_shifts(seed, has_orders: true)
 }
