@@ -554,6 +554,18 @@ fn take_some_step(edit state: State, edit plain: Model, edit rng: Rng) {
   }
 }
 
+// Some bobbins are stretched, so that one spindle's ball or cut goes on while another is spliced.
+fn some_order_yarn(edit rng: Rng) -> Yarn {
+  (yarn, scale) = (some_yarn(edit rng), if rng.chance(0.3) { 5 } else { 1 })
+  places = yarn.places.map(place => Place {
+    ..place,
+    start: scale * place.start,
+    length: scale * place.length,
+  })
+
+  Yarn { ..yarn, length: scale * yarn.length, places }
+}
+
 // Places an order, or loads several bobbins for the latest ones. Counts are small, so that orders
 // are often filled while other spindles still have their yarn.
 fn take_some_order_step(edit state: State, edit plain: Model, edit rng: Rng) {
@@ -565,7 +577,7 @@ fn take_some_order_step(edit state: State, edit plain: Model, edit rng: Rng) {
   }
 
   for _ in 0..rng.below(5) {
-    (address, yarn) = (1 + rng.below(3), some_yarn(edit rng))
+    (address, yarn) = (1 + rng.below(3), some_order_yarn(edit rng))
     order = max(state.frame.book.orders.size - rng.below(2), 0)
     line = "LOAD {address} {yarn_text(Yarn { ..yarn, lot: "#{order}" })}"
     expect_reply(edit state, line, plain.load_for(address, order, yarn))
