@@ -54,6 +54,65 @@ fn most_joined_ball(edit mill: listener.Connection) {
   check(edit mill, "PIECES 1 500000", "OK lines=0")
 }
 
+// Reads a listing's lines.
+fn list(edit mill: listener.Connection, request: Str) -> List<Text> {
+  var lines = List<Text>()
+  for _ in 0..field(ask(edit mill, request), "lines") {
+    lines.push(mill.read_line(1_000).utf8_lossy())
+  }
+
+  lines
+}
+
+// The most orders, bobbins, flaws and balls, with every order filled and some of its yarn returned.
+fn most_orders(edit mill: listener.Connection) {
+  check(edit mill, "SHIFT 20000 1 1000", "OK")
+  name = "a".repeat(32)
+  for _ in 0..1_000 {
+    check(edit mill, "ORDER {name} {name} 150 1000 1000 0", "OK")
+  }
+
+  check(edit mill, "ORDER ann red 1 1000 0 0", "ERR full")
+  for n in 0..10_000 {
+    check(edit mill, "MAKE {1 + n % spindles} #{1 + n / 10} 20000 50 {n}", "OK")
+  }
+
+  while not ask(edit mill, "FRAME").contains(" calls=* ") { check(edit mill, "RUN 86400", "OK") }
+
+  var taken = 0
+  for after in 0..1_000 by 100 {
+    for order in list(edit mill, "ORDERS {after}") {
+      if field(order, "packed") != 150
+          or field(order, "taken") + field(order, "returned") != 200_000 {
+        panic("an order came out wrong: {order}")
+      }
+
+      taken += field(order, "taken")
+    }
+  }
+
+  for order in [1, 1_000] {
+    if list(edit mill, "PACKED {order}").size != 100 { panic("order {order} lacks balls") }
+  }
+
+  check(edit mill, "REPORT", "OK taken={taken} ")
+  finish_shift(edit mill, taken)
+}
+
+// One order for all of a shift's balls, read a page at a time.
+fn largest_order(edit mill: listener.Connection) {
+  check(edit mill, "SHIFT 20000 1 1000", "OK")
+  check(edit mill, "ORDER ann red 200000 1000 0 0", "OK")
+  for n in 0..200 { check(edit mill, "LOAD {1 + n % spindles} #1 1000000", "OK") }
+  check(edit mill, "LOAD 1 red 1", "ERR full")
+  finish_shift(edit mill, 200_000_000)
+  check(edit mill, "LOAD 1 #1 1", "ERR filled")
+  for after in 0..200_000 by 100 {
+    numbers = list(edit mill, "PACKED 1 {after}").map(ball => field(ball, "ball"))
+    if numbers != List.filled_by(100, n => after + n + 1) { panic("wrong balls after {after}") }
+  }
+}
+
 // Clients load, run and poll at once, and each sees the yarn add up.
 fn busy_shift(edit mill: listener.Connection, port: net.Port) {
   check(edit mill, "SHIFT 20000 1 1000", "OK")
@@ -89,6 +148,8 @@ fn main() {
   var mill = listener.wrap_outgoing(socket.id(), 60s)
   fullest_shift(edit mill)
   most_joined_ball(edit mill)
+  most_orders(edit mill)
+  largest_order(edit mill)
   busy_shift(edit mill, port)
 
   if exec.stop(server, :term, 10s) is not :exited(0) { panic("the server didn't stop cleanly") }
