@@ -44,6 +44,23 @@ pub proof fn good_yarn_stays_good(pieces: [Piece], job: Job, before: [Feed], aft
   claim are_good_yarn(pieces, job, after)
 }
 
+// Bobbins that haven't been drawn on can be taken away.
+pub proof fn good_yarn_was_drawn(
+  pieces: [Piece],
+  job: Job,
+  before: [Feed],
+  after: [Feed],
+  drawn: Int,
+) {
+  require are_good_yarn(pieces, job, before) and 0 <= drawn <= min(before.size, after.size)
+  require every piece in pieces { piece.length >= 1 }
+  require every i, feed in before {
+    if i < drawn { after[i] == feed } else { feed.taken == 0 }
+  }
+
+  claim are_good_yarn(pieces, job, after)
+}
+
 pub type Grade = first | second | short
 
 // There's a join between each piece and the next.
@@ -55,6 +72,7 @@ pub type Ball {
 }
   claim @pieces.size >= 1 and @length == @pieces.sum(piece => piece.length)
   claim @length <= @job.recipe.ball_length
+  claim every piece in @pieces { piece.length >= 1 }
 
   // Two dye lots are never joined.
   claim every piece in @pieces { piece.lot == @pieces[0].lot }
@@ -163,7 +181,7 @@ pub fn Core.doff(edit self) -> Ball? {
 fn make_ball(job: Job, take pieces: List<Piece>, length: Size) -> Ball {
   proved require pieces.size >= 1 and length == pieces.sum(piece => piece.length)
   proved require length <= job.recipe.ball_length
-  proved require every piece in pieces { piece.lot == pieces[0].lot }
+  proved require every piece in pieces { piece.lot == pieces[0].lot and piece.length >= 1 }
 
   Ball { job, grade: grade(job.recipe, length, pieces.size - 1), pieces, length }
 }

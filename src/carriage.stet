@@ -37,7 +37,7 @@ spec fn Carriage.seconds_to_go(self) -> Int {
 
 // Works for one second. Returns the spindle whose splice that finishes.
 pub fn Carriage.tick(edit self) -> Address? {
-  claim (@position - old @position).abs() <= 1
+  claim (@position - old @position).abs() <= 1 and @heard == @calls.size
 
   // Only the first caller is served, with the carriage beside it, and no other call is dropped.
   claim match result {
@@ -73,6 +73,13 @@ pub fn Carriage.tick(edit self) -> Address? {
 pub fn Carriage.line_up(edit self, waiting: [Address]) {
   spec staying = (old @calls)[..old @heard].filter(address => waiting.has(address))
   claim @calls == staying + waiting.filter(address => not staying.has(address))
+  claim every address in 1..=max_spindles {
+    if (old @calls).count(call => call == address) <= 1
+        and waiting.count(call => call == address) <= 1 {
+      @calls.count(call => call == address) == waiting.count(call => call == address)
+    }
+  }
+
   claim @position == old @position
 
   // A splice is dropped only if its spindle leaves.
@@ -80,7 +87,37 @@ pub fn Carriage.line_up(edit self, waiting: [Address]) {
     == if staying.first() == (old @calls).first() { old @seconds_spent } else { 0 }
 
   kept = @calls[..@heard].filter(address => waiting.has(address))
+  prove every address in 1..=max_spindles {
+    if @calls.count(call => call == address) <= 1 and waiting.count(call => call == address) <= 1 {
+      (kept + waiting.filter(call => not kept.has(call))).count(call => call == address)
+        == waiting.count(call => call == address)
+    }
+  } by {
+    prove @calls == @calls[..@heard] + @calls[@heard..]
+    each_waits_once(@calls[..@heard], waiting, address)
+  }
+
   if kept.first() != @calls.first() { @seconds_spent = 0 }
   @calls = kept + waiting.filter(address => not kept.has(address))
   @heard = kept.size
+}
+
+proof fn filter_keeps_all_or_none(calls: [Address], keep: fn(Address) -> Bool, address: Address) {
+  claim calls.filter(keep).count(call => call == address)
+    == if keep(address) { calls.count(call => call == address) } else { 0 }
+}
+
+proof fn each_waits_once(earlier: [Address], waiting: [Address], address: Address) {
+  spec kept = earlier.filter(call => waiting.has(call))
+  spec late = waiting.filter(call => not kept.has(call))
+
+  require earlier.count(call => call == address) <= 1
+    and waiting.count(call => call == address) <= 1
+
+  claim (kept + late).count(call => call == address) == waiting.count(call => call == address)
+
+  filter_keeps_all_or_none(earlier, call => waiting.has(call), address)
+  filter_keeps_all_or_none(waiting, call => not kept.has(call), address)
+  prove kept.has(address) == (kept.count(call => call == address) >= 1)
+  prove waiting.has(address) == (waiting.count(call => call == address) >= 1)
 }

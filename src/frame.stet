@@ -7,7 +7,7 @@ import ./history { Loaded }
 import ./limits { Limit, Limits }
 import ./orders { Book, Finished, Order }
 import ./rejection { Rejection }
-import ./spindle { Spindle }
+import ./spindle { is_from, yarn_for, Spindle }
 import ./tally { Tally }
 import ./yarn { Bobbin, Lot }
 
@@ -36,6 +36,11 @@ pub type Frame {
 
   // Stock is wound by the shift's recipe, and an order's yarn has that order's lot and recipe.
   claim every spindle in @spindles { is_rightly_loaded(spindle.given, @recipe, @book.orders) }
+
+  // All that was loaded for an order is still on a bobbin, or was taken or returned.
+  claim every order in 1..=@book.orders.size {
+    @book.left(order) == @spindles.sum(spindle => spindle.left_for(order))
+  }
 
   // A spindle is in the carriage's line exactly when it's waiting, and only once.
   claim every address in @carriage.calls { address <= @spindles.size }
@@ -67,6 +72,7 @@ pub fn Frame.new(spindle_count: SpindleCount, recipe: Recipe, take limits: Limit
 
 pub fn Frame.visit_tables(edit self, edit visitor: Visitor) {
   claim @finished() == old @finished() and @given() == old @given()
+  claim if (old self).is_settled() { @is_settled() }
 
   for edit spindle in @spindles { spindle.visit_tables(edit visitor) }
 }
@@ -87,6 +93,11 @@ pub spec fn Frame.agrees_with(self, tried: [Limit]) -> Bool {
   every spindle in @spindles { spindle.agrees_with(tried) }
 }
 
+// Whether no spindle has a bobbin for a filled order, unless it has a ball or a cut to finish.
+pub spec fn Frame.is_settled(self) -> Bool {
+  every spindle in @spindles { spindle.is_settled(@book) }
+}
+
 pub fn Frame.total(self) -> Tally {
   claim result.is_total_of(@spindles.map(spindle => spindle.tally))
   claim result.taken == result.wound() + result.waste()
@@ -101,10 +112,21 @@ spec fn listed(finished: Finished?) -> [Finished] {
 }
 
 // Returns the order's number.
-pub fn Frame.place(edit self, order: Order) -> Int fails Rejection { @book.place(order) }
+pub fn Frame.place(edit self, order: Order) -> Int fails Rejection {
+  claim if succeeds { @book.orders == old @book.orders + [Frozen.of(order)] }
+  claim if (old self).is_settled() { @is_settled() }
+
+  prove every spindle in @spindles { spindle.left_for(@book.orders.size + 1) == 0 } by {
+    has_none_for_later_orders(spindle, @recipe, @book.orders)
+  }
+
+  @book.place(order)
+}
 
 // What a bobbin for this order, or else for stock, is wound for.
 pub fn Frame.job(self, order: Int?) -> Job fails Rejection {
+  claim if succeeds { result.order == order and not @book.has_filled(result) }
+
   number = order else return Job { recipe: @recipe }
   recipe = @book.order(number).recipe
   if @book.is_filled(number) { fail Rejection.filled }
@@ -119,7 +141,8 @@ pub fn Frame.load(
   bobbin: Frozen<Bobbin>,
   job: Job,
 ) -> Finished? fails Rejection {
-  proved require is_right(job, bobbin.lot, @recipe, @book.orders)
+  proved require is_right(job, bobbin.lot, @recipe, @book.orders) and not @book.has_filled(job)
+  claim if (old self).is_settled() { @is_settled() }
   claim if succeeds and result is some(each) {
     each.ball.grade is :short and each.address == address
   }
@@ -150,6 +173,7 @@ pub fn Frame.load(
 }
 
 pub fn Frame.doff(edit self, address: Address) -> Finished? fails Rejection {
+  claim if (old self).is_settled() { @is_settled() }
   claim if succeeds and result is some(each) {
     each.ball.grade is :short and each.address == address
   }
@@ -179,7 +203,19 @@ pub fn Frame.run(edit self, seconds: Seconds) -> List<Finished> {
 
   claim @spindles.sum(spindle => spindle.tally.in_balls)
     == (old @spindles).sum(spindle => spindle.tally.in_balls) + result.sum(each => each.ball.length)
-  claim @finished() == old @finished() + result and @given() == old @given()
+  claim @finished() == old @finished() + result and @book.orders == old @book.orders
+
+  // No bobbin is added, and none is given up unless an order is filled.
+  claim @spindles.size == old @spindles.size
+  claim every index, spindle in @spindles {
+    history.are_among(spindle.given, (old @spindles)[index].given)
+  }
+
+  claim @book.has_filled_any() or @given() == old @given()
+
+  // A filled order's bobbins are given up by the end of each second.
+  claim if (old self).is_settled() { @is_settled() }
+  claim before Frame.tick(frame, _) { frame.is_settled() or not (old self).is_settled() }
 
   // No second is skipped, even while the carriage has nothing to do.
   claim @clock == old @clock + seconds and Frame.tick.calls.size == seconds
@@ -191,6 +227,15 @@ pub fn Frame.run(edit self, seconds: Seconds) -> List<Finished> {
   var finished = List<Finished>()
   for second in 0..seconds {
     invariant @finished() == old @finished() + finished and @clock == old @clock + second
+    invariant @recipe == old @recipe and @limits == old @limits
+    invariant @spindles.size == old @spindles.size and @book.orders == old @book.orders
+    invariant every index, spindle in @spindles {
+      history.are_among(spindle.given, (old @spindles)[index].given)
+    }
+
+    invariant @book.has_filled_any() or @given() == old @given()
+    invariant if (old self).is_settled() { @is_settled() }
+    invariant if (old self).agrees_with(@limits) { @agrees_with(@limits) }
 
     if @tick(edit finished) { @give_up_bobbins() }
   }
@@ -200,11 +245,13 @@ pub fn Frame.run(edit self, seconds: Seconds) -> List<Finished> {
   finished
 }
 
-spec fn is_a_second_later(was: Spindle, now: Spindle) -> Bool {
+spec fn is_a_second_later(was: Spindle, now: Spindle, book: Book) -> Bool {
   taken = now.tally.taken - was.tally.taken
   if was.status() is not :winding { return taken == 0 }
+  is_done = now.must_drop(was.core.job, book)
+  if taken == 0 { return is_done and now.status() is :winding }
   now.has_wound_to_break(was)
-    and if now.status() is :winding { taken == 500 } else { 1 <= taken <= 500 }
+    and if now.status() is :winding and not is_done { taken == 500 } else { 1 <= taken <= 500 }
 }
 
 // A spindle that calls during a second is first heard in the next, and one that's spliced during a
@@ -218,12 +265,19 @@ fn Frame.tick(edit self, edit finished: List<Finished>) -> Bool {
 
   // The carriage works for exactly this second, and new callers go to the back of its line.
   claim @clock == old @clock + 1 and Carriage.tick.calls.size == 1
-  claim (old @carriage.calls).is_prefix_of(@carriage.calls)
-    or (old @carriage.calls)[1..].is_prefix_of(@carriage.calls)
+  claim @carriage.calls[..@carriage.heard] == old @carriage.calls
+    or @carriage.calls[..@carriage.heard] == (old @carriage.calls)[1..]
 
   // Only a spindle that was winding takes yarn. It takes a second's worth, unless it comes to a
-  // break and stops there.
-  claim every index, spindle in @spindles { is_a_second_later((old @spindles)[index], spindle) }
+  // break or is done with a filled order, and stops there.
+  claim every index, spindle in @spindles {
+    is_a_second_later((old @spindles)[index], spindle, @book)
+  }
+
+  // Unless it returns true, there's nothing new to give up.
+  claim @book.orders == old @book.orders and @spindles.size == old @spindles.size
+  claim if not result and (old self).is_settled() { @is_settled() }
+  claim if result or (old @book).has_filled_any() { @book.has_filled_any() }
 
   @waited += @carriage.calls.size
   served = @carriage.tick()
@@ -237,23 +291,50 @@ fn Frame.tick(edit self, edit finished: List<Finished>) -> Bool {
     invariant every other, each in @spindles {
       was = (old @spindles)[other]
       if other < index {
-        is_a_second_later(was, each) and (was.status() is :winding or each.status() == was.status())
+        is_a_second_later(was, each, @book)
+          and (was.status() is :winding or each.status() == was.status())
       } else {
-        each == was
+        identical(each, was)
       }
     }
+
+    invariant @spindles.size == old @spindles.size and @book.orders == old @book.orders
+    invariant (old finished).is_prefix_of(finished)
+      and @book.received == old @book.received + finished[(old finished).size..]
+    invariant every other, each in @spindles { each.given == (old @spindles)[other].given }
+    invariant every other, each in @spindles { each.made == made_by(other + 1, @book.received) }
+    invariant every each in @book.received {
+      each.address <= @spindles.size
+        and is_right(each.ball.job, each.ball.lot(), @recipe, @book.orders)
+    }
+
+    invariant every order in 1..=@book.orders.size {
+      @book.left(order) == @spindles.sum(each => each.left_for(order))
+    }
+
+    invariant if not is_any_done and (old self).is_settled() {
+      every each in @spindles { each.is_settled(@book) }
+    }
+
+    invariant if is_any_done or (old @book).has_filled_any() { @book.has_filled_any() }
 
     edit spindle = @spindles[index]
     if spindle.status() is not :winding { continue }
     address = index + 1
-    (job, before) = (spindle.core.job, spindle.tally)
-    wound = spindle.wind(@limits, speed, @book.wanted(job))
-    @book.count_taken(
-      job,
-      spindle.tally.taken - before.taken,
-      spindle.tally.waste() - before.waste(),
-    )
-    for ball in take wound { finished.push(@book.receive(address, ball)) }
+    spec earlier = @book.received
+    prove spindle.feeds[0] == (spindle.spent + spindle.feeds)[spindle.spent.size]
+    prove is_right(spindle.core.job, spindle.feeds[0].bobbin.lot, @recipe, @book.orders)
+    job = spindle.core.job
+    added = take_turn(edit spindle, address, @limits, edit @book)
+    prove every other in 1..=@spindles.size {
+      made_by(other, earlier + added)
+        == made_by(other, earlier)
+          + if other == address { added.map(each => each.ball) } else { [] }
+    } by {
+      adding_balls(earlier, address, added, other)
+    }
+
+    finished.append(added)
     if spindle.status() is :waiting { @carriage.call(address) }
     if spindle.is_done_with(job, @book) { is_any_done = true }
   }
@@ -263,12 +344,160 @@ fn Frame.tick(edit self, edit finished: List<Finished>) -> Bool {
   is_any_done
 }
 
+// Winds for a second, and returns the balls that came off.
+fn take_turn(
+  edit spindle: Spindle,
+  address: Address,
+  in_force: [Limit],
+  edit book: Book,
+) -> List<Finished> {
+  proved require spindle.status() is :winding
+  proved require orders.allow(book.orders, spindle.core.job, spindle.feeds[0].bobbin.lot)
+  spec was = old spindle
+  claim book.received == (old book).received + result
+  claim spindle.made == was.made + result.map(each => each.ball)
+  claim every each in result { each.address == address and is_from(each.ball, was.feeds[0]) }
+  claim book.orders == (old book).orders and spindle.given == was.given
+  claim if was.agrees_with(in_force) { spindle.agrees_with(in_force) }
+  claim is_a_second_later(was, spindle, book)
+  claim every order in 1..=book.orders.size {
+    book.left(order) - spindle.left_for(order) == (old book).left(order) - was.left_for(order)
+  }
+
+  // It takes none of a filled order's yarn unless it has something to finish.
+  claim if was.must_drop(was.core.job, old book) { spindle.tally.taken == was.tally.taken }
+
+  // A filled order stays so. Unless it's done with its order, there's nothing new to give up.
+  claim every job: Job {
+    if (old book).has_filled(job) { book.has_filled(job) }
+  }
+
+  claim if not spindle.must_drop(was.core.job, book) {
+    every job: Job { book.has_filled(job) == (old book).has_filled(job) }
+      and (spindle.is_settled(book) or not was.is_settled(old book))
+  }
+
+  (job, before) = (spindle.core.job, spindle.tally)
+  wound = spindle.wind(in_force, speed, book.wanted(job))
+  spec firsts = wound.count(ball => ball.grade is :first)
+  proof drawing_uses_up_yarn(was, spindle)
+  book.count_taken(job, spindle.tally.taken - before.taken, spindle.tally.waste() - before.waste())
+  finished = book.receive_all(address, wound)
+  prove book.has_packed(old book, job, firsts)
+  finished
+}
+
+// Ends a second, by taking away the bobbins that aren't wanted and putting the line right.
 fn Frame.give_up_bobbins(edit self) {
+  claim @is_settled()
+  claim @finished() == old @finished() and @book.orders == old @book.orders
+  claim @recipe == old @recipe and @limits == old @limits and @clock == old @clock
+  claim @spindles.size == old @spindles.size
+  claim every job: Job { @book.has_filled(job) == (old @book).has_filled(job) }
+  claim every index, spindle in @spindles {
+    has_given_up((old @spindles)[index], spindle, old @book)
+  }
+
+  claim if (old self).agrees_with(@limits) { @agrees_with(@limits) }
+
+  // Those that were in line before this second, and still wait, keep their places.
+  claim (old @carriage.calls)[..old @carriage.heard]
+    .filter(address => @spindles.get(address - 1)?.status() == :waiting)
+    .is_prefix_of(@carriage.calls)
+
   var waiting = List<Address>()
-  for index, edit spindle in @spindles {
-    for feed in spindle.give_up(@book) { @book.count_returned(feed.job, feed.left()) }
+  for index in 0..@spindles.size {
+    invariant @spindles.size == old @spindles.size
+    invariant @book.received == old @book.received and @book.orders == old @book.orders
+    invariant every job: Job { @book.has_filled(job) == (old @book).has_filled(job) }
+    invariant every other, each in @spindles {
+      was = (old @spindles)[other]
+      if other < index { has_given_up(was, each, old @book) } else { identical(each, was) }
+    }
+
+    invariant every order in 1..=@book.orders.size {
+      @book.left(order) == @spindles.sum(each => each.left_for(order))
+    }
+
+    invariant every address in waiting { address <= index }
+    invariant every other in 0..index {
+      waiting.count(call => call == other + 1)
+        == if @spindles[other].status() is :waiting { 1 } else { 0 }
+    }
+
+    edit spindle = @spindles[index]
+    spec (before, book) = (spindle, @book)
+    return_bobbins(edit spindle, edit @book)
+    proof filter_same(
+      before.feeds,
+      feed => not before.must_drop(feed.job, book),
+      feed => not before.must_drop(feed.job, old @book),
+    )
+    prove has_given_up(before, spindle, old @book)
     if spindle.status() is :waiting { waiting.push(index + 1) }
   }
 
+  spec earlier = @carriage.calls[..@carriage.heard]
+  prove every address in earlier {
+    waiting.has(address) == (waiting.count(call => call == address) >= 1)
+  }
+
+  proof filter_same(
+    earlier,
+    address => waiting.has(address),
+    address => @spindles.get(address - 1)?.status() == :waiting,
+  )
   @carriage.line_up(waiting)
+  prove every index, spindle in @spindles {
+    @carriage.calls.count(call => call == index + 1)
+      == if spindle.status() is :waiting { 1 } else { 0 }
+  } by {
+    spec address = index + 1
+    prove (old @spindles)[index].status() is :waiting
+      or (old @carriage.calls).count(call => call == address) == 0
+    prove (old @carriage.calls).count(call => call == address) <= 1
+    prove waiting.count(call => call == address) == if spindle.status() is :waiting { 1 } else { 0 }
+    prove @carriage.calls.count(call => call == address) == waiting.count(call => call == address)
+  }
+}
+
+// Whether it has given up just the bobbins that it had to, and is otherwise as it was.
+spec fn has_given_up(was: Spindle, now: Spindle, book: Book) -> Bool {
+  now.feeds == was.feeds.filter(feed => not was.must_drop(feed.job, book))
+    and now.is_settled(book)
+    and (now.status() is not :winding or was.status() is :winding)
+    and now.tally == was.tally
+    and now.made == was.made
+    and history.are_among(now.given, was.given)
+    and every tried: List<Limit> {
+      if was.agrees_with(tried) { now.agrees_with(tried) }
+    }
+}
+
+fn return_bobbins(edit spindle: Spindle, edit book: Book) {
+  claim has_given_up(old spindle, spindle, old book)
+  claim book.received == (old book).received and book.orders == (old book).orders
+  claim every job: Job { book.has_filled(job) == (old book).has_filled(job) }
+  claim every order in 1..=book.orders.size {
+    book.left(order) - spindle.left_for(order)
+      == (old book).left(order) - (old spindle).left_for(order)
+  }
+
+  unwanted = spindle.give_up(book)
+  for index, feed in unwanted {
+    invariant book.received == (old book).received and book.orders == (old book).orders
+    invariant every at, progress in book.progress {
+      progress.packed == (old book).progress[at].packed
+    }
+
+    invariant every order in 1..=book.orders.size {
+      book.left(order) == (old book).left(order) - yarn_for(order, unwanted[..index])
+    }
+
+    book.count_returned(feed.job, feed.left())
+  }
+
+  prove every order in 1..=book.orders.size {
+    (old spindle).left_for(order) == spindle.left_for(order) + yarn_for(order, unwanted)
+  }
 }

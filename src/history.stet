@@ -1,5 +1,5 @@
 // What a spindle was given during a shift, and how far it has got.
-import ./balls { Job }
+import ./balls { Ball, Job }
 import ./yarn { Bobbin, Position }
 
 // A bobbin that a spindle was given. One that was given up while still queued isn't recorded.
@@ -41,3 +41,27 @@ pub spec fn after_doff(bobbins: [Loaded]) -> [Loaded] {
 }
 
 pub spec fn length(bobbins: [Loaded]) -> Int { bobbins.sum(loaded => loaded.length()) }
+
+// Whether each of these is one of those, though it may since have been given up.
+pub spec fn are_among(bobbins: [Loaded], earlier: [Loaded]) -> Bool {
+  every loaded in bobbins {
+    any was in earlier {
+      was.number == loaded.number and was.bobbin == loaded.bobbin and was.job == loaded.job
+    }
+  }
+}
+
+// Whether the last of these has the ball's lot and job.
+pub spec fn has_yarn_for(bobbins: [Loaded], ball: Ball) -> Bool {
+  bobbins.last() is some(last) and last.job == ball.job and last.bobbin.lot == ball.pieces[0].lot
+}
+
+pub proof fn reached_before_giving_up(shift: History, index: Int) {
+  require 0 <= index < shift.bobbins.size
+
+  spec loaded = shift.bobbins[index]
+  claim length(shift.bobbins[..index + 1]) == length(shift.bobbins[..index]) + loaded.length()
+  claim if loaded.given_up_at is some(at) {
+    at < loaded.bobbin.length and length(shift.bobbins[..index]) + at <= shift.taken
+  }
+}

@@ -100,6 +100,17 @@ pub fn Book.is_filled(self, number: Int) -> Bool {
   @progress[number - 1].packed == @orders[number - 1].count
 }
 
+// Whether this job is for an order that has all its balls.
+pub spec fn Book.has_filled(self, job: Job) -> Bool {
+  job.order is some(number)
+    and 1 <= number <= @orders.size
+    and @progress[number - 1].packed == @orders[number - 1].count
+}
+
+pub spec fn Book.has_filled_any(self) -> Bool {
+  any job: Job { @has_filled(job) }
+}
+
 // How many more first-quality balls this job needs. Stock has no end.
 pub fn Book.wanted(self, job: Job) -> Size? {
   index = (try job.order) - 1
@@ -112,17 +123,39 @@ pub spec fn allow(orders: [Frozen<Order>], job: Job, lot: Lot) -> Bool {
   orders.get(number - 1) is some(order) and order.recipe == job.recipe and order.lot == lot
 }
 
+// The yarn that was loaded for an order, and has been neither taken nor returned.
+pub spec fn Book.left(self, order: Int) -> Int {
+  progress = @progress.get(order - 1) else return 0
+  progress.loaded - progress.taken - progress.returned
+}
+
+// Whether it has only counted some yarn since then, which changed what's left for this job.
+pub spec fn Book.has_counted(self, earlier: Book, job: Job, change: Int) -> Bool {
+  @orders == earlier.orders
+    and @received == earlier.received
+    and every index, progress in @progress { progress.packed == earlier.progress[index].packed }
+    and every order in 1..=@orders.size {
+      @left(order) == earlier.left(order) + if job.order == order { change } else { 0 }
+    }
+}
+
 pub fn Book.count_loaded(edit self, job: Job, length: Size) {
+  claim @has_counted(old self, job, length)
+
   if job.order is some(number) { @progress[number - 1].loaded += length }
 }
 
 pub fn Book.count_taken(edit self, job: Job, taken: Size, waste: Size) {
+  claim @has_counted(old self, job, -taken)
+
   edit progress = @progress[(job.order else return) - 1]
   progress.taken += taken
   progress.waste += waste
 }
 
 pub fn Book.count_returned(edit self, job: Job, length: Size) {
+  claim @has_counted(old self, job, -length)
+
   if job.order is some(number) { @progress[number - 1].returned += length }
 }
 
@@ -135,6 +168,12 @@ pub fn Book.receive(edit self, address: Address, take ball: Ball) -> Finished {
     == (result.ball.grade is :first
       and result.ball.job.order is some(number)
       and not (old self).is_filled(number))
+  claim every index, progress in @progress {
+    progress.packed
+      == (old @progress)[index].packed + if result.is_packed_for(index + 1) { 1 } else { 0 }
+  }
+
+  claim every order in 1..=@orders.size { @left(order) == (old self).left(order) }
 
   var is_packed = false
   if ball.job.order is some(number) {
@@ -150,4 +189,44 @@ pub fn Book.receive(edit self, address: Address, take ball: Ball) -> Finished {
   finished = Finished { address, ball, is_packed }
   @received = proof_only(@received + [finished])
   finished
+}
+
+// Receives the balls that a spindle has just wound.
+pub fn Book.receive_all(edit self, address: Address, take wound: List<Ball>) -> List<Finished> {
+  proved require every ball in wound { allow(@orders, ball.job, ball.pieces[0].lot) }
+  claim @received == old @received + result and @orders == old @orders
+  claim result.map(each => each.ball) == old wound
+    and every each in result { each.address == address }
+  claim every order in 1..=@orders.size { @left(order) == (old self).left(order) }
+  claim every job: Job {
+    if every ball in old wound { ball.job == job } {
+      @has_packed(old self, job, (old wound).count(ball => ball.grade is :first))
+    }
+  }
+
+  var finished = List<Finished>()
+  for index, ball in take wound {
+    invariant @received == old @received + finished and @orders == old @orders
+    invariant finished.map(each => each.ball) == (old wound)[..index]
+    invariant every each in finished { each.address == address }
+    invariant every order in 1..=@orders.size { @left(order) == (old self).left(order) }
+    invariant every job: Job {
+      if every each in old wound { each.job == job } {
+        @has_packed(old self, job, (old wound)[..index].count(each => each.grade is :first))
+      }
+    }
+
+    finished.push(@receive(address, ball))
+  }
+
+  finished
+}
+
+// Whether this job has been packed with as many of these firsts as it wanted, and no other has.
+pub spec fn Book.has_packed(self, earlier: Book, job: Job, firsts: Int) -> Bool {
+  @progress.size == earlier.progress.size and every index, progress in @progress {
+    was = earlier.progress[index].packed
+    progress.packed
+      == if job.order == index + 1 { min(was + firsts, @orders[index].count) } else { was }
+  }
 }

@@ -4,7 +4,7 @@ import ./balls { Recipe }
 import ./history { History, Loaded }
 import ./limits { Limit }
 import ./tally { Tally }
-import ./yarn { Bobbin }
+import ./yarn { Bobbin, Position }
 
 part proofs/plain
 

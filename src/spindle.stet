@@ -73,6 +73,7 @@ pub type Spindle {
 
   claim @tally.taken == history.length(@given[..@spent.size]) + (@feeds.first()?.taken else 0)
   claim @loaded == history.length(@given) + @returned
+  claim if @given.is_empty() { @core.pieces.is_empty() }
   claim if @feeds.is_empty() and @given.last() is some(last) {
     @core.accepts(last.bobbin.lot) and @core.job == last.job
   }
@@ -155,6 +156,9 @@ pub fn Spindle.load(edit self, number: Int, bobbin: Frozen<Bobbin>, job: Job) ->
   claim @made == old @made + listed(result)
   claim @given == old @given + [Loaded { number, bobbin, job }]
   claim @spent + @feeds == old @spent + old @feeds + [Feed(number, bobbin, job)]
+  claim @feeds == old @feeds + [Feed(number, bobbin, job)] and @returned == old @returned
+  claim if result is some(ball) { history.has_yarn_for(old @given, ball) }
+  claim if not (old @feeds).is_empty() { @core == old @core }
 
   @given = proof_only(@given + [Loaded { number, bobbin, job }])
   @feeds.push(Feed(number, bobbin, job))
@@ -179,19 +183,32 @@ pub fn Spindle.splice(edit self) {
 pub fn Spindle.wind(edit self, in_force: [Limit], most: Size, wanted: Size? = none) -> List<Ball> {
   claim @tally.in_balls == old @tally.in_balls + result.sum(ball => ball.length)
   claim @loaded == old @loaded and @tally.taken <= old @tally.taken + most
+  claim @tally.first == old @tally.first + result.count(ball => ball.grade is :first)
+  claim @has_drawn_on(old self)
   claim @status() is not :winding
     or @tally.taken == old @tally.taken + most
     or @has_made(wanted, old @tally.first)
-  claim every ball in result { ball.job == old @core.job }
+  claim every ball in result { is_from(ball, (old @feeds)[0]) }
   claim @made == old @made + result and @given == old @given
 
   claim before Feed.draw(_, used, _, _) { used == in_force }
   claim if (old self).agrees_with(in_force) { @agrees_with(in_force) }
 
   // Broken yarn stays where it is until the carriage comes.
-  claim if old @status() is not :winding { self == old self and result.is_empty() }
+  claim if old @status() is not :winding { identical(self, old self) and result.is_empty() }
 
-  // It stops at the first break that it comes to, and nowhere else.
+  // No ball is begun once there are enough, and none is left on the core by the last that's wanted.
+  claim if (old self).has_made(wanted, old @tally.first) {
+    identical(self, old self) and result.is_empty()
+  }
+
+  claim if wanted is some(count)
+      and @tally.first - old @tally.first >= count
+      and not result.is_empty() {
+    not @is_partway()
+  }
+
+  // It stops at the first break that it comes to.
   claim if old @status() is :winding
       and most >= 1
       and not (old self).has_made(wanted, old @tally.first) {
@@ -202,11 +219,47 @@ pub fn Spindle.wind(edit self, in_force: [Limit], most: Size, wanted: Size? = no
   (target, firsts_before) = (@tally.taken + most, @tally.first)
   while @is_threaded and @tally.taken < target and not @has_made(wanted, firsts_before) {
     invariant identical(self, old self) or (old @is_threaded and @has_wound_to_break(old self))
+    invariant @has_drawn_on(old self)
+    invariant @tally.first == firsts_before + finished.count(ball => ball.grade is :first)
+    invariant every ball in finished { old @is_threaded and is_from(ball, (old @feeds)[0]) }
+    invariant if (old self).has_made(wanted, firsts_before) {
+      identical(self, old self) and finished.is_empty()
+    }
+
+    invariant if wanted is some(count)
+        and @tally.first - firsts_before >= count
+        and not finished.is_empty() {
+      not @is_partway()
+    }
 
     finished.append(@take_stretch(in_force, target - @tally.taken))
   }
 
   finished
+}
+
+pub spec fn is_from(ball: Ball, feed: Feed) -> Bool {
+  ball.job == feed.job and ball.pieces[0].lot == feed.bobbin.lot
+}
+
+// The yarn that it still has on bobbins for this order.
+pub spec fn Spindle.left_for(self, order: Int) -> Int { yarn_for(order, @feeds) }
+
+pub spec fn yarn_for(order: Int, feeds: [Feed]) -> Int {
+  feeds.sum(feed => if feed.job.order == order { feed.left() } else { 0 })
+}
+
+// Whether its bobbins have only lost what it has taken since then, all from the first of them.
+pub spec fn Spindle.has_drawn_on(self, earlier: Spindle) -> Bool {
+  taken = @tally.taken - earlier.tally.taken
+  first = earlier.feeds.first() else return @feeds.is_empty() and taken == 0
+  if taken == first.left() { return @feeds == earlier.feeds[1..] and not @is_threaded }
+
+  @feeds.size == earlier.feeds.size
+    and @feeds[1..] == earlier.feeds[1..]
+    and @feeds[0].job == first.job
+    and @feeds[0].bobbin == first.bobbin
+    and @feeds[0].taken == first.taken + taken
 }
 
 // Whether it has made the firsts that were wanted, and has nothing left to finish.
@@ -237,6 +290,7 @@ pub fn Spindle.doff(edit self) -> Ball? fails Rejection {
   }
 
   claim if succeeds { @given == history.after_doff(old @given) }
+  claim if succeeds and result is some(ball) { history.has_yarn_for(old @given, ball) }
   claim if fails { identical(self, old self) }
   claim @loaded == old @loaded and @tally.taken == old @tally.taken
 
@@ -254,8 +308,20 @@ pub fn Spindle.doff(edit self) -> Ball? fails Rejection {
   ball
 }
 
-// Whether this job's order is filled, and the spindle has nothing of it to finish.
+// Whether this job's order is filled, and the spindle has no ball or cut of it to finish.
+pub spec fn Spindle.must_drop(self, job: Job, book: Book) -> Bool {
+  is_cutting = @feeds.size >= 1 and @feeds[0].taken < @feeds[0].cut_end
+  book.has_filled(job) and (@core.job.order != job.order or (@core.length == 0 and not is_cutting))
+}
+
+// Whether it has no bobbin that it should have given up.
+pub spec fn Spindle.is_settled(self, book: Book) -> Bool {
+  every feed in @feeds { not @must_drop(feed.job, book) }
+}
+
 pub fn Spindle.is_done_with(self, job: Job, book: Book) -> Bool {
+  claim result == @must_drop(job, book)
+
   job.order is some(order)
     and book.is_filled(order)
     and not (@core.job.order == order and @is_partway())
@@ -263,15 +329,42 @@ pub fn Spindle.is_done_with(self, job: Job, book: Book) -> Bool {
 
 // Gives up its bobbins for the orders that it's done with, and returns them.
 pub fn Spindle.give_up(edit self, book: Book) -> List<Feed> {
-  claim result == (old @feeds).filter(feed => (old self).is_done_with(feed.job, book))
-  claim @feeds == (old @feeds).filter(feed => not (old self).is_done_with(feed.job, book))
+  claim result == (old @feeds).filter(feed => (old self).must_drop(feed.job, book))
+  claim @feeds == (old @feeds).filter(feed => not (old self).must_drop(feed.job, book))
+  claim @is_settled(book)
+  claim if result.is_empty() { identical(self, old self) }
+  claim history.are_among(@given, old @given)
+  claim every tried: List<Limit> {
+    if (old self).agrees_with(tried) { @agrees_with(tried) }
+  }
+
+  // It has to be spliced again just if it gave up its current bobbin.
+  claim if (old @feeds).first() is some(feed) and (old self).must_drop(feed.job, book) {
+    @status() is not :winding
+  } else {
+    @status() == old @status()
+  }
+
   claim @returned == old @returned + result.sum(feed => feed.left())
   claim @loaded == old @loaded and @tally == old @tally and @made == old @made
 
   unwanted = @feeds.filter(feed => @is_done_with(feed.job, book))
   if unwanted.is_empty() { return [] }
   is_current_unwanted = @is_done_with(@feeds[0].job, book)
-  @keep_queued(@feeds[1..].filter(feed => not @is_done_with(feed.job, book)))
+  kept = @feeds[1..].filter(feed => not @is_done_with(feed.job, book))
+
+  spec was = old self
+  spec (current, queued) = (was.feeds[0], was.feeds[1..])
+  spec dropped = queued.filter(feed => was.must_drop(feed.job, book))
+  prove was.feeds == [current] + queued
+  prove kept == queued.filter(feed => not was.must_drop(feed.job, book))
+  prove unwanted == was.feeds.filter(feed => was.must_drop(feed.job, book))
+  prove unwanted == if is_current_unwanted { [current] + dropped } else { dropped }
+  prove queued.sum(feed => feed.left())
+    == kept.sum(feed => feed.left()) + dropped.sum(feed => feed.left())
+  prove if is_current_unwanted { @core.pieces.is_empty() }
+
+  @keep_queued(kept)
   if is_current_unwanted { @give_up_current() }
   unwanted
 }
@@ -279,16 +372,44 @@ pub fn Spindle.give_up(edit self, book: Book) -> List<Feed> {
 // Gives up the bobbins that follow the current one, apart from these.
 fn Spindle.keep_queued(edit self, take kept: List<Feed>) {
   proved require @feeds.size >= 1 and every feed in kept { @feeds[1..].has(feed) }
+  claim @feeds == [(old @feeds)[0]] + old kept
+  claim @returned
+    == old @returned
+      + (old @feeds)[1..].sum(feed => feed.left())
+      - (old kept).sum(feed => feed.left())
+  claim @core == old @core and @tally == old @tally and @is_threaded == old @is_threaded
+  claim @loaded == old @loaded and @spent == old @spent and @made == old @made
+  claim history.are_among(@given, old @given)
 
   @returned += @feeds[1..].sum(feed => feed.left()) - kept.sum(feed => feed.left())
   @given = proof_only(@given[..@spent.size + 1] + kept.map(feed => as_loaded(feed)))
   @feeds.truncate(1)
+  proof plain_after_keeping(old self, kept, kept.map(feed => as_loaded(feed)))
   @feeds.append(kept)
+
+  spec (before, after) = (old @spent + old @feeds, @spent + @feeds)
+  prove every at in 0..=@spent.size { after[at] == before[at] }
+  prove every ball in @made { balls.are_good_yarn(ball.pieces, ball.job, after) } by {
+    balls.good_yarn_was_drawn(ball.pieces, ball.job, before, after, @spent.size + 1)
+  }
+
+  proof balls.good_yarn_was_drawn(@core.pieces, @core.job, before, after, @spent.size + 1)
 }
 
 // The current bobbin comes off as if it had run out here, and the rest of its yarn is returned.
 pub fn Spindle.give_up_current(edit self) {
   proved require @feeds.size >= 1
+  spec current = (old @feeds)[0]
+  claim @given == (old @given).with_item_at(old @spent.size, Loaded {
+    ..as_loaded(current),
+    given_up_at: current.taken,
+  })
+
+  claim @feeds == (old @feeds)[1..] and @spent + @feeds == old @spent + old @feeds
+  claim @returned == old @returned + current.left() and @loaded == old @loaded
+  claim @tally.taken == old @tally.taken and not @is_threaded
+  claim history.are_among(@given, old @given)
+  claim if (old @core).pieces.is_empty() { @tally == old @tally and @made == old @made }
 
   feed = @feeds.remove(0)
   loaded = Loaded { ..as_loaded(feed), given_up_at: feed.taken }
@@ -302,6 +423,11 @@ pub fn Spindle.give_up_current(edit self) {
     ball = make_way(edit @core, edit @tally, next)
     @made = proof_only(@made + listed(ball))
   }
+
+  prove @spent + @feeds == old @spent + old @feeds
+  prove outcome(@core, @tally)
+    == outcome(old @core, old @tally).after_bobbin(old @given, old @spent.size)
+  proof plain_after_giving_up(old self)
 }
 
 spec fn listed(ball: Ball?) -> [Ball] {
@@ -314,6 +440,10 @@ fn Spindle.take_stretch(edit self, in_force: [Limit], most: Size) -> List<Ball> 
   claim @tally.in_balls == old @tally.in_balls + result.sum(ball => ball.length)
   claim @made == old @made + result
   claim if (old self).agrees_with(in_force) { @agrees_with(in_force) }
+  claim every ball in result { is_from(ball, (old @feeds)[0]) }
+  claim @tally.first == old @tally.first + result.count(ball => ball.grade is :first)
+  claim result.is_empty() or not @is_partway()
+  claim @has_drawn_on(old self)
   claim @has_wound_to_break(old self)
   claim every at in 0..=(old @feeds)[0].taken {
     (@spent + @feeds)[old @spent.size].breaks_at(at) == (old @feeds)[0].breaks_at(at)
@@ -337,6 +467,16 @@ fn Spindle.take_stretch(edit self, in_force: [Limit], most: Size) -> List<Ball> 
   prove every ball in finished { balls.are_good_yarn(ball.pieces, ball.job, after) }
 
   spec drawn = feed
+  prove after == before.with_item_at(@spent.size, drawn)
+  prove if (old self).agrees_with(in_force) {
+    every each in after { each.agrees_with(in_force) }
+  }
+
+  prove @feeds[1..] == (old @feeds)[1..]
+  prove drawn.job == (old @feeds)[0].job and drawn.bobbin == (old @feeds)[0].bobbin
+  prove every ball in finished { is_from(ball, (old @feeds)[0]) }
+  prove @tally.counts(@made + finished)
+  prove @core.accepts(drawn.bobbin.lot) and @core.job == drawn.job
   spec halfway = outcome(@core, @tally)
   if feed.left() == 0 {
     break_yarn(edit @core, edit @tally)
@@ -344,6 +484,8 @@ fn Spindle.take_stretch(edit self, in_force: [Limit], most: Size) -> List<Ball> 
     @is_threaded = false
     @spent = proof_only(@spent + [@feeds[0]])
     @used.push(as_loaded(@feeds.remove(0)))
+    prove @feeds == (old @feeds)[1..]
+    prove @feeds.is_empty() or not @feeds[0].is_cutting()
     if @feeds.first() is some(next) and make_way(edit @core, edit @tally, next) is some(ball) {
       finished.push(ball)
     }
@@ -351,8 +493,8 @@ fn Spindle.take_stretch(edit self, in_force: [Limit], most: Size) -> List<Ball> 
     prove outcome(@core, @tally) == halfway.after_bobbin(@given, old @spent.size)
   }
 
+  prove @tally.counts(@made + finished)
   prove @spent + @feeds == after
-  prove after == before.with_item_at(old @spent.size, drawn)
   proof plain_after_stretch(old self, drawn, stretch.is_bad, outcome(@core, @tally))
   @made = proof_only(@made + finished)
   finished
@@ -375,6 +517,15 @@ fn draw_onto(
   proved require tally.is_balanced() and tally.on_spindles == core.length
   claim tally.is_balanced() and tally.on_spindles == core.length
   claim feed.continues(old feed) and core.job == old core.job
+  claim match result.1 {
+    some(ball) => ball.job == core.job
+      and ball.pieces[0].lot == feed.bobbin.lot
+      and core.pieces.is_empty()
+      and not feed.is_cutting()
+      and tally.first == old tally.first + if ball.grade is :first { 1 } else { 0 }
+    none => tally.first == old tally.first
+  }
+
   claim feed.taken == old feed.taken + result.0.length
     and tally.taken == old tally.taken + result.0.length
   claim if (old feed).agrees_with(in_force) { feed.agrees_with(in_force) }
@@ -426,6 +577,14 @@ fn break_yarn(edit core: Core, edit tally: Tally) {
 
 // A ball of another dye lot or for another job has to come off, however short it is.
 fn make_way(edit core: Core, edit tally: Tally, next: Feed) -> Ball? {
+  claim tally.first == old tally.first
+  claim if result is some(ball) {
+    ball.grade is :short
+      and ball.job == old core.job
+      and ball.pieces == old core.pieces
+      and core.pieces.is_empty()
+  }
+
   if core.accepts(next.bobbin.lot) and core.job == next.job { return none }
   ball = doff_core(edit core, edit tally)
   core = Core(next.job)

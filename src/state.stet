@@ -32,6 +32,9 @@ pub type State {
   // The balls that are listed are the ones that the frame made, each once and in order.
   claim @rack.items == @frame.finished()
 
+  // A filled order's bobbins stay only on a spindle that has a ball or a cut of it to finish.
+  claim @frame.is_settled()
+
   claim every spindle in @frame.spindles {
     every loaded in spindle.given { loaded.number <= @bobbin_count }
   }
@@ -102,6 +105,10 @@ spec fn State.settings(self) -> (Recipe, [Limit]) { (@frame.recipe, @frame.limit
 // Returns the order's number.
 pub fn State.place(edit self, order: Order) -> Int fails Rejection {
   claim @settings() == old @settings()
+  claim if succeeds {
+    @frame.book.orders == old @frame.book.orders + [Frozen.of(order)]
+      and result == @frame.book.orders.size
+  }
 
   @frame.place(order)
 }
@@ -121,6 +128,7 @@ pub fn State.load(edit self, address: Address, bobbin: Frozen<Bobbin>, order: In
   }
 
   // No other bobbin of the shift has its number.
+  claim if succeeds { result == @bobbin_count == old @bobbin_count + 1 }
   claim if succeeds {
     every given in old @frame.given() {
       every loaded in given { loaded.number != result }
@@ -197,15 +205,44 @@ pub fn State.ball(self, number: Int) -> read Finished fails Rejection {
 // The numbers of the first `most` balls after this one that were packed for an order.
 pub fn State.packed(self, order: Size, after: Size, most: Size) -> List<Int> fails Rejection {
   claim succeeds == (1 <= order <= @frame.book.orders.size)
+  claim if succeeds { result.size <= most and @lists_packed(result, order, after) }
+
+  // None is left out, unless it would come after a full page.
+  claim if succeeds {
+    every index in after..@frame.finished().size {
+      if @frame.finished()[index].is_packed_for(order) {
+        result.has(index + 1)
+          or (result.size == most and every number in result { number <= index })
+      }
+    }
+  }
 
   _ = @frame.book.order(order)
   var numbers = List<Int>()
   for index in after..@rack.size() {
+    invariant numbers.size <= most and @lists_packed(numbers, order, after)
+    invariant every number in numbers { number <= index }
+    invariant every earlier in after..index {
+      if @frame.finished()[earlier].is_packed_for(order) { numbers.has(earlier + 1) }
+    }
+
     if numbers.size == most { break }
     if @ball(index + 1).is_packed_for(order) { numbers.push(index + 1) }
   }
 
   numbers
+}
+
+// Whether these are later balls, in order and each once, that were packed for it and meet it.
+spec fn State.lists_packed(self, numbers: [Int], order: Int, after: Int) -> Bool {
+  placed = @frame.book.orders.get(order - 1) else return false
+  every at in 1..numbers.size { numbers[at - 1] < numbers[at] } and every number in numbers {
+    number > after
+      and @frame.finished().get(number - 1) is some(each)
+      and each.is_packed
+      and each.ball.job.order == order
+      and placed.is_met_by(each.ball)
+  }
 }
 
 pub fn State.histories(self) -> List<History> {

@@ -1,6 +1,6 @@
 // Winds a shift's yarn again on spare spindles, to see what other flaw limits would have made of
 // it.
-import ./history { History, Loaded }
+import ./history { length, reached_before_giving_up, History, Loaded }
 import ./limits { Limit }
 import ./plain
 import ./spindle { tally_is_plain, Spindle }
@@ -25,9 +25,15 @@ fn replay(history: History, tried: [Limit]) -> Tally {
   var spindle = Spindle()
   for index, loaded in history.bobbins {
     invariant spindle.given == history.bobbins[..index]
-    invariant spindle.tally.taken == min(history.taken, spindle.loaded - spindle.returned)
+    invariant spindle.tally.taken == min(history.taken, length(spindle.given))
     invariant spindle.agrees_with(tried)
     invariant spindle.status() is not :winding or spindle.tally.taken == history.taken
+
+    spec start = spindle.tally.taken
+    proof reached_before_giving_up(history, index)
+    prove if loaded.given_up_at is not none {
+      spindle.feeds.is_empty() and spindle.spent.size == index
+    }
 
     _ = spindle.load(loaded.number, loaded.bobbin, loaded.job)
     end = if loaded.given_up_at is some(at) { spindle.tally.taken + at } else { history.taken }
@@ -44,7 +50,14 @@ fn replay(history: History, tried: [Limit]) -> Tally {
       _ = spindle.wind(tried, end - spindle.tally.taken)
     }
 
-    if loaded.given_up_at is not none { spindle.give_up_current() }
+    prove history.bobbins[..index + 1] == history.bobbins[..index] + [loaded]
+    if loaded.given_up_at is some(at) {
+      prove spindle.tally.taken == start + at and spindle.spent.size == index
+      prove spindle.feeds.size == 1 and spindle.feeds[0].taken == at
+      spindle.give_up_current()
+    }
+
+    prove spindle.given == history.bobbins[..index] + [Loaded { ..loaded, is_doffed_after: false }]
     if loaded.is_doffed_after {
       _ = spindle.doff() catch _ {
         panic("a spindle is only doffed once its yarn has all been taken")

@@ -44,3 +44,38 @@ proof fn first_spindles_add_up(spindles: [Spindle], finished: [Finished], amount
       == finished.sum(each => if each.address == spindles.size { amount(each.ball) } else { 0 })
   }
 }
+
+proof fn adding_balls(finished: [Finished], address: Address, added: [Finished], other: Int) {
+  require every each in added { each.address == address }
+
+  claim made_by(other, finished + added)
+    == made_by(other, finished) + if other == address { added.map(each => each.ball) } else { [] }
+}
+
+proof fn drawing_uses_up_yarn(was: Spindle, now: Spindle) {
+  require was.feeds.size >= 1 and now.has_drawn_on(was)
+
+  spec taken = now.tally.taken - was.tally.taken
+  claim every order: Int {
+    now.left_for(order) == was.left_for(order) - if was.core.job.order == order { taken } else { 0 }
+  }
+
+  claim every feed in now.feeds {
+    any earlier in was.feeds { earlier.job == feed.job }
+  }
+
+  prove was.feeds == [was.feeds[0]] + was.feeds[1..]
+  prove now.feeds == was.feeds[1..] or now.feeds == [now.feeds[0]] + was.feeds[1..]
+}
+
+proof fn has_none_for_later_orders(spindle: Spindle, stock: Recipe, placed: [Frozen<Order>]) {
+  require is_rightly_loaded(spindle.given, stock, placed)
+
+  claim every feed in spindle.feeds { feed.job.order != placed.size + 1 }
+  claim spindle.left_for(placed.size + 1) == 0
+
+  prove every index, feed in spindle.feeds {
+    feed == (spindle.spent + spindle.feeds)[spindle.spent.size + index]
+      and feed.job == spindle.given[spindle.spent.size + index].job
+  }
+}

@@ -1,4 +1,4 @@
-// How the plain outcome changes with a whole stretch of yarn, a LOAD or a DOFF.
+// How the plain outcome changes with a whole stretch of yarn, a LOAD, a DOFF or a bobbin given up.
 part of plain
 
 // Whether this yarn is all good or all rejected, and no flaw begins partway along it.
@@ -53,24 +53,33 @@ spec fn ready_at(in_force: [Limit], bobbins: [Loaded], index: Int) -> Outcome {
 }
 
 proof fn partway(in_force: [Limit], bobbins: [Loaded], index: Int, at: Int) {
-  require 0 <= index < bobbins.size and 0 <= at < bobbins[index].bobbin.length
+  require 0 <= index < bobbins.size and 0 <= at < bobbins[index].length()
 
   claim wound(in_force, bobbins, history.length(bobbins[..index]) + at)
     == ready_at(in_force, bobbins, index)
       .along(rules_for(bobbins[index], in_force), bobbins[index].bobbin, at)
 }
 
+// Whether the bobbins from this index on are all still on their spindle.
+pub spec fn are_in_place(bobbins: [Loaded], index: Int) -> Bool {
+  0 <= index < bobbins.size and every later in index..bobbins.size {
+    not bobbins[later].is_doffed_after and bobbins[later].given_up_at is none
+  }
+}
+
 proof fn at_the_end(in_force: [Limit], bobbins: [Loaded], index: Int) {
   require 0 <= index < bobbins.size and not bobbins[index].is_doffed_after
+  require index + 1 == bobbins.size or bobbins[index + 1].given_up_at is none
 
-  spec bobbin = bobbins[index].bobbin
-  claim wound(in_force, bobbins, history.length(bobbins[..index]) + bobbin.length)
+  spec length = bobbins[index].length()
+  claim wound(in_force, bobbins, history.length(bobbins[..index]) + length)
     == ready_at(in_force, bobbins, index)
-      .along(rules_for(bobbins[index], in_force), bobbin, bobbin.length)
+      .along(rules_for(bobbins[index], in_force), bobbins[index].bobbin, length)
       .after_bobbin(bobbins, index)
 
   spec used = bobbins[..index + 1]
-  prove history.length(used) == history.length(bobbins[..index]) + bobbin.length
+  prove history.length(used) == history.length(bobbins[..index]) + length
+  if index + 1 < bobbins.size { partway(in_force, bobbins, index + 1, 0) }
 }
 
 pub proof fn taking_a_stretch(
@@ -81,7 +90,7 @@ pub proof fn taking_a_stretch(
   end: Int,
   is_bad: Bool,
 ) {
-  require 0 <= index < bobbins.size and not bobbins[index].is_doffed_after
+  require are_in_place(bobbins, index)
 
   spec bobbin = bobbins[index].bobbin
   spec rules = rules_for(bobbins[index], in_force)
@@ -109,7 +118,7 @@ pub proof fn taking_a_stretch(
 }
 
 pub proof fn loading(in_force: [Limit], bobbins: [Loaded], next: Loaded, taken: Int) {
-  require taken <= history.length(bobbins)
+  require taken <= history.length(bobbins) and next.given_up_at is none
 
   spec before = wound(in_force, bobbins, taken)
   claim wound(in_force, bobbins + [next], taken)
@@ -122,6 +131,38 @@ pub proof fn doffing(in_force: [Limit], bobbins: [Loaded]) {
   spec taken = history.length(bobbins)
   claim wound(in_force, history.after_doff(bobbins), taken)
     == wound(in_force, bobbins, taken).doffed(bobbins[bobbins.size - 1].job.recipe)
+}
+
+// The bobbins that are queued behind the current one make no difference.
+pub proof fn changing_the_queue(
+  in_force: [Limit],
+  bobbins: [Loaded],
+  index: Int,
+  at: Int,
+  queued: [Loaded],
+) {
+  require 0 <= index < bobbins.size and 0 <= at < bobbins[index].length()
+
+  spec taken = history.length(bobbins[..index]) + at
+  spec changed = bobbins[..index + 1] + queued
+  claim wound(in_force, changed, taken) == wound(in_force, bobbins, taken)
+
+  prove changed[..index] == bobbins[..index]
+  partway(in_force, bobbins, index, at)
+  partway(in_force, changed, index, at)
+}
+
+pub proof fn giving_up(in_force: [Limit], bobbins: [Loaded], index: Int, at: Position) {
+  require are_in_place(bobbins, index) and at < bobbins[index].bobbin.length
+
+  spec taken = history.length(bobbins[..index]) + at
+  spec changed = bobbins.with_item_at(index, Loaded { ..bobbins[index], given_up_at: at })
+  claim wound(in_force, changed, taken)
+    == wound(in_force, bobbins, taken).after_bobbin(bobbins, index)
+
+  prove changed[..index] == bobbins[..index]
+  partway(in_force, bobbins, index, at)
+  at_the_end(in_force, changed, index)
 }
 
 pub proof fn tallies_add_up(

@@ -92,3 +92,45 @@ proof fn plain_after_stretch(was: Spindle, drawn: Feed, is_bad: Bool, made: Outc
     plain.taking_a_stretch(tried, was.given, index, earlier.taken, drawn.taken, is_bad)
   }
 }
+
+proof fn plain_after_keeping(was: Spindle, kept: [Feed], queued: [Loaded]) {
+  require was.feeds.size >= 1
+
+  spec index = was.spent.size
+  spec made = outcome(was.core, was.tally)
+  spec feeds = was.spent + ([was.feeds[0]] + kept)
+  spec given = was.given[..index + 1] + queued
+  claim is_plain(made, feeds, given, was.tally.taken)
+
+  prove every tried: List<Limit> {
+    if every feed in feeds { feed.agrees_with(tried) } {
+      made == plain.wound(tried, given, was.tally.taken)
+    }
+  } by {
+    // No flaw of a queued bobbin has been judged.
+    prove every at in 1..was.feeds.size { was.feeds[at].judged == 0 }
+    prove every at in 0..=index { (was.spent + was.feeds)[at] == feeds[at] }
+    is_plain_under(was, tried)
+    plain.changing_the_queue(tried, was.given, index, was.feeds[0].taken, queued)
+  }
+}
+
+proof fn plain_after_giving_up(was: Spindle) {
+  require was.feeds.size >= 1
+
+  spec index = was.spent.size
+  spec at = was.feeds[0].taken
+  spec made = outcome(was.core, was.tally).after_bobbin(was.given, index)
+  spec feeds = was.spent + was.feeds
+  spec given = was.given.with_item_at(index, Loaded { ..was.given[index], given_up_at: at })
+  claim is_plain(made, feeds, given, was.tally.taken)
+
+  prove every tried: List<Limit> {
+    if every feed in feeds { feed.agrees_with(tried) } {
+      made == plain.wound(tried, given, was.tally.taken)
+    }
+  } by {
+    is_plain_under(was, tried)
+    plain.giving_up(tried, was.given, index, at)
+  }
+}
