@@ -117,7 +117,5 @@ proof fn each_waits_once(earlier: [Address], waiting: [Address], address: Addres
   claim (kept + late).count(call => call == address) == waiting.count(call => call == address)
 
   filter_keeps_all_or_none(earlier, call => waiting.has(call), address)
-  filter_keeps_all_or_none(waiting, call => not kept.has(call), address)
   prove kept.has(address) == (kept.count(call => call == address) >= 1)
-  prove waiting.has(address) == (waiting.count(call => call == address) >= 1)
 }

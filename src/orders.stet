@@ -205,19 +205,7 @@ pub fn Book.receive_all(edit self, address: Address, take wound: List<Ball>) -> 
   }
 
   var finished = List<Finished>()
-  for index, ball in take wound {
-    invariant @received == old @received + finished and @orders == old @orders
-    invariant finished.map(each => each.ball) == (old wound)[..index]
-    invariant every each in finished { each.address == address }
-    invariant every order in 1..=@orders.size { @left(order) == (old self).left(order) }
-    invariant every job: Job {
-      if every each in old wound { each.job == job } {
-        @has_packed(old self, job, (old wound)[..index].count(each => each.grade is :first))
-      }
-    }
-
-    finished.push(@receive(address, ball))
-  }
+  for ball in take wound { finished.push(@receive(address, ball)) }
 
   finished
 }

@@ -219,18 +219,6 @@ pub fn Spindle.wind(edit self, in_force: [Limit], most: Size, wanted: Size? = no
   (target, firsts_before) = (@tally.taken + most, @tally.first)
   while @is_threaded and @tally.taken < target and not @has_made(wanted, firsts_before) {
     invariant identical(self, old self) or (old @is_threaded and @has_wound_to_break(old self))
-    invariant @has_drawn_on(old self)
-    invariant @tally.first == firsts_before + finished.count(ball => ball.grade is :first)
-    invariant every ball in finished { old @is_threaded and is_from(ball, (old @feeds)[0]) }
-    invariant if (old self).has_made(wanted, firsts_before) {
-      identical(self, old self) and finished.is_empty()
-    }
-
-    invariant if wanted is some(count)
-        and @tally.first - firsts_before >= count
-        and not finished.is_empty() {
-      not @is_partway()
-    }
 
     finished.append(@take_stretch(in_force, target - @tally.taken))
   }

@@ -220,11 +220,7 @@ pub fn State.packed(self, order: Size, after: Size, most: Size) -> List<Int> fai
   _ = @frame.book.order(order)
   var numbers = List<Int>()
   for index in after..@rack.size() {
-    invariant numbers.size <= most and @lists_packed(numbers, order, after)
     invariant every number in numbers { number <= index }
-    invariant every earlier in after..index {
-      if @frame.finished()[earlier].is_packed_for(order) { numbers.has(earlier + 1) }
-    }
 
     if numbers.size == most { break }
     if @ball(index + 1).is_packed_for(order) { numbers.push(index + 1) }

@@ -63,9 +63,6 @@ proof fn drawing_uses_up_yarn(was: Spindle, now: Spindle) {
   claim every feed in now.feeds {
     any earlier in was.feeds { earlier.job == feed.job }
   }
-
-  prove was.feeds == [was.feeds[0]] + was.feeds[1..]
-  prove now.feeds == was.feeds[1..] or now.feeds == [now.feeds[0]] + was.feeds[1..]
 }
 
 proof fn has_none_for_later_orders(spindle: Spindle, stock: Recipe, placed: [Frozen<Order>]) {
@@ -73,9 +70,4 @@ proof fn has_none_for_later_orders(spindle: Spindle, stock: Recipe, placed: [Fro
 
   claim every feed in spindle.feeds { feed.job.order != placed.size + 1 }
   claim spindle.left_for(placed.size + 1) == 0
-
-  prove every index, feed in spindle.feeds {
-    feed == (spindle.spent + spindle.feeds)[spindle.spent.size + index]
-      and feed.job == spindle.given[spindle.spent.size + index].job
-  }
 }

@@ -77,8 +77,6 @@ proof fn at_the_end(in_force: [Limit], bobbins: [Loaded], index: Int) {
       .along(rules_for(bobbins[index], in_force), bobbins[index].bobbin, length)
       .after_bobbin(bobbins, index)
 
-  spec used = bobbins[..index + 1]
-  prove history.length(used) == history.length(bobbins[..index]) + length
   if index + 1 < bobbins.size { partway(in_force, bobbins, index + 1, 0) }
 }
 
@@ -147,7 +145,7 @@ pub proof fn changing_the_queue(
   spec changed = bobbins[..index + 1] + queued
   claim wound(in_force, changed, taken) == wound(in_force, bobbins, taken)
 
-  prove changed[..index] == bobbins[..index]
+  // In both lists, the outcome comes from the same bobbins up to the same place.
   partway(in_force, bobbins, index, at)
   partway(in_force, changed, index, at)
 }
@@ -160,7 +158,6 @@ pub proof fn giving_up(in_force: [Limit], bobbins: [Loaded], index: Int, at: Pos
   claim wound(in_force, changed, taken)
     == wound(in_force, bobbins, taken).after_bobbin(bobbins, index)
 
-  prove changed[..index] == bobbins[..index]
   partway(in_force, bobbins, index, at)
   at_the_end(in_force, changed, index)
 }

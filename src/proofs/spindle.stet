@@ -54,9 +54,9 @@ proof fn plain_after_doff(was: Spindle) {
       made == plain.wound(tried, given, was.tally.taken)
     }
   } by {
-    is_plain_under(was, tried)
+    is_plain_under(was, tried)  // It was plain before,
 
-    // The plain rules take a DOFF in the same way.
+    // and the plain rules take a DOFF in the same way.
     if was.given.size >= 1 { plain.doffing(tried, was.given) }
   }
 }
@@ -130,7 +130,9 @@ proof fn plain_after_giving_up(was: Spindle) {
       made == plain.wound(tried, given, was.tally.taken)
     }
   } by {
-    is_plain_under(was, tried)
+    is_plain_under(was, tried)  // It was plain before,
+
+    // and the plain rules end the bobbin in the same way.
     plain.giving_up(tried, was.given, index, at)
   }
 }
