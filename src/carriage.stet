@@ -102,11 +102,6 @@ pub fn Carriage.line_up(edit self, waiting: [Address]) {
   @heard = kept.size
 }
 
-proof fn filter_keeps_all_or_none(calls: [Address], keep: fn(Address) -> Bool, address: Address) {
-  claim calls.filter(keep).count(call => call == address)
-    == if keep(address) { calls.count(call => call == address) } else { 0 }
-}
-
 proof fn each_waits_once(earlier: [Address], waiting: [Address], address: Address) {
   spec kept = earlier.filter(call => waiting.has(call))
   spec late = waiting.filter(call => not kept.has(call))
@@ -116,6 +111,5 @@ proof fn each_waits_once(earlier: [Address], waiting: [Address], address: Addres
 
   claim (kept + late).count(call => call == address) == waiting.count(call => call == address)
 
-  filter_keeps_all_or_none(earlier, call => waiting.has(call), address)
   prove kept.has(address) == (kept.count(call => call == address) >= 1)
 }
