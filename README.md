@@ -1,5 +1,5 @@
 # Yarn Winding Frame
-A simulated row of yarn winders, which a mill's software loads and polls over TCP. Each spindle cuts the bad flaws out of its yarn, waits for the row's one splicing carriage, and winds balls of a set length. The frame reports its balls and its waste, and what other flaw limits would have made of the same yarn.
+A simulated row of yarn winders, which a mill's software loads and polls over TCP. Each spindle cuts the bad flaws out of its yarn, waits for the row's one splicing carriage, and winds balls of a set length, for stock or for shops' orders. The frame reports its balls and its waste, and what other flaw limits would have made of the same yarn.
 
     stet build
     tmp/main --port 7000 --spindles 4 --pace 0
@@ -35,17 +35,36 @@ Lengths are in centimeters, and thickness is a percentage of normal.
 
 - **Flaws.** `1200:400x5` starts 1,200 cm along its bobbin, and is 400% thick for 5 cm. The limit `200x4` rejects a flaw of 200% or more that's at least 4 cm long, and `60x10` one of 60% or less that's at least 10 cm long. A flaw that any limit rejects is cut out exactly. One thick or thin place must be written as one flaw, since touching flaws are judged separately. The limits begin as `300x1 200x4 140x40 60x10`.
 - **The carriage.** A spindle takes 500 cm a second. After a cut, and for each new bobbin, it waits for the carriage. That serves spindles in the order they called, and takes a second to move one place and four to splice.
-- **Few joins.** When the yarn is cut or runs out, the ball's last piece is unwound as scrap if it's shorter than the shift's `scrap_below`. So flaws that are close together cost one join, and one near the start of a ball costs none. With `scrap_below` at the ball's length, no ball has a join.
-- **Grades.** A full ball is `first` quality, or `second` if it has more joins than allowed. A ball is `short` if it came off early, for a bobbin of another dye lot or by DOFF.
+- **Few joins.** When the yarn is cut or runs out, the ball's last piece is unwound as scrap if it's shorter than `scrap_below`. So flaws that are close together cost one join, and one near the start of a ball costs none. With `scrap_below` at the ball's length, no ball has a join.
+- **Grades.** A full ball is `first` quality, or `second` if it has more joins than allowed. A ball is `short` if it came off early, for a change of dye lot or of order, or by DOFF.
+
+## Orders
+A shop orders so many first-quality balls of one lot. A bobbin that's loaded with `#N` for its lot is for order N, and is wound, scrapped and graded by that order's three settings. Other bobbins are for stock, and go by the shift's. On a fresh server:
+
+    > ORDER ann red 2 1200 0 0
+    OK order=1
+    > LOAD 1 #1 5000
+    OK bobbin=1
+    > RUN 9
+    OK clock=9 balls=2
+    > ORDERS
+    OK lines=1
+    order=1 shop=ann lot=red count=2 status=filled packed=2 spare=0 second=0 short=0 taken=2400 waste=0 returned=2600
+
+- **Packing.** An order's first-quality balls are `packed` as they're finished, until it has its count and is `filled`. Later ones are `spare`. Within a second, spindles act in order of address.
+- **Stopping.** A spindle takes a filled order's yarn only to finish a ball or a cut that it has begun, and stops at the very centimeter where it has neither. At the end of that second it gives up all its bobbins for the order. The yarn on them is `returned`, and is neither taken nor waste.
+- **The carriage's line.** A spindle that's left empty leaves the line, even mid-splice. One that gave up its current bobbin and has another keeps its place, or calls if it had none.
+- **Reports.** REPORT, BALLS and POLL cover orders and stock together. WHATIF winds each bobbin by the settings that it was loaded for, and never fills or stops an order. It counts a bobbin that was given up as having run out there, or as never loaded if it was still queued.
 
 ## The protocol
 A request is one line. The reply is `OK` with any fields, or `ERR WORD explanation`, in which case nothing changed (src/rejection.stet lists the words). A field with no value is `*`. A listing is `OK lines=N` and then N lines, 100 at most. Pass the last number that you saw as AFTER to get more.
 
 | Request | What it does |
 |-|-|
-| `SHIFT BALL_LENGTH MAX_JOINS SCRAP_BELOW` | Begins a shift, and forgets all of the last one but its limits. The frame must have no yarn on it. The server starts with `20000 1 1000` |
+| `SHIFT BALL_LENGTH MAX_JOINS SCRAP_BELOW` | Begins a shift, and forgets all of the last one but its limits, even open orders. The frame must have no yarn on it. The server starts with `20000 1 1000` |
 | `LIMITS [LIMIT… \| none]` | Shows the flaw limits, or sets up to 16 |
-| `LOAD SPINDLE LOT LENGTH [FLAW…]` | Gives a spindle a bobbin, to follow those that it has. Spindles are numbered from 1 |
+| `ORDER SHOP LOT COUNT BALL_LENGTH MAX_JOINS SCRAP_BELOW` | Places an order, and replies with its number, from 1 in each shift |
+| `LOAD SPINDLE LOT LENGTH [FLAW…]` | Gives a spindle a bobbin, to follow those that it has. Spindles are numbered from 1. LOT is `#N` for order N, which mustn't be filled |
 | `MAKE SPINDLE LOT LENGTH FLAW_COUNT SEED` | The same, with flaws made up from the seed |
 | `RUN SECONDS` | Runs the frame for up to 86,400 seconds, and replies with the clock and the shift's number of balls |
 | `DOFF SPINDLE` | Takes the unfinished ball, if any, off a spindle that has run out of yarn |
@@ -55,22 +74,26 @@ A request is one line. The reply is `OK` with any fields, or `ERR WORD explanati
 | `WHATIF LIMIT… \| none` | Shows the REPORT that these limits would have given for the yarn taken so far, had they been in force all shift |
 | `BALLS [AFTER]` | Lists the finished balls |
 | `PIECES BALL [AFTER]` | Lists where each piece of a ball came from |
+| `ORDERS [AFTER]` | Lists the orders, each with its balls and yarn on all spindles |
+| `PACKED ORDER [AFTER]` | Lists an order's packed balls as BALLS does. AFTER is a ball's number |
 
-A lot is up to 32 letters, digits and hyphens. A bobbin has up to 10 km of yarn and 1,000 flaws, which can't overlap. A flaw's or a limit's thickness is from 1% to 1,000%, but not 100%. A seed is from 0 to 2^56. A ball is from 10 m to 10 km, and may be allowed up to 1,000 joins, and `scrap_below` is up to 10 km. A shift may load 10,000 bobbins, 500,000 flaws, and yarn for 200,000 balls.
+A lot or a shop is up to 32 letters, digits and hyphens. A bobbin has up to 10 km of yarn and 1,000 flaws, which can't overlap. A flaw's or a limit's thickness is from 1% to 1,000%, but not 100%. A seed is from 0 to 2^56. A ball is from 10 m to 10 km, and may be allowed up to 1,000 joins, and `scrap_below` is up to 10 km. An order is for 1 to 200,000 balls. A shift may have 1,000 orders, and may load 10,000 bobbins, 500,000 flaws, and yarn for 200,000 balls, with each order's yarn and stock's rounded up to whole balls.
 
-The server closes a connection after a line that isn't a command or is over 32 KB, when a line takes over 30 seconds to arrive, and after five silent minutes. A line that isn't finished is never carried out. If a reply is lost, POLL before you repeat a LOAD or a MAKE, since each one adds a bobbin.
+The server closes a connection after a line that isn't a command or is over 32 KB, when a line takes over 30 seconds to arrive, and after five silent minutes. A line that isn't finished is never carried out. If a reply is lost, POLL before you repeat a LOAD or a MAKE, since each one adds a bobbin, and look at ORDERS before you repeat an ORDER.
 
 ## What's proved
-- **The balance.** For each spindle, the yarn loaded is the yarn still on its bobbins plus the yarn taken. For each spindle, the whole frame and each WHATIF, the yarn taken is the yarn wound plus the waste.
+- **The balance.** For each spindle and each order, the yarn loaded is the yarn still on bobbins plus the yarn taken plus the yarn returned. For each spindle, the whole frame and each WHATIF, the yarn taken is the yarn wound plus the waste.
 - **Pieces.** Each piece of a ball is one unbroken run of one bobbin that its spindle was given, so every cut and every change of bobbin inside a ball counts as a join. No two bobbins of a shift have the same number.
-- **Dye lots.** A piece has its bobbin's dye lot, and all the pieces of a ball have the same one.
-- **Grades.** A ball is first quality exactly when its pieces add up to the shift's length, and there are no more joins between them than the shift allows.
+- **Dye lots.** A piece has its bobbin's dye lot, and all the pieces of a ball have the same one. They all come from bobbins for the same order, or all from stock.
+- **Grades.** A ball is first quality exactly when its pieces add up to its order's length, and there are no more joins between them than its order allows. For stock, those are the shift's.
+- **Packing.** An order is packed only with first-quality balls that were wound for it, of its own lot and length and within its own joins. Each of those is packed until the order has its count, and none after that. PACKED finds just those balls, each once, and no ball is packed for two orders. An order's `packed`, `spare`, `second` and `short` count just its own balls.
+- **Filled orders.** No more yarn can be loaded for one. A spindle that has no ball or cut of it to finish when its turn comes takes none of its yarn, and at the end of each second, no such spindle still has a bobbin for it. No other bobbin is ever given up.
 - **Flaws.** Each flaw is judged once, by the limits in force as it's reached. Exactly the rejected ones are cut out, and no part of one is in any piece, even if the limits change. A longer or more extreme flaw never passes where a milder one wouldn't.
 - **The records.** The balls that are kept for BALLS and PIECES are the ones that the spindles made, each once. REPORT's `first`, `second`, `short`, `joins` and `in_balls` are the totals of just those balls.
 - **Winding.** If the limits haven't changed since the shift's first flaw, every figure of REPORT is what src/plain.stet gives, which states the rules of winding, scrapping and grading a centimeter at a time.
-- **WHATIF.** It changes nothing, and takes exactly the yarn that each spindle took. Every figure is what those plain rules give for the limits tried. So it equals the REPORT of any real shift that took as much of the same bobbins under those limits, with the same SHIFT and DOFFs.
-- **Settings.** The ball length, allowed joins and `scrap_below` are those that SHIFT gave, and the limits are those that LIMITS gave. No other command changes them. A new shift begins with no bobbins and no balls.
-- **The carriage.** RUN works through every second that it's asked for. A winding spindle takes 500 cm a second, until it stops at the end of a cut or a bobbin. It then winds nothing until the carriage has come, and nor does an empty spindle that's been loaded. A waiting spindle takes no yarn, and is in the carriage's line exactly once. New callers go to the back. The carriage serves only the first in line, from beside it, and gets a second closer to finishing that splice every second.
+- **WHATIF.** It changes nothing, and takes exactly the yarn that each spindle took. Every figure is what those plain rules give for the limits tried. So it equals the REPORT of any real shift that took as much of the same bobbins under those limits, with the same settings and DOFFs, and that gave up the same bobbins at the same places.
+- **Settings.** The ball length, allowed joins and `scrap_below` are those that SHIFT gave, or for an order's yarn those that ORDER gave, and the limits are those that LIMITS gave. No other command changes them. A new shift begins with no bobbins, no balls and no orders.
+- **The carriage.** RUN works through every second that it's asked for. A winding spindle takes 500 cm a second, until it stops at the end of a cut or a bobbin, or has no more to do for a filled order. After a break it winds nothing until the carriage has come, and nor does a spindle with a new bobbin. A waiting spindle takes no yarn, and is in the carriage's line exactly once. New callers go to the back, and the others keep their places for as long as they wait. The carriage serves only the first in line, from beside it, and gets a second closer to finishing that splice every second, unless that spindle leaves.
 
 The proofs are about the frame and its records, and not the code that reads a request or writes a reply. They're about calls that return, so they don't rule out a panic. Arithmetic and indexes that the compiler couldn't prove safe are checked at run time, and a panic there drops the change that it's in.
 
@@ -79,10 +102,12 @@ The proofs are about the frame and its records, and not the code that reads a re
 - POLL's `lot`, `left` and `ball_joins`, and FRAME's `carriage`, which are worked out for the reply.
 - That no two pieces name the same yarn.
 - Scrapping, and the counts of flaws, in the REPORT of a shift whose limits changed part-way.
+- That a spindle stops for a filled order at the very centimeter, and which of the bobbins that it gave up WHATIF counts as never loaded.
+- An order's `waste`, and how its yarn divides between `taken` and `returned`.
 - The order of spindles that call in the same second, and FRAME's `waited`.
 - That a good LOAD is accepted, the limits on a shift's size, made-up bobbins and `--pace`.
 
-Random pairs of shifts, with changes of limits, are compared reply by reply with a plain model (src/model.tests) that has its own clock and carriage. test/run.stet runs the built server at its largest sizes and with 64 clients at once.
+Random pairs of shifts, with changes of limits, with orders and without, are compared reply by reply with a plain model (src/model.tests) that has its own clock and carriage. test/run.stet runs the built server at its largest sizes and with 64 clients at once.
 
 ## The code
-In src/, **feed** draws **yarn** past the **limits**, and a **spindle** winds it into **balls** and keeps a **tally**. The **frame** adds time and the **carriage**, **state** keeps the shift's records in **ledger**s, and **what_if** winds each spindle's **history** again. **talk** handles a connection, with **protocol** to read its lines and **requests** to answer them. **plain** and src/proofs/ are only for claims, so a change to how a spindle winds has to be made in **plain** and in the tests' model too.
+In src/, **feed** draws **yarn** past the **limits**, and a **spindle** winds it into **balls** and keeps a **tally**. The **frame** adds time, the **carriage** and the book of **orders**, **state** keeps the shift's records in **ledger**s, and **what_if** winds each spindle's **history** again. **talk** handles a connection, with **protocol** to read its lines and **requests** to answer them. **plain** and src/proofs/ are only for claims, so a change to how a spindle winds has to be made in **plain** and in the tests' model too.
