@@ -1,8 +1,7 @@
 # Notes
 
 ## Open questions
-- **Does a splice start again when its spindle gives up a bobbin and has another?** It doesn't. The spindle keeps its place in line, and the seconds that the carriage has already spent on it.
-- **What if a spindle gives up its current bobbin and the next at once, for two different orders?** The next was still queued behind another, so WHATIF counts it as never loaded, and it takes no ball off.
+None.
 
 ## Rules that must always hold
 1. The yarn taken from bobbins equals the yarn wound plus the waste, to the centimeter.
@@ -13,6 +12,8 @@
 6. Asking about other limits changes nothing, and gives what those limits would really have made of the same yarn.
 7. An order is packed only with first-quality balls of its own lot and length, within its own joins, and never more than its count. No ball is packed twice.
 8. The yarn loaded equals the yarn still on the frame's bobbins, plus the yarn taken, plus the yarn returned, to the centimeter.
+9. PACK winds nothing and takes no time. REPORT, BALLS, PIECES and the clock are the same just after it as just before.
+10. Nothing leaves the shelf without a PACK.
 
 ## Other rules
 - A flaw is judged once, by the limits in force when its start is reached. Flaws that touch are judged separately.
@@ -29,6 +30,11 @@
 - With a `--pace`, seconds that were missed while the server was busy or paused are made up as soon as it's free.
 - A spindle begins to wind in the second after its splice, and the carriage first acts on a call in the second after it's made. Spindles that call in the same second line up by address, and balls that are finished in the same second are numbered by address.
 - A spindle that calls because it gave up a bobbin lines up by address with that second's other callers. It has to call even if its splice ended in that very second.
+- A spindle that gives up a bobbin mid-splice and has another keeps the seconds that the carriage has already spent on it.
+- If a spindle gives up its current bobbin and the next at once, for two different orders, WHATIF counts the next as never loaded, and it takes no ball off.
 - A filled order's yarn is taken only to finish a ball or a cut. If the unfinished ball is scrapped, the spindle stops at the end of that cut, and if it ends as a second, no other is begun.
 - Yarn that was returned still counts toward the shift's limits on bobbins, flaws and balls.
 - A LOAD or a MAKE for an unknown or a filled order is told so before it's told that the shift is full.
+- PACK passes over a ball with more joins than the order allows, and leaves it on the shelf. An order's `scrap_below` doesn't matter to it.
+- A second is never on the shelf, even for an order that would allow its joins.
+- Spindles that call because of a PACK go behind all that are already in line, even those that were loaded since the last second.
