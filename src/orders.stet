@@ -19,10 +19,10 @@ pub spec fn Order.is_met_by(self, ball: Ball) -> Bool {
     and every piece in ball.pieces { piece.lot == @lot }
 }
 
-// A ball, the spindle that made it, and whether it was packed for its order.
-pub data Finished { address: Address, ball: Ball, is_packed: Bool }
+// A ball, the spindle that made it, and the order that it was packed for, if any.
+pub data Finished { address: Address, ball: Ball, packed_for: Int? }
 
-pub fn Finished.is_packed_for(self, order: Int) -> Bool { @is_packed and @ball.job.order == order }
+pub fn Finished.is_packed_for(self, order: Int) -> Bool { @packed_for == order }
 
 // One order's balls and yarn, on all spindles.
 pub data Progress {
@@ -47,12 +47,14 @@ pub type Book {
 }
   claim @orders.size == @progress.size <= max_orders
 
+  claim every each in @received {
+    if each.ball.job.order is some(number) { 1 <= number <= @orders.size }
+  }
+
   // An order is packed only with balls that meet it.
   claim every each in @received {
-    match each.ball.job.order {
-      some(number) => 1 <= number <= @orders.size
-        and (not each.is_packed or @orders[number - 1].is_met_by(each.ball))
-      none => not each.is_packed
+    if each.packed_for is some(number) {
+      each.ball.job.order == number and @orders[number - 1].is_met_by(each.ball)
     }
   }
 
@@ -164,10 +166,8 @@ pub fn Book.receive(edit self, address: Address, take ball: Ball) -> Finished {
   proved require allow(@orders, ball.job, ball.lot())
   claim result.address == address and result.ball == old ball
   claim @received == old @received + [result] and @orders == old @orders
-  claim result.is_packed
-    == (result.ball.grade is :first
-      and result.ball.job.order is some(number)
-      and not (old self).is_filled(number))
+  spec is_wanted = result.ball.grade is :first and not (old self).has_filled(result.ball.job)
+  claim result.packed_for == if is_wanted { result.ball.job.order } else { none }
   claim every index, progress in @progress {
     progress.packed
       == (old @progress)[index].packed + if result.is_packed_for(index + 1) { 1 } else { 0 }
@@ -175,18 +175,18 @@ pub fn Book.receive(edit self, address: Address, take ball: Ball) -> Finished {
 
   claim every order in 1..=@orders.size { @left(order) == (old self).left(order) }
 
-  var is_packed = false
+  var packed_for: Int? = none
   if ball.job.order is some(number) {
-    is_packed = ball.grade is :first and not @is_filled(number)
+    if ball.grade is :first and not @is_filled(number) { packed_for = number }
     edit progress = @progress[number - 1]
     match ball.grade {
-      :first => if is_packed { progress.packed += 1 } else { progress.spare += 1 }
+      :first => if packed_for is none { progress.spare += 1 } else { progress.packed += 1 }
       :second => progress.second += 1
       :short => progress.short += 1
     }
   }
 
-  finished = Finished { address, ball, is_packed }
+  finished = Finished { address, ball, packed_for }
   @received = proof_only(@received + [finished])
   finished
 }

@@ -235,7 +235,7 @@ spec fn State.lists_packed(self, numbers: [Int], order: Int, after: Int) -> Bool
   every at in 1..numbers.size { numbers[at - 1] < numbers[at] } and every number in numbers {
     number > after
       and @frame.finished().get(number - 1) is some(each)
-      and each.is_packed
+      and each.packed_for == order
       and each.ball.job.order == order
       and placed.is_met_by(each.ball)
   }
