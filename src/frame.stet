@@ -193,6 +193,15 @@ pub fn Frame.doff(edit self, address: Address) -> Finished? fails Rejection {
   @book.receive(address, ball)
 }
 
+// Packs a ball from the shelf, which is at this index among them all, and returns its new record.
+pub fn Frame.pack(edit self, order: Int, index: Size, shelved: Finished) -> Finished {
+  proved require 1 <= order <= @book.orders.size and not @book.is_filled(order)
+  proved require @finished().get(index) == shelved and shelved.is_on_shelf()
+  proved require @book.orders[order - 1].is_met_by(shelved.ball)
+
+  @book.pack(order, index, shelved)
+}
+
 // Returns the balls in the order they were finished.
 pub fn Frame.run(edit self, seconds: Seconds) -> List<Finished> {
   // The balls that come off are graded by this frame's recipe or their order's, and are all that's

@@ -44,13 +44,13 @@ pub fn Ledger.push(edit self, take item: T) {
   @queue.push_back(item)
 }
 
-pub fn Ledger.replace_last(edit self, take item: T) {
-  require @size() >= 1
-  claim identical(@items, (old @items).with_item_at(old @items.size - 1, old item))
+pub fn Ledger.replace(edit self, index: Int, take item: T) {
+  require 0 <= index < @size()
+  claim identical(@items, (old @items).with_item_at(index, old item))
 
-  edit last = @queue.get_to_edit(@queue.size() - 1) else panic("a queue has its last item")
-  @items = proof_only(@items.with_item_at(@items.size - 1, item))
-  last = item
+  edit kept = @queue.get_to_edit(index) else panic("a queue has every item below its size")
+  @items = proof_only(@items.with_item_at(index, item))
+  kept = item
 }
 
 pub fn Ledger.visit(edit self, edit visitor: Visitor) {

@@ -19,16 +19,27 @@ pub spec fn Order.is_met_by(self, ball: Ball) -> Bool {
     and every piece in ball.pieces { piece.lot == @lot }
 }
 
+// Whether a first-quality ball will do, whatever it was wound for.
+pub fn Order.accepts(self, ball: Ball) -> Bool {
+  claim if ball.grade is :first { result == @is_met_by(ball) }
+
+  ball.length == @recipe.ball_length and ball.joins() <= @recipe.max_joins and ball.lot() == @lot
+}
+
 // A ball, the spindle that made it, and the order that it was packed for, if any.
 pub data Finished { address: Address, ball: Ball, packed_for: Int? }
 
 pub fn Finished.is_packed_for(self, order: Int) -> Bool { @packed_for == order }
 
+// The shelf has the spare balls and the first-quality stock.
+pub fn Finished.is_on_shelf(self) -> Bool { @ball.grade is :first and @packed_for is none }
+
 // One order's balls and yarn, on all spindles.
 pub data Progress {
   // These are counts.
   packed: Size = 0,
-  spare: Size = 0,  // First-quality balls that came after the order was filled.
+  // First-quality balls that came after it was filled, and are still on the shelf.
+  spare: Size = 0,
   second: Size = 0,
   short: Size = 0,
 
@@ -54,7 +65,7 @@ pub type Book {
   // An order is packed only with balls that meet it.
   claim every each in @received {
     if each.packed_for is some(number) {
-      each.ball.job.order == number and @orders[number - 1].is_met_by(each.ball)
+      1 <= number <= @orders.size and @orders[number - 1].is_met_by(each.ball)
     }
   }
 
@@ -68,7 +79,7 @@ pub type Book {
 
 spec fn Progress.counts(self, order: Int, balls: [Finished]) -> Bool {
   @packed == balls.count(each => each.is_packed_for(order))
-    and @packed + @spare == graded(:first, order, balls)
+    and @spare == balls.count(each => each.ball.job.order == order and each.is_on_shelf())
     and @second == graded(:second, order, balls)
     and @short == graded(:short, order, balls)
 }
@@ -189,6 +200,19 @@ pub fn Book.receive(edit self, address: Address, take ball: Ball) -> Finished {
   finished = Finished { address, ball, packed_for }
   @received = proof_only(@received + [finished])
   finished
+}
+
+// Packs a ball from the shelf, which was received at this index, and returns its new record.
+pub fn Book.pack(edit self, order: Int, index: Size, shelved: Finished) -> Finished {
+  proved require 1 <= order <= @orders.size and not @is_filled(order)
+  proved require @received.get(index) == shelved and shelved.is_on_shelf()
+  proved require @orders[order - 1].is_met_by(shelved.ball)
+
+  @progress[order - 1].packed += 1
+  if shelved.ball.job.order is some(number) { @progress[number - 1].spare -= 1 }
+  packed = Finished { ..shelved, packed_for: order }
+  @received = proof_only(@received.with_item_at(index, packed))
+  packed
 }
 
 // Receives the balls that a spindle has just wound.

@@ -28,6 +28,7 @@ pub type Command =
   | set_limits(Limits)
   | run(Seconds)
   | doff(Address)
+  | pack(order: Size)
 
 pub fn parse(line: [u8]) -> Request fails Rejection {
   words = (line.utf8() else fail Rejection.unknown).words().list()
@@ -58,6 +59,7 @@ pub fn parse(line: [u8]) -> Request fails Rejection {
     ["LIMITS", ..] => :command(:set_limits(parse_limits(words[1..])))
     ["RUN", seconds] => :command(:run(parse_seconds(seconds)))
     ["DOFF", address] => :command(:doff(parse_address(address)))
+    ["PACK", order] => :command(:pack(parse_size(order)))
     ["POLL", address] => :query(:poll(parse_address(address)))
     ["FRAME"] => :query(:frame)
     ["REPORT"] => :query(:report)
@@ -77,7 +79,7 @@ pub fn parse(line: [u8]) -> Request fails Rejection {
 
 fn is_command(word: Str) -> Bool {
   word is "SHIFT" | "LOAD" | "MAKE" | "RUN" | "DOFF" | "POLL" | "FRAME" | "REPORT" | "BALLS"
-    | "PIECES" | "WHATIF" | "ORDER" | "ORDERS" | "PACKED"
+    | "PIECES" | "WHATIF" | "ORDER" | "ORDERS" | "PACK" | "PACKED"
 }
 
 // The bobbin can't be made yet, since its lot is the order's.

@@ -40,6 +40,9 @@ test "a line that can't be read is told why" {
     ("LOAD 1 #red 100", :bad),
     ("LOAD 1 #1 100 99:200x2", :misplaced),
     ("MAKE 1 #1 100 101 1", :bad),
+    ("PACK", :args),
+    ("PACK 1 2", :args),
+    ("PACK #1", :bad),
     ("PACKED", :args),
     ("PACKED #1", :bad),
     ("RUN 0", :bad),

@@ -39,6 +39,10 @@ pub fn carry_out(edit state: State, command: Command) -> Text fails Rejection {
     } else {
       "OK ball=*"
     }
+    :pack(order) => {
+      added = state.pack(order)
+      "OK added={added} packed={state.frame.book.progress[order - 1].packed}"
+    }
   }
 }
 

@@ -286,7 +286,7 @@ pub fn Spindle.doff(edit self) -> Ball? fails Rejection {
 
   // This is recorded even with no ball, since other limits might have left one.
   if @used.get(@used.size() - 1) is some(last) {
-    @used.replace_last(Loaded { ..last, is_doffed_after: true })
+    @used.replace(@used.size() - 1, Loaded { ..last, is_doffed_after: true })
   }
 
   @given = proof_only(history.after_doff(@given))

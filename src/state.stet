@@ -182,6 +182,24 @@ pub fn State.run(edit self, seconds: Seconds) {
   }
 }
 
+// Tops up an order from the shelf, and returns how many balls that added.
+pub fn State.pack(edit self, order: Size) -> Int fails Rejection {
+  placed = copy @frame.book.order(order)
+  if @frame.book.is_filled(order) { fail Rejection.filled }
+
+  var added = 0
+  for index in 0..@rack.size() {
+    if @frame.book.is_filled(order) { break }
+    each = @ball(index + 1)
+    if not each.is_on_shelf() or not placed.accepts(each.ball) { continue }
+    packed = @frame.pack(order, index, each)
+    @rack.replace(index, packed)
+    added += 1
+  }
+
+  added
+}
+
 pub fn State.ball_count(self) -> Size {
   claim result == @frame.finished().size
 
@@ -236,7 +254,6 @@ spec fn State.lists_packed(self, numbers: [Int], order: Int, after: Int) -> Bool
     number > after
       and @frame.finished().get(number - 1) is some(each)
       and each.packed_for == order
-      and each.ball.job.order == order
       and placed.is_met_by(each.ball)
   }
 }
