@@ -11,7 +11,7 @@ pub type Carriage {
   pub readonly position: Address = 1,
   pub readonly calls: List<Address> = [],
   pub readonly seconds_spent: Size = 0,  // On the splice that it's making.
-  pub readonly heard: Size = 0,          // How many of the calls came before its latest second.
+  pub readonly heard: Size = 0,          // How many of the calls are sure of their places.
 }
   claim @heard <= @calls.size
   claim @seconds_spent < splice_seconds
@@ -29,6 +29,9 @@ pub fn Carriage.call(edit self, address: Address) {
 
   @calls.push(address)
 }
+
+// Makes every call so far sure of its place, as the start of a second does.
+pub fn Carriage.hear_calls(edit self) { @heard = @calls.size }
 
 // How long the first caller still has to wait.
 spec fn Carriage.seconds_to_go(self) -> Int {
@@ -54,7 +57,7 @@ pub fn Carriage.tick(edit self) -> Address? {
     }
   }
 
-  @heard = @calls.size
+  @hear_calls()
   next = try @calls.first()
   if next != @position {
     @position += (next - @position).sign()
@@ -68,8 +71,8 @@ pub fn Carriage.tick(edit self) -> Address? {
   @calls.remove(0)
 }
 
-// Ends a second with just these spindles in line. Those that were in it before the second keep
-// their places, and the others follow in the order given.
+// Leaves just these spindles in line. Those whose calls have been heard keep their places, and the
+// others follow in the order given.
 pub fn Carriage.line_up(edit self, waiting: [Address]) {
   spec staying = (old @calls)[..old @heard].filter(address => waiting.has(address))
   claim @calls == staying + waiting.filter(address => not staying.has(address))

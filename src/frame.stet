@@ -199,7 +199,14 @@ pub fn Frame.pack(edit self, order: Int, index: Size, shelved: Finished) -> Fini
   proved require @finished().get(index) == shelved and shelved.is_on_shelf()
   proved require @book.orders[order - 1].is_met_by(shelved.ball)
 
-  @book.pack(order, index, shelved)
+  packed = @book.pack(order, index, shelved)
+  if @book.is_filled(order) {
+    // Spindles that were loaded since the last second called first, whatever their addresses.
+    @carriage.hear_calls()
+    @give_up_bobbins()
+  }
+
+  packed
 }
 
 // Returns the balls in the order they were finished.
@@ -396,7 +403,7 @@ fn take_turn(
   finished
 }
 
-// Ends a second, by taking away the bobbins that aren't wanted and putting the line right.
+// Takes away the bobbins that aren't wanted, and puts the line right.
 fn Frame.give_up_bobbins(edit self) {
   claim @is_settled()
   claim @finished() == old @finished() and @book.orders == old @book.orders
@@ -409,7 +416,7 @@ fn Frame.give_up_bobbins(edit self) {
 
   claim if (old self).agrees_with(@limits) { @agrees_with(@limits) }
 
-  // Those that were in line before this second, and still wait, keep their places.
+  // Those whose calls have been heard, and that still wait, keep their places.
   claim (old @carriage.calls)[..old @carriage.heard]
     .filter(address => @spindles.get(address - 1)?.status() == :waiting)
     .is_prefix_of(@carriage.calls)

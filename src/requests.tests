@@ -568,6 +568,82 @@ test "stock stays on the shelf until a PACK, and is forgotten with its shift" {
   expect pack(edit state, 1) == "OK added=0 packed=0"
 }
 
+// Two balls are on the shelf, and the order that they'd fill is then given these requests.
+fn state_with_shelf(lines: [Str]) -> State {
+  var state =
+    state_after(["SHIFT 1000 0 0", "LOAD 1 red 2000", "RUN 60", "ORDER ann red 2 1000 0 0"])
+  for line in lines { expect send(edit state, line).starts_with("OK") }
+
+  state
+}
+
+test "an order that PACK fills gives up its bobbins at once, but a ball that was begun is finished" {
+  var state = state_with_shelf([
+    "LOAD 1 #1 4000",
+    "LOAD 2 #1 4000",
+    "LOAD 3 #1 4000",
+    "LOAD 3 blue 2000",
+    "RUN 5",
+  ])
+  expect pack(edit state, 1) == "OK added=2 packed=2"
+  poll = send(edit state, "POLL 1")
+  expect poll.starts_with("OK status=winding ") and field(poll, "ball_length") == 500
+  expect send(edit state, "POLL 2").starts_with("OK status=empty ")
+  expect send(edit state, "POLL 3").starts_with("OK status=waiting lot=blue ")
+  line = send(edit state, "FRAME")
+  expect field(line, "clock") == 65 and line.ends_with(" carriage=traveling at=2 calls=3 waited=18")
+  expect order_line(edit state, 1)
+    .ends_with(" status=filled packed=2 spare=0 second=0 short=0 taken=500 waste=0 returned=8000")
+  _ = send(edit state, "RUN 1")
+  expect order_line(edit state, 1)
+    .ends_with(" packed=2 spare=1 second=0 short=0 taken=1000 waste=0 returned=11000")
+}
+
+test "a cut that was begun before a PACK is finished" {
+  var state = state_with_shelf(["LOAD 1 #1 4000 0:400x700", "RUN 5"])
+  expect pack(edit state, 1) == "OK added=2 packed=2"
+  expect order_line(edit state, 1).ends_with(" taken=500 waste=500 returned=0")
+  _ = send(edit state, "RUN 1")
+  expect order_line(edit state, 1).ends_with(" taken=700 waste=700 returned=3300")
+}
+
+test "a spindle that calls because of a PACK goes behind those that have just been loaded" {
+  var state = state_with_shelf([
+    "LOAD 1 #1 4000",
+    "LOAD 1 blue 2000",
+    "RUN 4",
+    "LOAD 3 blue 2000",
+    "LOAD 2 blue 2000",
+  ])
+  expect send(edit state, "FRAME").contains(" calls=3,2 ")
+  expect pack(edit state, 1) == "OK added=2 packed=2"
+  expect send(edit state, "FRAME").contains(" calls=3,2,1 ")
+}
+
+test "spindles that call because of a PACK line up by address" {
+  var state = state_after([
+    "SHIFT 2500 0 0",
+    "LOAD 2 red 5000",
+    "RUN 60",
+    "ORDER ann red 3 2500 0 0",
+    "LOAD 2 #1 9000",
+    "LOAD 1 #1 9000",
+    "LOAD 2 blue 2000",
+    "LOAD 1 blue 2000",
+    "RUN 9",  // Spindle 2 finishes a ball just as spindle 1 is spliced.
+  ])
+  expect send(edit state, "FRAME").contains(" calls=* ")
+  expect pack(edit state, 1) == "OK added=2 packed=3"
+  expect send(edit state, "FRAME").contains(" calls=1,2 ")
+}
+
+test "a splice goes on through a PACK if its spindle has another bobbin" {
+  var state = state_with_shelf(["LOAD 1 #1 4000", "LOAD 1 blue 2000", "RUN 3"])
+  expect pack(edit state, 1) == "OK added=2 packed=2"
+  _ = send(edit state, "RUN 1")
+  expect send(edit state, "POLL 1").starts_with("OK status=winding lot=blue ")
+}
+
 // ## Random shifts
 
 // Most lengths are round, so that flaws, ends of bobbins and ends of balls often coincide.
