@@ -167,6 +167,28 @@ test "clients that order, load and run at once get their own orders, and no yarn
   })
 }
 
+test "clients that PACK at once never get the same ball" {
+  with_server(() => {
+    for line in ["SHIFT 1000 0 0", "LOAD 1 red 5000", "RUN 60"] {
+      expect send("mill", line).starts_with("OK")
+    }
+
+    for order in 1..=3 {
+      expect send("mill", "ORDER ann red 2 1000 0 0") == "OK order={order}"
+    }
+
+    replies = simulate(only: [], () => tasks.map_index(3, i => send("client-{i}", "PACK {i + 1}")))
+    expect replies.sorted() == ["OK added=1 packed=1", "OK added=2 packed=2", "OK added=2 packed=2"]
+
+    var packed = List<Text>()
+    for order in 1..=3 {
+      for line in send("mill", "PACKED {order}").lines()[1..] { packed.push(line) }
+    }
+
+    expect "OK lines=5\n{packed.sorted().join("\n")}" == send("mill", "BALLS")
+  })
+}
+
 test "a missing order is explained as one, and a missing spindle as it always was" {
   with_server(() => {
     expect send("mill", "PACKED 1") == "ERR missing there's no such order"

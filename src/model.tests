@@ -242,6 +242,10 @@ fn Model.pass_a_second(edit self) {
     @winders[served - 1].is_spliced = true
   }
 
+  @give_up()
+}
+
+fn Model.give_up(edit self) {
   for edit winder in @winders {
     winder.give_up(edit @orders, edit @made)
     if winder.bobbins.is_empty() and @line.find(winder.address) is some(place) {
@@ -300,6 +304,27 @@ pub fn Model.doff(edit self, address: Int) -> Text {
   has_ball = not winder.runs.is_empty()
   winder.apply(:doff, edit @made)
   if has_ball { "OK ball={@made.size}" } else { "OK ball=*" }
+}
+
+// Whether the ball with this number is spare, or is first-quality stock.
+fn Model.is_on_shelf(self, number: Int) -> Bool {
+  @made[number - 1].grade == "first" and not @orders.any(placed => placed.packed.has(number))
+}
+
+pub fn Model.pack(edit self, order: Int) -> Text {
+  placed = copy (@orders.get(order - 1) else return "ERR missing")
+  if placed.is_filled() { return "ERR filled" }
+  var suitable = List<Int>()
+  for index, ball in @made {
+    if ball.lot != placed.lot or ball.length() != placed.rules.ball_length { continue }
+    if ball.runs.size - 1 > placed.rules.max_joins { continue }
+    if @is_on_shelf(index + 1) { suitable.push(index + 1) }
+  }
+
+  added = suitable.first_items(placed.count - placed.packed.size)
+  @orders[order - 1].packed = (placed.packed + added).sorted()
+  @give_up()
+  "OK added={added.size} packed={@orders[order - 1].packed.size}"
 }
 
 pub fn Model.poll(self, address: Int) -> Text {
@@ -364,10 +389,13 @@ pub fn Model.list_orders(self, after: Size) -> Text {
   var lines = List<Text>()
   for index, placed in @orders {
     grades = @made.filter(ball => ball.order == index + 1).map(ball => ball.grade)
+    spare = List
+      .filled_by(@made.size, at => at + 1)
+      .count(number => @made[number - 1].order == index + 1 and @is_on_shelf(number))
     lines.push(
       "order={index + 1} shop={placed.shop} lot={placed.lot} count={placed.count}"
         + " status={if placed.is_filled() { "filled" } else { "open" }} packed={placed.packed.size}"
-        + " spare={grades.count(grade => grade == "first") - placed.packed.size}"
+        + " spare={spare}"
         + " second={grades.count(grade => grade == "second")}"
         + " short={grades.count(grade => grade == "short")}"
         + " taken={placed.taken} waste={placed.waste} returned={placed.returned}"

@@ -780,6 +780,13 @@ fn take_some_order_step(edit state: State, edit plain: Model, edit rng: Rng) {
   }
 }
 
+// Tops up one of the latest orders, which often still has bobbins on the frame.
+fn pack_some_order(edit state: State, edit plain: Model, edit rng: Rng) {
+  order = max(state.frame.book.orders.size - rng.below(3), 0)
+  expect_reply(edit state, "PACK {order}", plain.pack(order))
+  expect_same_progress(edit state, plain)
+}
+
 // Winds all the yarn and takes off the last balls, so that another shift can begin.
 fn clear_frame(edit state: State, edit plain: Model) {
   while state.frame.spindles.any(spindle => spindle.left() > 0) {
@@ -791,7 +798,7 @@ fn clear_frame(edit state: State, edit plain: Model) {
   }
 }
 
-fn compare_two_shifts(seed: u32, has_orders: Bool) {
+fn compare_two_shifts(seed: u32, has_orders: Bool, has_packs: Bool = false) {
   var rng = random.new(seed)
   in_force = some_limits(edit rng)
   var state = state_after(["LIMITS {limits_text(in_force)}"])
@@ -804,6 +811,7 @@ fn compare_two_shifts(seed: u32, has_orders: Bool) {
       if has_orders and rng.chance(0.3) { take_some_order_step(edit state, edit plain, edit rng) }
       take_some_step(edit state, edit plain, edit rng)
       expect_same_progress(edit state, plain)
+      if has_packs and rng.chance(0.3) { pack_some_order(edit state, edit plain, edit rng) }
     }
 
     expect_same_records(edit state, plain, edit rng)
@@ -821,4 +829,8 @@ test "every reply in two random shifts with orders is the one that a plain model
   seed: u32,
 ) {
   compare_two_shifts(seed, has_orders: true)
+}
+
+test "every reply in two random shifts with PACK is the one that a plain model gives" (seed: u32) {
+  compare_two_shifts(seed, has_orders: true, has_packs: true)
 }
