@@ -113,6 +113,29 @@ fn largest_order(edit mill: listener.Connection) {
   }
 }
 
+// One PACK of nearly all a shift's balls, which fills an order that has the rest of its bobbins.
+fn fullest_shelf(edit mill: listener.Connection) {
+  check(edit mill, "SHIFT 1000 1000 0", "OK")
+  check(edit mill, "LIMITS 101x1 99x1", "OK")
+  for n in 0..5_000 {
+    check(edit mill, "MAKE {1 + n % spindles} red 39000 100 {n}", "OK")
+  }
+
+  finish_shift(edit mill, 195_000_000)
+  report = ask(edit mill, "REPORT")
+  count = field(report, "first") - 1
+
+  check(edit mill, "ORDER ann red {count} 1000 1000 0", "OK")
+  for _ in 0..2 { check(edit mill, "ORDER bob red 2 1000 1000 0", "OK") }
+  for n in 0..5_000 { check(edit mill, "LOAD {1 + n % spindles} #1 1000", "OK") }
+  check(edit mill, "PACK 1", "OK added={count} packed={count}")
+  check(edit mill, "PACK 2", "OK added=1 packed=1")
+  check(edit mill, "PACK 3", "OK added=0 packed=0")
+  check(edit mill, "REPORT", report)
+  check(edit mill, "FRAME", " calls=* ")
+  if field(list(edit mill, "ORDERS")[0], "returned") != 5_000_000 { panic("yarn wasn't returned") }
+}
+
 // Clients load, run and poll at once, and each sees the yarn add up.
 fn busy_shift(edit mill: listener.Connection, port: net.Port) {
   check(edit mill, "SHIFT 20000 1 1000", "OK")
@@ -150,6 +173,7 @@ fn main() {
   most_joined_ball(edit mill)
   most_orders(edit mill)
   largest_order(edit mill)
+  fullest_shelf(edit mill)
   busy_shift(edit mill, port)
 
   if exec.stop(server, :term, 10s) is not :exited(0) { panic("the server didn't stop cleanly") }
