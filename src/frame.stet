@@ -193,17 +193,65 @@ pub fn Frame.doff(edit self, address: Address) -> Finished? fails Rejection {
   @book.receive(address, ball)
 }
 
+// Whether no time has passed since then, and no yarn has been taken, wound or judged.
+pub spec fn Frame.has_stood_still(self, earlier: Frame) -> Bool {
+  @clock == earlier.clock
+    and @recipe == earlier.recipe
+    and @limits == earlier.limits
+    and @spindles.size == earlier.spindles.size
+    and every index, spindle in @spindles { spindle.tally == earlier.spindles[index].tally }
+    and every tried: List<Limit> {
+      if earlier.agrees_with(tried) { @agrees_with(tried) }
+    }
+}
+
+pub spec fn Frame.has_same_work(self, earlier: Frame) -> Bool {
+  identical(@spindles, earlier.spindles) and identical(@carriage, earlier.carriage)
+}
+
+// Whether each spindle has given up just the bobbins that it had to, and all those that were in
+// line and still wait have kept their places.
+pub spec fn Frame.has_let_go(self, earlier: Frame) -> Bool {
+  @spindles.size == earlier.spindles.size
+    and every index, spindle in @spindles { has_given_up(earlier.spindles[index], spindle, @book) }
+    and earlier.carriage.calls
+      .filter(address => @spindles.get(address - 1)?.status() == :waiting)
+      .is_prefix_of(@carriage.calls)
+}
+
 // Packs a ball from the shelf, which is at this index among them all, and returns its new record.
 pub fn Frame.pack(edit self, order: Int, index: Size, shelved: Finished) -> Finished {
   proved require 1 <= order <= @book.orders.size and not @book.is_filled(order)
   proved require @finished().get(index) == shelved and shelved.is_on_shelf()
   proved require @book.orders[order - 1].is_met_by(shelved.ball)
+  claim result == Finished { ..shelved, packed_for: order }
+  claim @finished() == (old @finished()).with_item_at(index, result)
+  claim @book.orders == old @book.orders
+  claim @book.progress[order - 1].packed == old @book.progress[order - 1].packed + 1
+  claim @has_stood_still(old self)
+  claim if (old self).is_settled() { @is_settled() }
+  claim if @book.is_filled(order) { @has_let_go(old self) } else { @has_same_work(old self) }
 
   packed = @book.pack(order, index, shelved)
+  prove every address in 1..=@spindles.size {
+    made_by(address, @finished()) == made_by(address, old @finished())
+  } by {
+    packing_a_ball(old @finished(), index, packed, address)
+  }
+
   if @book.is_filled(order) {
     // Spindles that were loaded since the last second called first, whatever their addresses.
     @carriage.hear_calls()
+    spec book = @book
     @give_up_bobbins()
+    prove every at, spindle in @spindles { has_given_up((old @spindles)[at], spindle, @book) } by {
+      spec was = (old @spindles)[at]
+      filter_same(
+        was.feeds,
+        feed => not was.must_drop(feed.job, book),
+        feed => not was.must_drop(feed.job, @book),
+      )
+    }
   }
 
   packed
@@ -220,6 +268,9 @@ pub fn Frame.run(edit self, seconds: Seconds) -> List<Finished> {
   claim @spindles.sum(spindle => spindle.tally.in_balls)
     == (old @spindles).sum(spindle => spindle.tally.in_balls) + result.sum(each => each.ball.length)
   claim @finished() == old @finished() + result and @book.orders == old @book.orders
+
+  // Stock and spare balls stay on the shelf.
+  claim every each in result { each.is_as_wound() }
 
   // No bobbin is added, and none is given up unless an order is filled.
   claim @spindles.size == old @spindles.size
@@ -243,6 +294,7 @@ pub fn Frame.run(edit self, seconds: Seconds) -> List<Finished> {
   var finished = List<Finished>()
   for second in 0..seconds {
     invariant @finished() == old @finished() + finished and @clock == old @clock + second
+    invariant every each in finished { each.is_as_wound() }
     invariant @recipe == old @recipe and @limits == old @limits
     invariant @spindles.size == old @spindles.size and @book.orders == old @book.orders
     invariant every index, spindle in @spindles {
@@ -276,6 +328,7 @@ spec fn is_a_second_later(was: Spindle, now: Spindle, book: Book) -> Bool {
 fn Frame.tick(edit self, edit finished: List<Finished>) -> Bool {
   claim (old finished).is_prefix_of(finished)
     and @finished() == old @finished() + finished[(old finished).size..]
+  claim every each in finished[(old finished).size..] { each.is_as_wound() }
   claim @recipe == old @recipe and @limits == old @limits and @given() == old @given()
   claim if (old self).agrees_with(@limits) { @agrees_with(@limits) }
 
@@ -317,6 +370,7 @@ fn Frame.tick(edit self, edit finished: List<Finished>) -> Bool {
     invariant @spindles.size == old @spindles.size and @book.orders == old @book.orders
     invariant (old finished).is_prefix_of(finished)
       and @book.received == old @book.received + finished[(old finished).size..]
+    invariant every each in finished[(old finished).size..] { each.is_as_wound() }
     invariant every other, each in @spindles { each.given == (old @spindles)[other].given }
     invariant every other, each in @spindles { each.made == made_by(other + 1, @book.received) }
     invariant every each in @book.received {
@@ -373,6 +427,7 @@ fn take_turn(
   claim book.received == (old book).received + result
   claim spindle.made == was.made + result.map(each => each.ball)
   claim every each in result { each.address == address and is_from(each.ball, was.feeds[0]) }
+  claim every each in result { each.is_as_wound() }
   claim book.orders == (old book).orders and spindle.given == was.given
   claim if was.agrees_with(in_force) { spindle.agrees_with(in_force) }
   claim is_a_second_later(was, spindle, book)

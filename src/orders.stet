@@ -34,6 +34,15 @@ pub fn Finished.is_packed_for(self, order: Int) -> Bool { @packed_for == order }
 // The shelf has the spare balls and the first-quality stock.
 pub fn Finished.is_on_shelf(self) -> Bool { @ball.grade is :first and @packed_for is none }
 
+pub spec fn Finished.can_top_up(self, order: Order) -> Bool {
+  @packed_for is none and order.is_met_by(@ball)
+}
+
+// Whether it's packed for no order but the one that it was wound for.
+pub spec fn Finished.is_as_wound(self) -> Bool {
+  @packed_for is none or @packed_for == @ball.job.order
+}
+
 // One order's balls and yarn, on all spindles.
 pub data Progress {
   // These are counts.
@@ -207,6 +216,13 @@ pub fn Book.pack(edit self, order: Int, index: Size, shelved: Finished) -> Finis
   proved require 1 <= order <= @orders.size and not @is_filled(order)
   proved require @received.get(index) == shelved and shelved.is_on_shelf()
   proved require @orders[order - 1].is_met_by(shelved.ball)
+  claim result == Finished { ..shelved, packed_for: order }
+  claim @received == (old @received).with_item_at(index, result) and @orders == old @orders
+  claim every at, progress in @progress {
+    progress.packed == (old @progress)[at].packed + if at + 1 == order { 1 } else { 0 }
+  }
+
+  claim every number in 1..=@orders.size { @left(number) == (old self).left(number) }
 
   @progress[order - 1].packed += 1
   if shelved.ball.job.order is some(number) { @progress[number - 1].spare -= 1 }
@@ -220,7 +236,7 @@ pub fn Book.receive_all(edit self, address: Address, take wound: List<Ball>) -> 
   proved require every ball in wound { allow(@orders, ball.job, ball.pieces[0].lot) }
   claim @received == old @received + result and @orders == old @orders
   claim result.map(each => each.ball) == old wound
-    and every each in result { each.address == address }
+    and every each in result { each.address == address and each.is_as_wound() }
   claim every order in 1..=@orders.size { @left(order) == (old self).left(order) }
   claim every job: Job {
     if every ball in old wound { ball.job == job } {

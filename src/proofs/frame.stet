@@ -52,6 +52,17 @@ proof fn adding_balls(finished: [Finished], address: Address, added: [Finished],
     == made_by(other, finished) + if other == address { added.map(each => each.ball) } else { [] }
 }
 
+proof fn packing_a_ball(finished: [Finished], index: Int, packed: Finished, address: Int) {
+  require 0 <= index < finished.size
+  require packed.address == finished[index].address and packed.ball == finished[index].ball
+
+  claim made_by(address, finished.with_item_at(index, packed)) == made_by(address, finished)
+
+  spec (before, after) = (finished[..index], finished[index + 1..])
+  prove finished == before + [finished[index]] + after
+  prove finished.with_item_at(index, packed) == before + [packed] + after
+}
+
 proof fn drawing_uses_up_yarn(was: Spindle, now: Spindle) {
   require was.feeds.size >= 1 and now.has_drawn_on(was)
 
