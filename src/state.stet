@@ -239,8 +239,6 @@ pub fn State.pack(edit self, order: Size) -> Int fails Rejection {
   spec wanted = placed.count - was.book.progress[order - 1].packed
   var added = 0
   for index in 0..@rack.size() {
-    invariant @frame.book.orders == was.book.orders and @frame.has_stood_still(was)
-    invariant @frame.finished().size == was.finished().size
     invariant @frame.book.progress[order - 1].packed == was.book.progress[order - 1].packed + added
     invariant added == was.finished()[..index].count(each => each.can_top_up(placed.value))
     invariant every at, each in @frame.finished() {

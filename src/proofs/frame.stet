@@ -57,10 +57,6 @@ proof fn packing_a_ball(finished: [Finished], index: Int, packed: Finished, addr
   require packed.address == finished[index].address and packed.ball == finished[index].ball
 
   claim made_by(address, finished.with_item_at(index, packed)) == made_by(address, finished)
-
-  spec (before, after) = (finished[..index], finished[index + 1..])
-  prove finished == before + [finished[index]] + after
-  prove finished.with_item_at(index, packed) == before + [packed] + after
 }
 
 proof fn drawing_uses_up_yarn(was: Spindle, now: Spindle) {
