@@ -52,7 +52,8 @@ A shop orders so many first-quality balls of one lot. A bobbin that's loaded wit
     order=1 shop=ann lot=red count=2 status=filled packed=2 spare=0 second=0 short=0 taken=2400 waste=0 returned=2600
 
 - **Packing.** An order's first-quality balls are `packed` as they're finished, until it has its count and is `filled`. Later ones are `spare`. Within a second, spindles act in order of address.
-- **Stopping.** A spindle takes a filled order's yarn only to finish a ball or a cut that it has begun, and stops at the very centimeter where it has neither. At the end of that second it gives up all its bobbins for the order. The yarn on them is `returned`, and is neither taken nor waste.
+- **The shelf.** Spare balls and first-quality stock lie on the shelf until a PACK tops up an order with them. It takes those of the order's lot and length that are within the order's joins, lowest number first, until the order is filled. A spare ball that's packed stops counting in the `spare` of the order that it was wound for, but its yarn stays in that order's `taken`.
+- **Stopping.** A spindle takes a filled order's yarn only to finish a ball or a cut that it has begun, and stops at the very centimeter where it has neither. At the end of that second it gives up all its bobbins for the order. If a PACK fills the order, a spindle with nothing to finish gives them up at once. The yarn on them is `returned`, and is neither taken nor waste.
 - **The carriage's line.** A spindle that's left empty leaves the line, even mid-splice. One that gave up its current bobbin and has another keeps its place, or calls if it had none.
 - **Reports.** REPORT, BALLS and POLL cover orders and stock together. WHATIF winds each bobbin by the settings that it was loaded for, and never fills or stops an order. It counts a bobbin that was given up as having run out there, or as never loaded if it was still queued.
 
@@ -68,6 +69,7 @@ A request is one line. The reply is `OK` with any fields, or `ERR WORD explanati
 | `MAKE SPINDLE LOT LENGTH FLAW_COUNT SEED` | The same, with flaws made up from the seed |
 | `RUN SECONDS` | Runs the frame for up to 86,400 seconds, and replies with the clock and the shift's number of balls |
 | `DOFF SPINDLE` | Takes the unfinished ball, if any, off a spindle that has run out of yarn |
+| `PACK ORDER` | Tops up an order that isn't filled from the shelf. It replies with how many balls it `added`, which may be 0, and how many the order now has `packed` |
 | `POLL SPINDLE` | Shows whether it's `empty`, `waiting` or `winding`, the bobbins and yarn that it has left, its unfinished ball and its totals |
 | `FRAME` | Shows the clock, the shift's settings, the carriage, its line of `calls`, and the seconds that spindles have `waited` in all |
 | `REPORT` | Shows the shift's totals. `wound` is `in_balls` plus `on_spindles`, `waste` is `cut_out` plus `scrap`, and `joins` counts those in finished balls |
@@ -75,7 +77,7 @@ A request is one line. The reply is `OK` with any fields, or `ERR WORD explanati
 | `BALLS [AFTER]` | Lists the finished balls |
 | `PIECES BALL [AFTER]` | Lists where each piece of a ball came from |
 | `ORDERS [AFTER]` | Lists the orders, each with its balls and yarn on all spindles |
-| `PACKED ORDER [AFTER]` | Lists an order's packed balls as BALLS does. AFTER is a ball's number |
+| `PACKED ORDER [AFTER]` | Lists an order's packed balls as BALLS does, including those from the shelf. AFTER is a ball's number |
 
 A lot or a shop is up to 32 letters, digits and hyphens. A bobbin has up to 10 km of yarn and 1,000 flaws, which can't overlap. A flaw's or a limit's thickness is from 1% to 1,000%, but not 100%. A seed is from 0 to 2^56. A ball is from 10 m to 10 km, and may be allowed up to 1,000 joins, and `scrap_below` is up to 10 km. An order is for 1 to 200,000 balls. A shift may have 1,000 orders, and may load 10,000 bobbins, 500,000 flaws, and yarn for 200,000 balls, with each order's yarn and stock's rounded up to whole balls.
 
@@ -86,8 +88,9 @@ The server closes a connection after a line that isn't a command or is over 32 K
 - **Pieces.** Each piece of a ball is one unbroken run of one bobbin that its spindle was given, so every cut and every change of bobbin inside a ball counts as a join. No two bobbins of a shift have the same number.
 - **Dye lots.** A piece has its bobbin's dye lot, and all the pieces of a ball have the same one. They all come from bobbins for the same order, or all from stock.
 - **Grades.** A ball is first quality exactly when its pieces add up to its order's length, and there are no more joins between them than its order allows. For stock, those are the shift's.
-- **Packing.** An order is packed only with first-quality balls that were wound for it, of its own lot and length and within its own joins. Each of those is packed until the order has its count, and none after that. PACKED finds just those balls, each once, and no ball is packed for two orders. An order's `packed`, `spare`, `second` and `short` count just its own balls.
-- **Filled orders.** No more yarn can be loaded for one. A spindle that has no ball or cut of it to finish when its turn comes takes none of its yarn, and at the end of each second, no such spindle still has a bobbin for it. No other bobbin is ever given up.
+- **Packing.** An order is packed only with first-quality balls of its own lot and length and within its own joins, and never with more than its count. Each one that's wound for it is packed until it has that count. PACKED finds just the order's balls, each once and in order, and no ball is packed for two orders. Its `packed` counts those, its `second` and `short` count those that were wound for it, and its `spare` counts the firsts that were wound for it and are still on the shelf.
+- **PACK.** It's refused just for an unknown or a filled order. It packs the lowest-numbered balls on the shelf that meet the order, as many as the order lacks or else all of them, and `added` is their number. It alters no ball, no figure of REPORT and not the clock. No other command takes a ball off the shelf, though SHIFT forgets it with the rest.
+- **Filled orders.** No more yarn can be loaded for one. A spindle that has no ball or cut of it to finish when its turn comes takes none of its yarn, and at the end of each second and of each PACK, no such spindle still has a bobbin for it. No other bobbin is ever given up.
 - **Flaws.** Each flaw is judged once, by the limits in force as it's reached. Exactly the rejected ones are cut out, and no part of one is in any piece, even if the limits change. A longer or more extreme flaw never passes where a milder one wouldn't.
 - **The records.** The balls that are kept for BALLS and PIECES are the ones that the spindles made, each once. REPORT's `first`, `second`, `short`, `joins` and `in_balls` are the totals of just those balls.
 - **Winding.** If the limits haven't changed since the shift's first flaw, every figure of REPORT is what src/plain.stet gives, which states the rules of winding, scrapping and grading a centimeter at a time.
@@ -104,10 +107,10 @@ The proofs are about the frame and its records, and not the code that reads a re
 - Scrapping, and the counts of flaws, in the REPORT of a shift whose limits changed part-way.
 - That a spindle stops for a filled order at the very centimeter, and which of the bobbins that it gave up WHATIF counts as never loaded.
 - An order's `waste`, and how its yarn divides between `taken` and `returned`.
-- The order of spindles that call in the same second, and FRAME's `waited`.
+- The order of spindles that call in the same second or for the same PACK, that a splice goes on through a PACK, and FRAME's `waited`.
 - That a good LOAD is accepted, the limits on a shift's size, made-up bobbins and `--pace`.
 
-Random pairs of shifts, with changes of limits, with orders and without, are compared reply by reply with a plain model (src/model.tests) that has its own clock and carriage. test/run.stet runs the built server at its largest sizes and with 64 clients at once.
+Random pairs of shifts, with changes of limits, with and without orders and PACK, are compared reply by reply with a plain model (src/model.tests) that has its own clock and carriage. test/run.stet runs the built server at its largest sizes and with 64 clients at once.
 
 ## The code
 In src/, **feed** draws **yarn** past the **limits**, and a **spindle** winds it into **balls** and keeps a **tally**. The **frame** adds time, the **carriage** and the book of **orders**, **state** keeps the shift's records in **ledger**s, and **what_if** winds each spindle's **history** again. **talk** handles a connection, with **protocol** to read its lines and **requests** to answer them. **plain** and src/proofs/ are only for claims, so a change to how a spindle winds has to be made in **plain** and in the tests' model too.
