@@ -84,30 +84,32 @@ A lot or a shop is up to 32 letters, digits and hyphens. A bobbin has up to 10 k
 The server closes a connection after a line that isn't a command or is over 32 KB, when a line takes over 30 seconds to arrive, and after five silent minutes. A line that isn't finished is never carried out. If a reply is lost, POLL before you repeat a LOAD or a MAKE, since each one adds a bobbin, and look at ORDERS before you repeat an ORDER.
 
 ## What's proved
-- **The balance.** For each spindle and each order, the yarn loaded is the yarn still on bobbins plus the yarn taken plus the yarn returned. For each spindle, the whole frame and each WHATIF, the yarn taken is the yarn wound plus the waste.
-- **Pieces.** Each piece of a ball is one unbroken run of one bobbin that its spindle was given, so every cut and every change of bobbin inside a ball counts as a join. No two bobbins of a shift have the same number.
-- **Dye lots.** A piece has its bobbin's dye lot, and all the pieces of a ball have the same one. They all come from bobbins for the same order, or all from stock.
-- **Grades.** A ball is first quality exactly when its pieces add up to its order's length, and there are no more joins between them than its order allows. For stock, those are the shift's.
-- **Packing.** An order is packed only with first-quality balls of its own lot and length and within its own joins, and never with more than its count. Each one that's wound for it is packed until it has that count. PACKED finds just the order's balls, each once and in order, and no ball is packed for two orders. Its `packed` counts those, its `second` and `short` count those that were wound for it, and its `spare` counts the firsts that were wound for it and are still on the shelf.
-- **PACK.** It's refused just for an unknown or a filled order. It packs the lowest-numbered balls on the shelf that meet the order, as many as the order lacks or else all of them, and `added` is their number. It alters no ball, no figure of REPORT and not the clock. No other command takes a ball off the shelf, though SHIFT forgets it with the rest.
-- **Filled orders.** No more yarn can be loaded for one. A spindle that has no ball or cut of it to finish when its turn comes takes none of its yarn, and at the end of each second and of each PACK, no such spindle still has a bobbin for it. No other bobbin is ever given up.
-- **Flaws.** Each flaw is judged once, by the limits in force as it's reached. Exactly the rejected ones are cut out, and no part of one is in any piece, even if the limits change. A longer or more extreme flaw never passes where a milder one wouldn't.
-- **The records.** The balls that are kept for BALLS and PIECES are the ones that the spindles made, each once. REPORT's `first`, `second`, `short`, `joins` and `in_balls` are the totals of just those balls.
-- **Winding.** If the limits haven't changed since the shift's first flaw, every figure of REPORT is what src/plain.stet gives, which states the rules of winding, scrapping and grading a centimeter at a time.
-- **WHATIF.** It changes nothing, and takes exactly the yarn that each spindle took. Every figure is what those plain rules give for the limits tried. So it equals the REPORT of any real shift that took as much of the same bobbins under those limits, with the same settings and DOFFs, and that gave up the same bobbins at the same places.
-- **Settings.** The ball length, allowed joins and `scrap_below` are those that SHIFT gave, or for an order's yarn those that ORDER gave, and the limits are those that LIMITS gave. No other command changes them. A new shift begins with no bobbins, no balls and no orders.
-- **The carriage.** RUN works through every second that it's asked for. A winding spindle takes 500 cm a second, until it stops at the end of a cut or a bobbin, or has no more to do for a filled order. After a break it winds nothing until the carriage has come, and nor does a spindle with a new bobbin. A waiting spindle takes no yarn, and is in the carriage's line exactly once. New callers go to the back, and the others keep their places for as long as they wait. The carriage serves only the first in line, from beside it, and gets a second closer to finishing that splice every second, unless that spindle leaves.
+The proofs cover the frame and its records. Reading a request, passing it to the frame and writing the reply are only tested. The proofs don't rule out a panic, which drops the change that it's in.
 
-The proofs are about the frame and its records, and not the code that reads a request or writes a reply. They're about calls that return, so they don't rule out a panic. Arithmetic and indexes that the compiler couldn't prove safe are checked at run time, and a panic there drops the change that it's in.
+- **The balance.** The yarn taken is the yarn wound plus the waste, for each spindle, the whole frame and each WHATIF. The yarn loaded is what's still on bobbins plus what was taken or returned, for each spindle and each order.
+- **Pieces.** Each piece of a ball is one unbroken run from one of its spindle's bobbins, so every cut or change of bobbin inside a ball counts as a join. No two bobbins of a shift have the same number.
+- **Dye lots.** All of a ball's yarn comes from bobbins of one dye lot, which were all for the same order or all for stock.
+- **Grades.** A ball is first quality exactly when it has its full length and no more joins than allowed. It goes by the settings of the order that it was wound for, or by the shift's if it's stock.
+- **Packing.** An order gets only first-quality balls of its own lot and length, within its own joins, and never more than its count. Every first that's wound for it is packed until it's filled. No ball is packed for two orders.
+- **An order's balls.** PACKED finds just the balls packed for the order, each once and in order, and `packed` counts them. `second`, `short` and `spare` count the other balls that were wound for it, apart from spares that another order has taken.
+- **PACK.** It's refused only for an unknown or a filled order. Otherwise it packs the shelf's suitable balls, lowest number first, until the order is filled or there are no more, and `added` counts them. It changes no ball, no figure of REPORT and not the clock. Only PACK takes a ball off the shelf, though SHIFT forgets the whole shelf.
+- **Filled orders.** No more yarn can be loaded for one. A spindle that has no ball or cut of it to finish when its turn comes takes none of its yarn. Such a spindle gives up the order's bobbins by the end of that second, or at once after a PACK. No other bobbin is ever given up.
+- **Flaws.** Each flaw is judged once, by the limits in force when it's reached, so new limits don't apply to yarn that's already wound. Exactly the rejected flaws are cut out, and no part of one is in any ball. Limits that reject a flaw also reject a longer or more extreme one.
+- **The records.** BALLS and PIECES draw on just the balls that the spindles made, each once. REPORT's `first`, `second`, `short`, `joins` and `in_balls` are the totals of those balls.
+- **Winding.** Every figure of REPORT is what the rules of winding, scrapping and grading make of the yarn that was taken, if the limits haven't changed since the shift's first flaw. src/plain.stet states those rules, a centimeter at a time.
+- **WHATIF.** It changes nothing. Every figure is what the same rules make of the same yarn under the limits tried. So it matches the REPORT of a real shift under those limits, if that shift has the same bobbins, settings and DOFFs, and stops each bobbin at the same place. With orders, a real shift might stop sooner or later.
+- **Settings.** The ball length, allowed joins and `scrap_below` are those that SHIFT or ORDER gave, and the limits are those that LIMITS gave. No other command changes them. A new shift begins with no bobbins, balls or orders.
+- **Time.** RUN works through every second that it's asked for. A winding spindle takes 500 cm a second, until it reaches the end of a cut or a bobbin, or has no more to do for a filled order.
+- **The carriage.** After a cut, or with a new bobbin, a spindle takes no yarn until the carriage has come. Each waiting spindle is in line exactly once. New callers go to the back, and the others keep their places. The carriage serves only the first in line, from beside it, and each second of its work brings that splice a second closer.
 
 ## What's only tested
-- Reading requests, passing them to the frame, and the wording and paging of replies.
-- POLL's `lot`, `left` and `ball_joins`, and FRAME's `carriage`, which are worked out for the reply.
+- POLL's `lot`, `left` and `ball_joins`, and FRAME's `carriage` and `waited`.
 - That no two pieces name the same yarn.
 - Scrapping, and the counts of flaws, in the REPORT of a shift whose limits changed part-way.
 - That a spindle stops for a filled order at the very centimeter, and which of the bobbins that it gave up WHATIF counts as never loaded.
 - An order's `waste`, and how its yarn divides between `taken` and `returned`.
-- The order of spindles that call in the same second or for the same PACK, that a splice goes on through a PACK, and FRAME's `waited`.
+- That a splice takes four seconds, and that the carriage keeps its place and its progress when bobbins are given up, whether by a PACK or at the end of a second.
+- The order of spindles that call in the same second or for the same PACK.
 - That a good LOAD is accepted, the limits on a shift's size, made-up bobbins and `--pace`.
 
 Random pairs of shifts, with changes of limits, with and without orders and PACK, are compared reply by reply with a plain model (src/model.tests) that has its own clock and carriage. test/run.stet runs the built server at its largest sizes and with 64 clients at once.
