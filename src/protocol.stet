@@ -21,7 +21,7 @@ pub type Query =
   | packed(order: Size, after: Size)
 
 pub type Command =
-  | begin_shift(Recipe)
+  | begin_shift(recipe: Recipe, may_forget: Bool)
   | place(Order)
   | load(address: Address, bobbin: Bobbin)
   | load_for(address: Address, order: Size, length: Length, flaws: List<Flaw>)
@@ -33,7 +33,10 @@ pub type Command =
 pub fn parse(line: [u8]) -> Request fails Rejection {
   words = (line.utf8() else fail Rejection.unknown).words().list()
   match words[..] {
-    ["SHIFT", length, joins, scrap] => :command(:begin_shift(parse_recipe(length, joins, scrap)))
+    ["SHIFT", length, joins, scrap] =>
+      :command(:begin_shift(parse_recipe(length, joins, scrap), may_forget: false))
+    ["SHIFT", length, joins, scrap, "forget"] =>
+      :command(:begin_shift(parse_recipe(length, joins, scrap), may_forget: true))
     ["ORDER", shop, lot, count, length, joins, scrap] => :command(:place(Order {
       shop: parse_lot(shop),
       lot: parse_lot(lot),

@@ -8,6 +8,12 @@ test "a MAKE is a LOAD of a made-up bobbin" {
   expect parse("MAKE 2 red 5000 9 7") == :command(:load(2, made_up.bobbin("red", 5000, 9, 7)))
 }
 
+test "only a SHIFT that ends with forget may forget open orders" {
+  recipe = Recipe { ball_length: 1_000, max_joins: 2, scrap_below: 30 }
+  expect parse("SHIFT 1000 2 30") == :command(:begin_shift(recipe, may_forget: false))
+  expect parse("SHIFT 1000 2 30 forget") == :command(:begin_shift(recipe, may_forget: true))
+}
+
 test "a line that can't be read is told why" {
   cases: List<(Text, Rejection)> = [
     ("", Rejection.unknown),
@@ -24,6 +30,11 @@ test "a line that can't be read is told why" {
     ("LOAD 1 red 100 5:200x0", :bad),
     ("SHIFT 999 1 0", :bad),
     ("SHIFT 1000 1", :args),
+    ("SHIFT 1000 1 forget", :bad),
+    ("SHIFT 999 1 0 forget", :bad),
+    ("SHIFT 999 1 0 now", :args),
+    ("SHIFT 1000 1 0 FORGET", :args),
+    ("SHIFT 1000 1 0 forget forget", :args),
     ("WHATIF", :args),
     ("SHIFT 1000 1001 0", :bad),
     ("SHIFT 1000 1 1000001", :bad),

@@ -16,7 +16,7 @@ const page_size = 100
 
 pub fn carry_out(edit state: State, command: Command) -> Text fails Rejection {
   match command {
-    :begin_shift(recipe) => {
+    :begin_shift(recipe, _) => {
       state.begin_shift(recipe)
       "OK"
     }

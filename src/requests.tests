@@ -196,7 +196,7 @@ test "a DOFF that found nothing still takes off the ball that other limits would
 
 // ## Orders
 
-test "orders are numbered from 1 in each shift, and SHIFT forgets even open ones" {
+test "orders are numbered from 1 in each shift, and a SHIFT that says forget drops open ones" {
   var state = State(3)
   expect send(edit state, "ORDERS") == "OK lines=0"
   expect send(edit state, "ORDER ann red 2 1200 0 0") == "OK order=1"
@@ -206,7 +206,7 @@ test "orders are numbered from 1 in each shift, and SHIFT forgets even open ones
     == "OK lines=1\norder=2 shop=bob-2 lot=blue count=200000 status=open"
       + " packed=0 spare=0 second=0 short=0 taken=0 waste=0 returned=0"
   expect send(edit state, "FRAME").contains(" ball_length=20000 max_joins=1 scrap_below=1000 ")
-  expect send(edit state, "SHIFT 20000 1 1000") == "OK"
+  expect send(edit state, "SHIFT 20000 1 1000 forget") == "OK"
   expect send(edit state, "ORDERS") == "OK lines=0"
   expect send(edit state, "ORDER cy red 1 1000 0 0") == "OK order=1"
 }
@@ -283,7 +283,7 @@ test "one lot is wound for stock and two orders, and each has its own balls" {
     == "OK lines=1\nball=4 spindle=1 lot=red length=2000 joins=0 grade=first"
   expect send(edit state, "DOFF 1") == "OK ball=5"
   expect order_line(edit state, 2).contains(" short=1 ")
-  expect send(edit state, "SHIFT 20000 1 1000") == "OK"
+  expect send(edit state, "SHIFT 20000 1 1000 forget") == "OK"
   expect send(edit state, "ORDERS") == "OK lines=0"
   expect send(edit state, "PACKED 1") == "ERR missing"
 }
@@ -563,7 +563,7 @@ test "stock stays on the shelf until a PACK, and is forgotten with its shift" {
   var state =
     state_after(["SHIFT 1000 0 0", "ORDER ann red 2 1000 0 0", "LOAD 1 red 1000", "RUN 60"])
   expect packed_balls(edit state, 1) == []
-  expect send(edit state, "SHIFT 1000 0 0") == "OK"
+  expect send(edit state, "SHIFT 1000 0 0 forget") == "OK"
   expect send(edit state, "ORDER ann red 2 1000 0 0") == "OK order=1"
   expect pack(edit state, 1) == "OK added=0 packed=0"
 }
@@ -806,7 +806,7 @@ fn compare_two_shifts(seed: u32, has_orders: Bool, has_packs: Bool = false) {
   for _ in 0..2 {
     rules = some_rules(edit rng)
     expect plain.shift(rules) == "OK"
-    expect_reply(edit state, "SHIFT {rules_text(rules)}", "OK")
+    expect_reply(edit state, "SHIFT {rules_text(rules)} forget", "OK")
     for _ in 0..40 {
       if has_orders and rng.chance(0.3) { take_some_order_step(edit state, edit plain, edit rng) }
       take_some_step(edit state, edit plain, edit rng)

@@ -138,7 +138,7 @@ fn fullest_shelf(edit mill: listener.Connection) {
 
 // Clients load, run and poll at once, and each sees the yarn add up.
 fn busy_shift(edit mill: listener.Connection, port: net.Port) {
-  check(edit mill, "SHIFT 20000 1 1000", "OK")
+  check(edit mill, "SHIFT 20000 1 1000 forget", "OK")
   check(edit mill, "LIMITS 300x1 200x4 140x40 60x10", "OK")
   _ = tasks.map_index(spindles, index => {
     socket = net.connect("127.0.0.1", port)
