@@ -144,6 +144,16 @@ test "a bobbin that's loaded as a shift begins is never lost" {
   })
 }
 
+test "an order that's placed as a shift begins is never lost" {
+  with_server(() => {
+    _ = simulate(
+      only: [],
+      () => tasks.map(["ORDER ann red 1 1000 0 0", "SHIFT 1000 0 0"], line => send(line, line)),
+    )
+    expect send("mill", "ORDERS").starts_with("OK lines=1\norder=1 shop=ann ")
+  })
+}
+
 test "clients that order, load and run at once get their own orders, and no yarn is lost" {
   with_server(() => {
     expect send("mill", "ORDER ann red 2 1000 0 0") == "OK order=1"
