@@ -133,6 +133,16 @@ pub spec fn Book.has_filled_any(self) -> Bool {
   any job: Job { @has_filled(job) }
 }
 
+// Whether each order that was open then is still here, with its number and no fewer balls.
+pub spec fn Book.has_kept_open_orders(self, earlier: Book) -> Bool {
+  every index, order in earlier.orders {
+    had = earlier.progress[index].packed
+    if had < order.count {
+      @orders.get(index) == order and @progress[index].packed >= had
+    }
+  }
+}
+
 // How many more first-quality balls this job needs. Stock has no end.
 pub fn Book.wanted(self, job: Job) -> Size? {
   index = (try job.order) - 1

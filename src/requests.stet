@@ -15,6 +15,10 @@ import ./yarn { Bobbin }
 const page_size = 100
 
 pub fn carry_out(edit state: State, command: Command) -> Text fails Rejection {
+  // An open order is never forgotten, except by a SHIFT that says so.
+  claim command is :begin_shift(_, true)
+    or state.frame.book.has_kept_open_orders(old state.frame.book)
+
   match command {
     :begin_shift(recipe, _) => {
       state.begin_shift(recipe)

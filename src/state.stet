@@ -39,6 +39,9 @@ pub type State {
     every loaded in spindle.given { loaded.number <= @bobbin_count }
   }
 
+  // Open orders last as long as their shift does.
+  claim every method except [begin_shift] { @frame.book.has_kept_open_orders(old @frame.book) }
+
 pub fn State.new(
   spindle_count: SpindleCount,
   recipe: Recipe = usual_recipe,
