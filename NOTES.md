@@ -14,6 +14,7 @@ None.
 8. The yarn loaded equals the yarn still on the frame's bobbins, plus the yarn taken, plus the yarn returned, to the centimeter.
 9. PACK winds nothing and takes no time. REPORT, BALLS, PIECES and the clock are the same just after it as just before.
 10. Nothing leaves the shelf without a PACK.
+11. An open order is never forgotten, except by a SHIFT that says `forget` or a restart.
 
 ## Other rules
 - A flaw is judged once, by the limits in force when its start is reached. Flaws that touch are judged separately.

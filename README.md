@@ -62,7 +62,7 @@ A request is one line. The reply is `OK` with any fields, or `ERR WORD explanati
 
 | Request | What it does |
 |-|-|
-| `SHIFT BALL_LENGTH MAX_JOINS SCRAP_BELOW` | Begins a shift, and forgets all of the last one but its limits, even open orders. The frame must have no yarn on it. The server starts with `20000 1 1000` |
+| `SHIFT BALL_LENGTH MAX_JOINS SCRAP_BELOW [forget]` | Begins a shift, and forgets all of the last one but its limits, including filled orders and the shelf. It's refused if the frame has yarn on it (`ERR loaded` or `ERR unfinished`), or else if an order is open (`ERR open`). End the line with `forget` to drop open orders on purpose. The server starts with `20000 1 1000` |
 | `LIMITS [LIMIT… \| none]` | Shows the flaw limits, or sets up to 16 |
 | `ORDER SHOP LOT COUNT BALL_LENGTH MAX_JOINS SCRAP_BELOW` | Places an order, and replies with its number, from 1 in each shift |
 | `LOAD SPINDLE LOT LENGTH [FLAW…]` | Gives a spindle a bobbin, to follow those that it has. Spindles are numbered from 1. LOT is `#N` for order N, which mustn't be filled |
@@ -93,6 +93,7 @@ The proofs cover the frame and its records. Reading a request, passing it to the
 - **Packing.** An order gets only first-quality balls of its own lot and length, within its own joins, and never more than its count. Every first that's wound for it is packed until it's filled. No ball is packed for two orders.
 - **An order's balls.** PACKED finds just the balls packed for the order, each once and in order, and `packed` counts them. `second`, `short` and `spare` count the other balls that were wound for it, apart from spares that another order has taken.
 - **PACK.** It's refused only for an unknown or a filled order. Otherwise it packs the shelf's suitable balls, lowest number first, until the order is filled or there are no more, and `added` counts them. It changes no ball, no figure of REPORT and not the clock. Only PACK takes a ball off the shelf, though SHIFT forgets the whole shelf.
+- **Open orders.** Only a SHIFT that says `forget` loses one. Through any other command, it keeps its number and has no fewer balls. A SHIFT is refused exactly when there's yarn on the frame, or an order is open and it doesn't say `forget`, and then it changes nothing.
 - **Filled orders.** No more yarn can be loaded for one. A spindle that has no ball or cut of it to finish when its turn comes takes none of its yarn. Such a spindle gives up the order's bobbins by the end of that second, or at once after a PACK. No other bobbin is ever given up.
 - **Flaws.** Each flaw is judged once, by the limits in force when it's reached, so new limits don't apply to yarn that's already wound. Exactly the rejected flaws are cut out, and no part of one is in any ball. Limits that reject a flaw also reject a longer or more extreme one.
 - **The records.** BALLS and PIECES draw on just the balls that the spindles made, each once. REPORT's `first`, `second`, `short`, `joins` and `in_balls` are the totals of those balls.

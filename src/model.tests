@@ -257,9 +257,10 @@ fn Model.give_up(edit self) {
   @hear_calls()
 }
 
-pub fn Model.shift(edit self, rules: Rules) -> Text {
+pub fn Model.shift(edit self, rules: Rules, says_forget: Bool) -> Text {
   if @winders.any(winder => not winder.bobbins.is_empty()) { return "ERR loaded" }
   if @winders.any(winder => not winder.runs.is_empty()) { return "ERR unfinished" }
+  if not says_forget and not @orders.all(placed => placed.is_filled()) { return "ERR open" }
   self = Model(@winders.size, rules, @limits)
   "OK"
 }

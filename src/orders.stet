@@ -122,6 +122,10 @@ pub fn Book.is_filled(self, number: Int) -> Bool {
   @progress[number - 1].packed == @orders[number - 1].count
 }
 
+pub fn Book.has_open_order(self) -> Bool {
+  any number in 1..=@orders.size { not @is_filled(number) }
+}
+
 // Whether this job is for an order that has all its balls.
 pub spec fn Book.has_filled(self, job: Job) -> Bool {
   job.order is some(number)

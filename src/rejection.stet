@@ -9,6 +9,7 @@ pub table Rejection | word: Str    | explanation: Str {
   filled            | "filled"     | "the order has been filled"
   loaded            | "loaded"     | "there's still yarn to wind"
   unfinished        | "unfinished" | "a spindle still has an unfinished ball"
+  open              | "open"       | "an order is still open"
   full              | "full"       | "the shift has no room for this bobbin"
   too_many_orders   | "full"       | "the shift has no room for another order"
   long              | "long"       | "the line is too long"

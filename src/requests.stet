@@ -20,8 +20,8 @@ pub fn carry_out(edit state: State, command: Command) -> Text fails Rejection {
     or state.frame.book.has_kept_open_orders(old state.frame.book)
 
   match command {
-    :begin_shift(recipe, _) => {
-      state.begin_shift(recipe)
+    :begin_shift(recipe, may_forget) => {
+      state.begin_shift(recipe, may_forget)
       "OK"
     }
     :place(order) => "OK order={state.place(order)}"

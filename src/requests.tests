@@ -778,8 +778,9 @@ fn take_some_step(edit state: State, edit plain: Model, edit rng: Rng) {
       expect_reply(edit state, "LIMITS {limits_text(in_force)}", plain.set_limits(in_force))
     }
     9 => {
-      rules = some_rules(edit rng)
-      expect_reply(edit state, "SHIFT {rules_text(rules)}", plain.shift(rules))
+      (rules, says_forget) = (some_rules(edit rng), rng.chance(0.5))
+      line = "SHIFT {rules_text(rules)}{if says_forget { " forget" } else { "" }}"
+      expect_reply(edit state, line, plain.shift(rules, says_forget))
     }
     else => {
       // A short run often stops inside a flaw or a splice.
@@ -844,7 +845,9 @@ fn compare_two_shifts(seed: u32, has_orders: Bool, has_packs: Bool = false) {
   var plain = Model(3, Rules { ball_length: 20_000, max_joins: 1, scrap_below: 1_000 }, in_force)
   for _ in 0..2 {
     rules = some_rules(edit rng)
-    expect plain.shift(rules) == "OK"
+    expect_reply(edit state, "SHIFT {rules_text(rules)}", plain.shift(rules, says_forget: false))
+    expect_same_progress(edit state, plain)
+    expect plain.shift(rules, says_forget: true) == "OK"
     expect_reply(edit state, "SHIFT {rules_text(rules)} forget", "OK")
     for _ in 0..40 {
       if has_orders and rng.chance(0.3) { take_some_order_step(edit state, edit plain, edit rng) }

@@ -60,11 +60,19 @@ pub fn new(spindle_count: SpindleCount) -> SharedState<State> {
 }
 
 // Forgets the last shift, apart from its limits. That's refused while there's yarn on the frame,
-// which would otherwise vanish.
-pub fn State.begin_shift(edit self, recipe: Recipe) fails Rejection {
-  claim succeeds == every spindle in old @frame.spindles {
+// which would otherwise vanish, and while an order is open, unless it may forget that too.
+pub fn State.begin_shift(edit self, recipe: Recipe, may_forget: Bool) fails Rejection {
+  spec is_bare = every spindle in old @frame.spindles {
     spindle.left() == 0 and spindle.core.pieces.is_empty()
   }
+
+  spec are_all_filled = every index, order in old @frame.book.orders {
+    (old @frame.book.progress)[index].packed == order.count
+  }
+
+  claim succeeds == (is_bare and (may_forget or are_all_filled))
+  claim if fails :open { is_bare }
+  claim if fails { identical(self, old self) }
 
   claim @frame.limits == old @frame.limits
   claim if succeeds {
@@ -80,6 +88,8 @@ pub fn State.begin_shift(edit self, recipe: Recipe) fails Rejection {
   if @frame.spindles.any(spindle => not spindle.core.pieces.is_empty()) {
     fail Rejection.unfinished
   }
+
+  if not may_forget and @frame.book.has_open_order() { fail Rejection.open }
 
   self = State(@frame.spindles.size, recipe, @frame.limits)
 }
