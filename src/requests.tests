@@ -683,6 +683,36 @@ test "a splice goes on through a PACK if its spindle has another bobbin" {
   expect send(edit state, "POLL 1").starts_with("OK status=winding lot=blue ")
 }
 
+// ## Room in a shift
+
+// Loads this many of the longest bobbins, which must all be accepted.
+fn load_longest(edit state: State, address: Int, lot: Str, count: Int) {
+  for _ in 0..count {
+    expect send(edit state, "LOAD {address} {lot} 1000000").starts_with("OK bobbin=")
+  }
+}
+
+test "returned yarn makes room, and the limit is exact" {
+  var state = state_after(["ORDER ann red 1 1000 0 0", "ORDER bob red 1 1000 0 0"])
+  load_longest(edit state, 1, "#1", 200)
+  expect send(edit state, "LOAD 1 #2 1000") == "ERR full"
+  _ = send(edit state, "RUN 60")
+  expect send(edit state, "LOAD 1 #2 1000000") == "OK bobbin=201"
+  load_longest(edit state, 1, "#2", 198)
+  expect send(edit state, "LOAD 1 #2 999001") == "ERR full"
+  expect send(edit state, "LOAD 1 #2 999000") == "OK bobbin=400"
+  expect send(edit state, "LOAD 1 red 1") == "ERR full"
+}
+
+test "a PACK that fills an order makes room at once" {
+  var state =
+    state_after(["SHIFT 1000 0 0", "LOAD 1 red 1000", "RUN 60", "ORDER ann red 1 1000 0 0"])
+  load_longest(edit state, 2, "#1", 199)
+  expect send(edit state, "MAKE 1 red 1000000 0 1") == "ERR full"
+  expect pack(edit state, 1) == "OK added=1 packed=1"
+  expect send(edit state, "MAKE 1 red 1000000 0 1") == "OK bobbin=201"
+}
+
 // ## Random shifts
 
 // Most lengths are round, so that flaws, ends of bobbins and ends of balls often coincide.
