@@ -188,6 +188,8 @@ pub type Model {
   made: List<Made> = [],
   orders: List<Placed> = [],
   bobbin_count: Int = 0,
+  flaw_count: Int = 0,
+  yarn_loaded: Map<Int, Int> = Map(),  // For each order, and for stock.
   clock: Int = 0,
   waited: Int = 0,
   line: List<Int> = [],  // The spindles that have called the carriage.
@@ -289,8 +291,22 @@ pub fn Model.load_for(edit self, address: Int, order: Int, yarn: Yarn) -> Text {
   @mount(address, Yarn { ..yarn, lot: placed.lot }, order, placed.rules)
 }
 
+fn Model.has_room(self, yarn: Yarn, order: Int) -> Bool {
+  var lengths = copy @yarn_loaded
+  lengths.get_or_insert(order, 0) += yarn.length
+  var balls = (lengths.get(0) else 0).ceil_div(@rules.ball_length)
+  for index, placed in @orders {
+    balls += ((lengths.get(index + 1) else 0) - placed.returned).ceil_div(placed.rules.ball_length)
+  }
+
+  @bobbin_count + 1 <= 10_000 and @flaw_count + yarn.places.size <= 500_000 and balls <= 200_000
+}
+
 fn Model.mount(edit self, address: Int, yarn: Yarn, order: Int, rules: Rules) -> Text {
+  if not @has_room(yarn, order) { return "ERR full" }
   @bobbin_count += 1
+  @flaw_count += yarn.places.size
+  @yarn_loaded.get_or_insert(order, 0) += yarn.length
   @winders[address - 1].apply(
     :load(Spool { number: @bobbin_count, yarn, order, rules }),
     edit @made,

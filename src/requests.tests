@@ -906,3 +906,34 @@ test "every reply in two random shifts with orders is the one that a plain model
 test "every reply in two random shifts with PACK is the one that a plain model gives" (seed: u32) {
   compare_two_shifts(seed, has_orders: true, has_packs: true)
 }
+
+// Halves the bobbins' length each time, so that they fill what room there is to the centimeter. It
+// works on copies, so the shift goes on as it was.
+fn expect_same_room(take state: State, take plain: Model, order: Int) {
+  for power in reverse 0..16 {
+    yarn = Yarn { lot: if order == 0 { "red" } else { "#{order}" }, length: 1 << power, places: [] }
+    expected = if order == 0 { plain.load(1, yarn) } else { plain.load_for(1, order, yarn) }
+    expect_reply(edit state, "LOAD 1 {yarn_text(yarn)}", expected)
+  }
+}
+
+test "a random shift that's nearly full has just the room that a plain model gives" (seed: u32) {
+  var rng = random.new(seed), state = State(4)
+  rules = Rules { ball_length: 1_000, max_joins: 1, scrap_below: 0 }
+  var plain = Model(4, rules, [])
+  expect send(edit state, "SHIFT {rules_text(rules)}") == "OK"
+  expect send(edit state, "LIMITS none") == "OK"
+
+  // The random steps leave spindle 4 alone. Its stock leaves room for up to 40 balls.
+  for length in List.filled(199, 1_000_000) + [1_000_000 - rng.below(40_000)] {
+    yarn = Yarn { lot: "red", length, places: [] }
+    expect_reply(edit state, "LOAD 4 {yarn_text(yarn)}", plain.load(4, yarn))
+  }
+
+  for _ in 0..30 {
+    if rng.chance(0.4) { take_some_order_step(edit state, edit plain, edit rng) }
+    take_some_step(edit state, edit plain, edit rng)
+    if rng.chance(0.2) { pack_some_order(edit state, edit plain, edit rng) }
+    expect_same_room(state, plain, max(state.frame.book.orders.size - rng.below(3), 0))
+  }
+}

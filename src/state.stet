@@ -113,6 +113,24 @@ fn State.balls_loaded_with(self, length: Size, order: Int?) -> Int {
   balls + stock.ceil_div(@frame.recipe.ball_length)
 }
 
+// The whole balls that the shift's yarn would come to with this much more. It goes only by the yarn
+// that's in hand, meaning taken or still on a bobbin.
+spec fn State.balls_in_hand(self, length: Int, order: Int?) -> Int {
+  placed = @frame.book.orders
+  indexes = range_list(0, placed.size)
+  all = @frame.spindles.sum(spindle => spindle.tally.taken + spindle.left()) + length
+  stock = all - indexes.sum(index => @yarn_in_hand(index + 1, length, order))
+  stock.ceil_div(@frame.recipe.ball_length) + indexes.sum(
+    index => @yarn_in_hand(index + 1, length, order).ceil_div(placed[index].recipe.ball_length)
+  )
+}
+
+spec fn State.yarn_in_hand(self, number: Int, length: Int, order: Int?) -> Int {
+  (@frame.book.progress.get(number - 1)?.taken else 0)
+    + @frame.spindles.sum(spindle => spindle.left_for(number))
+    + if order == number { length } else { 0 }
+}
+
 spec fn State.settings(self) -> (Recipe, [Limit]) { (@frame.recipe, @frame.limits) }
 
 // Whether nothing has left the shelf since then, and no new stock or spare ball has been packed.
@@ -155,6 +173,15 @@ pub fn State.load(edit self, address: Address, bobbin: Frozen<Bobbin>, order: In
       every loaded in given { loaded.number != result }
     }
   }
+
+  // Unless its order is filled, it's refused as full exactly when it would pass one of the limits.
+  spec fits = old @bobbin_count + 1 <= 10_000
+    and old @flaw_count + bobbin.flaws.size <= 500_000
+    and (old self).balls_in_hand(bobbin.length, order) <= 200_000
+  spec is_filled = order is some(number) and (old @frame.book).is_filled(number)
+  claim (fails :full) == (not is_filled and not fits)
+  claim succeeds == (not is_filled and fits and address <= @frame.spindles.size)
+  claim if succeeds { @flaw_count == old @flaw_count + bobbin.flaws.size }
 
   job = @frame.job(order)
   if not @has_room_for(bobbin.value, order) { fail Rejection.full }
