@@ -15,6 +15,7 @@ None.
 9. PACK winds nothing and takes no time. REPORT, BALLS, PIECES and the clock are the same just after it as just before.
 10. Nothing leaves the shelf without a PACK.
 11. An open order is never forgotten, except by a SHIFT that says `forget` or a restart.
+12. A bobbin is refused as `full` only if it would take the shift past one of its limits, and none that would is accepted.
 
 ## Other rules
 - A flaw is judged once, by the limits in force when its start is reached. Flaws that touch are judged separately.
@@ -34,7 +35,6 @@ None.
 - A spindle that gives up a bobbin mid-splice and has another keeps the seconds that the carriage has already spent on it.
 - If a spindle gives up its current bobbin and the next at once, for two different orders, WHATIF counts the next as never loaded, and it takes no ball off.
 - A filled order's yarn is taken only to finish a ball or a cut. If the unfinished ball is scrapped, the spindle stops at the end of that cut, and if it ends as a second, no other is begun.
-- Yarn that was returned still counts toward the shift's limits on bobbins, flaws and balls.
 - A LOAD or a MAKE for an unknown or a filled order is told so before it's told that the shift is full.
 - PACK passes over a ball with more joins than the order allows, and leaves it on the shelf. An order's `scrap_below` doesn't matter to it.
 - A second is never on the shelf, even for an order that would allow its joins.

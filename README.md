@@ -79,7 +79,7 @@ A request is one line. The reply is `OK` with any fields, or `ERR WORD explanati
 | `ORDERS [AFTER]` | Lists the orders, each with its balls and yarn on all spindles |
 | `PACKED ORDER [AFTER]` | Lists an order's packed balls as BALLS does, including those from the shelf. AFTER is a ball's number |
 
-A lot or a shop is up to 32 letters, digits and hyphens. A bobbin has up to 10 km of yarn and 1,000 flaws, which can't overlap. A flaw's or a limit's thickness is from 1% to 1,000%, but not 100%. A seed is from 0 to 2^56. A ball is from 10 m to 10 km, and may be allowed up to 1,000 joins, and `scrap_below` is up to 10 km. An order is for 1 to 200,000 balls. A shift may have 1,000 orders, and may load 10,000 bobbins, 500,000 flaws, and yarn for 200,000 balls, with each order's yarn and stock's rounded up to whole balls.
+A lot or a shop is up to 32 letters, digits and hyphens. A bobbin has up to 10 km of yarn and 1,000 flaws, which can't overlap. A flaw's or a limit's thickness is from 1% to 1,000%, but not 100%. A seed is from 0 to 2^56. A ball is from 10 m to 10 km, and may be allowed up to 1,000 joins, and `scrap_below` is up to 10 km. An order is for 1 to 200,000 balls. A shift may have 1,000 orders, and may load 10,000 bobbins, 500,000 flaws, and yarn for 200,000 balls, with each order's yarn and stock's rounded up to whole balls. An order's `returned` yarn stops counting toward the balls as soon as it's returned, but those bobbins and their flaws still count.
 
 The server closes a connection after a line that isn't a command or is over 32 KB, when a line takes over 30 seconds to arrive, and after five silent minutes. A line that isn't finished is never carried out. If a reply is lost, POLL before you repeat a LOAD or a MAKE, since each one adds a bobbin, and look at ORDERS before you repeat an ORDER.
 
@@ -95,6 +95,7 @@ The proofs cover the frame and its records. Reading a request, passing it to the
 - **PACK.** It's refused only for an unknown or a filled order. Otherwise it packs the shelf's suitable balls, lowest number first, until the order is filled or there are no more, and `added` counts them. It changes no ball, no figure of REPORT and not the clock. Only PACK takes a ball off the shelf, though SHIFT forgets the whole shelf.
 - **Open orders.** Only a SHIFT that says `forget` loses one. Through any other command, it keeps its number and has no fewer balls. A SHIFT is refused exactly when there's yarn on the frame, or an order is open and it doesn't say `forget`, and then it changes nothing.
 - **Filled orders.** No more yarn can be loaded for one. A spindle that has no ball or cut of it to finish when its turn comes takes none of its yarn. Such a spindle gives up the order's bobbins by the end of that second, or at once after a PACK. No other bobbin is ever given up.
+- **Room.** A bobbin for stock or an open order is refused as `full` exactly when it would take the shift past its limit on bobbins, flaws or balls, and is otherwise accepted if its spindle exists. Only yarn that was taken or is still on a bobbin counts toward the balls. How much of the yarn taken was each order's is only tested.
 - **Flaws.** Each flaw is judged once, by the limits in force when it's reached, so new limits don't apply to yarn that's already wound. Exactly the rejected flaws are cut out, and no part of one is in any ball. Limits that reject a flaw also reject a longer or more extreme one.
 - **The records.** BALLS and PIECES draw on just the balls that the spindles made, each once. REPORT's `first`, `second`, `short`, `joins` and `in_balls` are the totals of those balls.
 - **Winding.** Every figure of REPORT is what the rules of winding, scrapping and grading make of the yarn that was taken, if the limits haven't changed since the shift's first flaw. src/plain.stet states those rules, a centimeter at a time.
@@ -111,9 +112,9 @@ The proofs cover the frame and its records. Reading a request, passing it to the
 - An order's `waste`, and how its yarn divides between `taken` and `returned`.
 - That a splice takes four seconds, and that the carriage keeps its place and its progress when bobbins are given up, whether by a PACK or at the end of a second.
 - The order of spindles that call in the same second or for the same PACK.
-- That a good LOAD is accepted, the limits on a shift's size, made-up bobbins and `--pace`.
+- Made-up bobbins and `--pace`.
 
-Random pairs of shifts, with changes of limits, with and without orders and PACK, are compared reply by reply with a plain model (src/model.tests) that has its own clock and carriage. test/run.stet runs the built server at its largest sizes and with 64 clients at once.
+Random pairs of shifts, with changes of limits, with and without orders and PACK, are compared reply by reply with a plain model (src/model.tests) that has its own clock and carriage. So is the room that's left in shifts that are nearly full. test/run.stet runs the built server at its largest sizes and with 64 clients at once.
 
 ## The code
 In src/, **feed** draws **yarn** past the **limits**, and a **spindle** winds it into **balls** and keeps a **tally**. The **frame** adds time, the **carriage** and the book of **orders**, **state** keeps the shift's records in **ledger**s, and **what_if** winds each spindle's **history** again. **talk** handles a connection, with **protocol** to read its lines and **requests** to answer them. **plain** and src/proofs/ are only for claims, so a change to how a spindle winds has to be made in **plain** and in the tests' model too.

@@ -42,6 +42,11 @@ pub type State {
   // Open orders last as long as their shift does.
   claim every method except [begin_shift] { @frame.book.has_kept_open_orders(old @frame.book) }
 
+  // A bobbin and its flaws count for the rest of the shift, even if it's returned.
+  claim every method except [begin_shift, load] {
+    @bobbin_count == old @bobbin_count and @flaw_count == old @flaw_count
+  }
+
 pub fn State.new(
   spindle_count: SpindleCount,
   recipe: Recipe = usual_recipe,
@@ -79,6 +84,8 @@ pub fn State.begin_shift(edit self, recipe: Recipe, may_forget: Bool) fails Reje
     @frame.recipe == recipe
       and @frame.spindles.size == old @frame.spindles.size
       and @frame.clock == 0
+      and @bobbin_count == 0
+      and @flaw_count == 0
       and @frame.finished().is_empty()
       and @frame.book.orders.is_empty()
       and every given in @frame.given() { given.is_empty() }
@@ -100,14 +107,23 @@ fn State.has_room_for(self, bobbin: Bobbin, order: Int?) -> Bool {
     and @balls_loaded_with(bobbin.length, order) <= max_full_balls
 }
 
-// Each order's yarn is rounded up to whole balls, and so is stock's.
+// Each order's yarn is rounded up to whole balls, and so is stock's. Returned yarn doesn't count.
 fn State.balls_loaded_with(self, length: Size, order: Int?) -> Int {
+  claim result == @balls_in_hand(length, order)
+
   book = @frame.book
-  var balls = 0, stock = @frame.spindles.sum(spindle => spindle.loaded) + length
+  var balls = 0, stock = @frame.spindles.sum(spindle => spindle.loaded - spindle.returned) + length
   for index, progress in book.progress {
-    loaded = progress.loaded + if order == index + 1 { length } else { 0 }
-    balls += loaded.ceil_div(book.orders[index].recipe.ball_length)
-    stock -= loaded
+    invariant stock
+      == @frame.spindles.sum(spindle => spindle.tally.taken + spindle.left())
+        + length
+        - range_list(0, index).sum(at => @yarn_in_hand(at + 1, length, order))
+    invariant balls == range_list(0, index)
+      .sum(at => @yarn_in_hand(at + 1, length, order).ceil_div(book.orders[at].recipe.ball_length))
+
+    kept = progress.loaded - progress.returned + if order == index + 1 { length } else { 0 }
+    balls += kept.ceil_div(book.orders[index].recipe.ball_length)
+    stock -= kept
   }
 
   balls + stock.ceil_div(@frame.recipe.ball_length)
