@@ -99,6 +99,30 @@ fn most_orders(edit mill: listener.Connection) {
   finish_shift(edit mill, taken)
 }
 
+// The most yarn that a shift can load, with nearly all of it returned.
+fn most_returned(edit mill: listener.Connection) {
+  check(edit mill, "SHIFT 20000 1 1000", "OK")
+  for order in 1..=1_000 {
+    check(edit mill, "ORDER ann red 100 1000 1000 0", "OK")
+    for n in 10 * (order - 1)..10 * order {
+      check(edit mill, "MAKE {1 + n % spindles} #{order} 1000000 50 {n}", "OK")
+    }
+
+    check(edit mill, "RUN 600", "OK")
+  }
+
+  check(edit mill, "LOAD 1 red 1", "ERR full")
+  var taken = 0, returned = 0
+  for after in 0..1_000 by 100 {
+    orders = list(edit mill, "ORDERS {after}")
+    taken += orders.sum(order => field(order, "taken"))
+    returned += orders.sum(order => field(order, "returned"))
+  }
+
+  if taken + returned != 10_000_000_000 { panic("took {taken} and returned {returned}") }
+  finish_shift(edit mill, taken)
+}
+
 // One order for all of a shift's balls, read a page at a time.
 fn largest_order(edit mill: listener.Connection) {
   check(edit mill, "SHIFT 20000 1 1000", "OK")
@@ -172,6 +196,7 @@ fn main() {
   fullest_shift(edit mill)
   most_joined_ball(edit mill)
   most_orders(edit mill)
+  most_returned(edit mill)
   largest_order(edit mill)
   fullest_shelf(edit mill)
   busy_shift(edit mill, port)
