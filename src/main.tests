@@ -100,6 +100,23 @@ test "a line that isn't a command closes the connection, and the lines after it 
   })
 }
 
+test "a blank line gets OK, and the lines after it are run" {
+  with_server(() => {
+    reply = write_bytes("mill", "LOAD 1 red 1000\n\n  \t\n\r\nLOAD 1 red 1000\n", 1s)
+    expect reply.bytes().utf8_lossy() == "OK bobbin=1\nOK\nOK\nOK\nOK bobbin=2\n"
+    expect not reply.is_closed()
+  })
+}
+
+test "a blank line doesn't let in a client that speaks another protocol" {
+  with_server(() => {
+    reply = write_bytes("stranger", "\nPOST / HTTP/1.1\n\nLOAD 1 red 1000\n", 1s)
+    expect reply.bytes().utf8_lossy() == "OK\nERR unknown there's no such command\n"
+    expect reply.is_closed()
+    expect send("mill", "POLL 1").contains(" bobbins=0 ")
+  })
+}
+
 test "a line that's too long is refused" {
   with_server(() => {
     expect send("mill", "LOAD 1 red 100{" ".repeat(33_000)}") == "ERR long the line is too long"
