@@ -117,6 +117,40 @@ test "a blank line doesn't let in a client that speaks another protocol" {
   })
 }
 
+type Space = Char where it.is_space() and it != '\n'
+type LineKind = blank | load | refused | stranger
+
+// The white space is all of a blank line, and comes before a stranger's word.
+data FileLine { kind: LineKind, spaces: List<Space>, has_cr: Bool }
+
+test "each line of a file gets its reply, up to the first that's neither blank nor a command" (
+  lines: [FileLine; 8],
+) {
+  var file = "", replies = "", loaded = 0, is_closed = false
+  for line in lines {
+    spaces = line.spaces.map(space => "{space}").join("")
+    (request, reply): (Text, Text) = match line.kind {
+      :blank => (spaces, "OK")
+      :load => ("LOAD 1 red 9", "OK bobbin={loaded + 1}")
+      :refused => ("LOAD 1 #1 9", "ERR missing there's no such order")
+      :stranger => ("{spaces}HELLO", "ERR unknown there's no such command")
+    }
+
+    file.add("{request}{if line.has_cr { "\r" } else { "" }}\n")
+    if is_closed { continue }
+    replies.add("{reply}\n")
+    if line.kind is :load { loaded += 1 }
+    is_closed = line.kind is :stranger
+  }
+
+  with_server(() => {
+    reply = write_bytes("mill", file, 1s)
+    expect reply.bytes().utf8_lossy() == replies
+    expect reply.is_closed() == is_closed
+    expect send("office", "POLL 1").contains(" bobbins={loaded} ")
+  })
+}
+
 test "a line that's too long is refused" {
   with_server(() => {
     expect send("mill", "LOAD 1 red 100{" ".repeat(33_000)}") == "ERR long the line is too long"
