@@ -36,6 +36,7 @@ None.
 - If a spindle gives up its current bobbin and the next at once, for two different orders, WHATIF counts the next as never loaded, and it takes no ball off.
 - A filled order's yarn is taken only to finish a ball or a cut. If the unfinished ball is scrapped, the spindle stops at the end of that cut, and if it ends as a second, no other is begun.
 - A LOAD or a MAKE for an unknown or a filled order is told so before it's told that the shift is full.
+- A blank line may have any of Unicode's white space, such as a no-break space, though only ASCII's separates a request's words.
 - PACK passes over a ball with more joins than the order allows, and leaves it on the shelf. An order's `scrap_below` doesn't matter to it.
 - A second is never on the shelf, even for an order that would allow its joins.
 - Spindles that call because of a PACK go behind all that are already in line, even those that were loaded since the last second.

@@ -58,7 +58,7 @@ A shop orders so many first-quality balls of one lot. A bobbin that's loaded wit
 - **Reports.** REPORT, BALLS and POLL cover orders and stock together. WHATIF winds each bobbin by the settings that it was loaded for, and never fills or stops an order. It counts a bobbin that was given up as having run out there, or as never loaded if it was still queued.
 
 ## The protocol
-A request is one line. The reply is `OK` with any fields, or `ERR WORD explanation`, in which case nothing changed (src/rejection.stet lists the words). A field with no value is `*`. A listing is `OK lines=N` and then N lines, 100 at most. Pass the last number that you saw as AFTER to get more.
+A request is one line. The reply is `OK` with any fields, or `ERR WORD explanation`, in which case nothing changed (src/rejection.stet lists the words). A line that's empty or has only white space gets `OK`, and changes nothing. A field with no value is `*`. A listing is `OK lines=N` and then N lines, 100 at most. Pass the last number that you saw as AFTER to get more.
 
 | Request | What it does |
 |-|-|
@@ -81,7 +81,7 @@ A request is one line. The reply is `OK` with any fields, or `ERR WORD explanati
 
 A lot or a shop is up to 32 letters, digits and hyphens. A bobbin has up to 10 km of yarn and 1,000 flaws, which can't overlap. A flaw's or a limit's thickness is from 1% to 1,000%, but not 100%. A seed is from 0 to 2^56. A ball is from 10 m to 10 km, and may be allowed up to 1,000 joins, and `scrap_below` is up to 10 km. An order is for 1 to 200,000 balls. A shift may have 1,000 orders, and may load 10,000 bobbins, 500,000 flaws, and yarn for 200,000 balls, with each order's yarn and stock's rounded up to whole balls. An order's `returned` yarn stops counting toward the balls as soon as it's returned, but those bobbins and their flaws still count.
 
-The server closes a connection after a line that isn't a command or is over 32 KB, when a line takes over 30 seconds to arrive, and after five silent minutes. A line that isn't finished is never carried out. If a reply is lost, POLL before you repeat a LOAD or a MAKE, since each one adds a bobbin, and look at ORDERS before you repeat an ORDER.
+The server closes a connection after a line that's neither a command nor blank or is over 32 KB, when a line takes over 30 seconds to arrive, and after five silent minutes. A line that isn't finished is never carried out. **Read every reply before you hang up,** even if you send a whole file at once, since later lines may otherwise never be carried out. If a reply is lost, POLL before you repeat a LOAD or a MAKE, since each one adds a bobbin, and look at ORDERS before you repeat an ORDER.
 
 ## What's proved
 The proofs cover the frame and its records. Reading a request, passing it to the frame and writing the reply are only tested. The proofs don't rule out a panic, which drops the change that it's in.

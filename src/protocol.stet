@@ -8,7 +8,7 @@ import ./orders { BallCount, Order }
 import ./rejection { Rejection }
 import ./yarn { Bobbin, Flaw, Length, Lot, Position, Thickness }
 
-pub type Request = query(Query) | command(Command) | what_if(Limits)
+pub type Request = query(Query) | command(Command) | what_if(Limits) | blank
 
 pub type Query =
   | limits
@@ -31,7 +31,9 @@ pub type Command =
   | pack(order: Size)
 
 pub fn parse(line: [u8]) -> Request fails Rejection {
-  words = (line.utf8() else fail Rejection.unknown).words().list()
+  text = line.utf8() else fail Rejection.unknown
+  if text.chars.all(c => c.is_space()) { return :blank }
+  words = text.words().list()
   match words[..] {
     ["SHIFT", length, joins, scrap] =>
       :command(:begin_shift(parse_recipe(length, joins, scrap), may_forget: false))

@@ -14,10 +14,13 @@ test "only a SHIFT that ends with forget may forget open orders" {
   expect parse("SHIFT 1000 2 30 forget") == :command(:begin_shift(recipe, may_forget: true))
 }
 
+expect parse(each("", "  \t", "\r", "\u{b}\u{c}", " \u{a0}\u{3000}")) == :blank
+
 test "a line that can't be read is told why" {
   cases: List<(Text, Rejection)> = [
-    ("", Rejection.unknown),
-    ("load 1 red 100", :unknown),
+    ("load 1 red 100", Rejection.unknown),
+    (" # a comment", :unknown),
+    ("\u{0}", :unknown),
     ("LOAD 1 red", :args),
     ("LOAD -1 red 100", :bad),
     ("LOAD 99999999999999999999 red 100", :bad),

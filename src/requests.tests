@@ -14,6 +14,7 @@ fn respond(edit state: State, line: Str) -> Text {
     :query(query) => answer(state, query)
     :command(command) => carry_out(edit state, command)
     :what_if(tried) => answer_what_if(state.histories(), tried)
+    :blank => "OK"
   }
 }
 

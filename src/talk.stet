@@ -46,6 +46,7 @@ fn respond(request: Request) -> Text fails Rejection {
       histories = shared_state.read(Shared, state => state.histories())
       cores.compute(() => requests.answer_what_if(histories, tried)) else fail Rejection.busy
     }
+    :blank => "OK"
   }
 }
 
