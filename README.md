@@ -58,7 +58,7 @@ A shop orders so many first-quality balls of one lot. A bobbin that's loaded wit
 - **Reports.** REPORT, BALLS and POLL cover orders and stock together. WHATIF winds each bobbin by the settings that it was loaded for, and never fills or stops an order. It counts a bobbin that was given up as having run out there, or as never loaded if it was still queued.
 
 ## The protocol
-A request is one line. The reply is `OK` with any fields, or `ERR WORD explanation`, in which case nothing changed (src/rejection.stet lists the words). A line that's empty or has only white space gets `OK`, and changes nothing. A field with no value is `*`. A listing is `OK lines=N` and then N lines, 100 at most. Pass the last number that you saw as AFTER to get more.
+A request is one line. The reply is `OK` with any fields, or `ERR WORD explanation`, in which case nothing changed (src/rejection.stet lists the words). A line that's empty or has only white space gets `OK`, and changes nothing. A field with no value is `*`. A listing is `OK lines=N` and then N lines, 100 at most. Pass the last number that you saw as AFTER to get more. But a PACK can add balls with lower numbers than those you've seen, so **after a PACK, list PACKED from the start.** Another client may have sent one, so check the count of balls that you listed against the order's `packed`, and list them again if it differs.
 
 | Request | What it does |
 |-|-|

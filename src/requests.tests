@@ -572,6 +572,20 @@ test "only the rest of an order that was topped up is wound" {
     .ends_with(" status=filled packed=3 spare=0 second=0 short=0 taken=2000 waste=0 returned=3000")
 }
 
+test "PACK can add a ball below those that were listed, and listing from the start finds it" {
+  var state = state_after([
+    "SHIFT 1000 0 0",
+    "LOAD 1 red 1000",
+    "ORDER ann red 2 1000 0 0",
+    "LOAD 1 #1 1000",
+    "RUN 60",
+  ])
+  expect packed_balls(edit state, 1) == [2]
+  expect pack(edit state, 1) == "OK added=1 packed=2"
+  expect send(edit state, "PACKED 1 2") == "OK lines=0"
+  expect packed_balls(edit state, 1) == [1, 2] and field(order_line(edit state, 1), "packed") == 2
+}
+
 test "a ball with more joins than the order allows stays on the shelf, and none is packed twice" {
   var state = state_after([
     "SHIFT 1000 1 0",
