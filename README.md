@@ -35,7 +35,7 @@ Lengths are in centimeters, and thickness is a percentage of normal.
 
 - **Flaws.** `1200:400x5` starts 1,200 cm along its bobbin, and is 400% thick for 5 cm. The limit `200x4` rejects a flaw of 200% or more that's at least 4 cm long, and `60x10` one of 60% or less that's at least 10 cm long. A flaw that any limit rejects is cut out exactly. One thick or thin place must be written as one flaw, since touching flaws are judged separately. The limits begin as `300x1 200x4 140x40 60x10`.
 - **The carriage.** A spindle takes 500 cm a second. After a cut, and for each new bobbin, it waits for the carriage. That serves spindles in the order they called, and takes a second to move one place and four to splice.
-- **Few joins.** When the yarn is cut or runs out, the ball's last piece is unwound as scrap if it's shorter than `scrap_below`. So flaws that are close together cost one join, and one near the start of a ball costs none. With `scrap_below` at the ball's length, no ball has a join.
+- **Few joins.** When the yarn is cut or runs out, the ball's last piece is unwound as scrap if it's shorter than `scrap_below`. So flaws that are close together cost one join, and one near the start of a ball costs none. With `scrap_below` at the ball's length, no ball has a join. A bobbin that's shorter than `scrap_below` can all go to waste, even if it has no flaw.
 - **Grades.** A full ball is `first` quality, or `second` if it has more joins than allowed. A ball is `short` if it came off early, for a change of dye lot or of order, or by DOFF.
 
 ## Orders
@@ -52,7 +52,7 @@ A shop orders so many first-quality balls of one lot. A bobbin that's loaded wit
     order=1 shop=ann lot=red count=2 status=filled packed=2 spare=0 second=0 short=0 taken=2400 waste=0 returned=2600
 
 - **Packing.** An order's first-quality balls are `packed` as they're finished, until it has its count and is `filled`. Later ones are `spare`. Within a second, spindles act in order of address.
-- **The shelf.** Spare balls and first-quality stock lie on the shelf until a PACK tops up an order with them. It takes those of the order's lot and length that are within the order's joins, lowest number first, until the order is filled. A spare ball that's packed stops counting in the `spare` of the order that it was wound for, but its yarn stays in that order's `taken`.
+- **The shelf.** Spare balls and first-quality stock lie on the shelf until a PACK tops up an order with them. It takes those of the order's lot and length that are within the order's joins, lowest number first, until the order is filled. It doesn't judge a ball's flaws again by newer limits. A spare ball that's packed stops counting in the `spare` of the order that it was wound for, but its yarn stays in that order's `taken`.
 - **Stopping.** A spindle takes a filled order's yarn only to finish a ball or a cut that it has begun, and stops at the very centimeter where it has neither. At the end of that second it gives up all its bobbins for the order. If a PACK fills the order, a spindle with nothing to finish gives them up at once. The yarn on them is `returned`, and is neither taken nor waste.
 - **The carriage's line.** A spindle that's left empty leaves the line, even mid-splice. One that gave up its current bobbin and has another keeps its place, or calls if it had none.
 - **Reports.** REPORT, BALLS and POLL cover orders and stock together. WHATIF winds each bobbin by the settings that it was loaded for, and never fills or stops an order. It counts a bobbin that was given up as having run out there, or as never loaded if it was still queued.
@@ -81,7 +81,9 @@ A request is one line. The reply is `OK` with any fields, or `ERR WORD explanati
 
 A lot or a shop is up to 32 letters, digits and hyphens. A bobbin has up to 10 km of yarn and 1,000 flaws, which can't overlap. A flaw's or a limit's thickness is from 1% to 1,000%, but not 100%. A seed is from 0 to 2^56. A ball is from 10 m to 10 km, and may be allowed up to 1,000 joins, and `scrap_below` is up to 10 km. An order is for 1 to 200,000 balls. A shift may have 1,000 orders, and may load 10,000 bobbins, 500,000 flaws, and yarn for 200,000 balls, with each order's yarn and stock's rounded up to whole balls. An order's `returned` yarn stops counting toward the balls as soon as it's returned, but those bobbins and their flaws still count.
 
-The server closes a connection after a line that's neither a command nor blank or is over 32 KB, when a line takes over 30 seconds to arrive, and after five silent minutes. A line that isn't finished is never carried out. **Read every reply before you hang up,** even if you send a whole file at once, since later lines may otherwise never be carried out. If a reply is lost, POLL before you repeat a LOAD or a MAKE, since each one adds a bobbin, and look at ORDERS before you repeat an ORDER.
+The server closes a connection after a line that's neither a command nor blank or is over 32 KB, when a line takes over 30 seconds to arrive, and after five silent minutes. A line that isn't finished is never carried out. **Read every reply before you hang up,** even if you send a whole file at once, since later lines may otherwise never be carried out.
+
+An ORDER, a LOAD, a MAKE or a PACK can't be undone. If a reply is lost, POLL before you repeat a LOAD or a MAKE, since each one adds a bobbin, and look at ORDERS before you repeat an ORDER.
 
 ## What's proved
 The proofs cover the frame and its records. Reading a request, passing it to the frame and writing the reply are only tested. The proofs don't rule out a panic, which drops the change that it's in.

@@ -1,4 +1,5 @@
 # Reviews
+The owner has settled all the questions below. README.md and NOTES.md say what holds today.
 
 ## 2027-01-09, after PACK
 **No bug was found.** All of this was tried on the built server:

@@ -328,6 +328,11 @@ test "one lot is wound for stock and two orders, and each has its own balls" {
   expect send(edit state, "PACKED 1") == "ERR missing"
 }
 
+test "a flawless bobbin that's shorter than scrap_below can all go to waste" {
+  var state = state_after(["ORDER ann red 1 20000 0 20000", "LOAD 1 #1 19000", "RUN 600"])
+  expect order_line(edit state, 1).ends_with(" short=0 taken=19000 waste=19000 returned=0")
+}
+
 test "a first that comes after the order is filled is spare, and no more yarn can be loaded" {
   var state =
     state_after(["ORDER ann red 1 4000 0 0", "LOAD 2 #1 4000", "LOAD 1 #1 4000", "RUN 60"])
@@ -611,6 +616,18 @@ test "a second or a short ball isn't packed, even if its length and joins would 
   ])
   expect send(edit state, "REPORT").contains(" first=0 second=1 short=1 joins=1 in_balls=3000 ")
   for order in [1, 2] { expect pack(edit state, order) == "OK added=0 packed=0" }
+}
+
+test "PACK doesn't judge a ball's flaws again by newer limits" {
+  var state = state_after([
+    "SHIFT 1000 0 0",
+    "LIMITS none",
+    "LOAD 1 red 1000 500:900x50",
+    "RUN 60",
+    "LIMITS 300x1",
+    "ORDER ann red 1 1000 0 0",
+  ])
+  expect pack(edit state, 1) == "OK added=1 packed=1"
 }
 
 test "stock stays on the shelf until a PACK, and is forgotten with its shift" {
