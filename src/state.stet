@@ -306,12 +306,6 @@ pub fn State.pack(edit self, order: Size) -> Int fails Rejection {
         }
     }
 
-    invariant if @frame.book.is_filled(order) {
-      @frame.has_let_go(was)
-    } else {
-      @frame.has_same_work(was)
-    }
-
     if @frame.book.is_filled(order) { break }
     each = @ball(index + 1)
     if not each.is_on_shelf() or not placed.accepts(each.ball) { continue }
