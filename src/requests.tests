@@ -1,29 +1,8 @@
 import random { Rng }
+import ./client {
+  all_lines, field, load_longest, order_line, pack, packed_balls, send, send_all, state_after,
+}
 import ./model { Model, Place, Rules, Yarn }
-
-// Handles a request as talk.stet does, and leaves the explanation out of a rejection.
-fn send(edit state: State, line: Str) -> Text {
-  var draft = copy state
-  reply = respond(edit draft, line) catch reason { return "ERR {reason.word}" }
-  state = draft
-  reply
-}
-
-fn respond(edit state: State, line: Str) -> Text {
-  match protocol.parse(line) {
-    :query(query) => answer(state, query)
-    :command(command) => carry_out(edit state, command)
-    :what_if(tried) => answer_what_if(state.histories(), tried)
-    :blank => "OK"
-  }
-}
-
-fn state_after(lines: [Str]) -> State {
-  var state = State(3)
-  for line in lines { expect send(edit state, line).starts_with("OK") }
-
-  state
-}
 
 test "polling follows a spindle through a cut" {
   var state = state_after(["LOAD 2 red 30000 1200:400x5"])
@@ -85,21 +64,6 @@ test "balls are listed a hundred at a time" {
   expect send(edit state, "BALLS 999") == "OK lines=0"
 }
 
-// Reads every page of a listing, as a client would.
-fn all_lines(edit state: State, request: Str) -> List<Text> {
-  var lines = List<Text>()
-  loop {
-    found = send(edit state, "{request} {lines.size}").lines()[1..].map(line => Text(line))
-    if found.is_empty() { return lines }
-    lines.append(found)
-  }
-}
-
-fn field(reply: Str, name: Str) -> Int {
-  numbers = reply.words().filter_map(word => word.strip_prefix("{name}=")?.to_int())
-  numbers.first() else panic("no {name} in {reply}")
-}
-
 test "listings of many pages add up to the report" {
   var state = state_after([
     "SHIFT 1000 1 0",
@@ -139,10 +103,7 @@ test "a new shift needs a bare frame, and keeps only the limits" {
 
 test "a shift has room for 200,000 balls' worth of yarn" {
   var state = state_after(["SHIFT 1000 0 0"])
-  for _ in 0..200 {
-    expect send(edit state, "LOAD 1 red 1000000").starts_with("OK")
-  }
-
+  load_longest(edit state, 1, "red", 200)
   expect send(edit state, "LOAD 2 red 1") == "ERR full"
 }
 
@@ -263,10 +224,6 @@ test "a shift has room for 1,000 orders, which are listed a hundred at a time" {
     == List.filled_by(1_000, n => n + 1)
 }
 
-fn order_line(edit state: State, number: Int) -> Text {
-  send(edit state, "ORDERS {number - 1}").lines()[1]
-}
-
 test "a bobbin for an order has the order's lot, and is wound by the order's settings" {
   var state = state_after(["ORDER ann red 9 1000 0 200", "LOAD 1 #1 1500 100:400x5 600:400x5"])
   expect send(edit state, "MAKE 2 #1 1000 0 1") == "OK bobbin=2"
@@ -285,14 +242,8 @@ test "a bobbin for an order has the order's lot, and is wound by the order's set
 
 test "each order's yarn, and stock's, is rounded up to whole balls for the shift's limit" {
   var state = state_after(["ORDER ann red 1 1000 0 0", "ORDER bob red 1 3000 0 0"])
-  for _ in 0..199 {
-    expect send(edit state, "LOAD 1 #1 1000000").starts_with("OK")
-  }
-
-  for line in ["LOAD 1 #1 997001", "LOAD 2 #2 1", "LOAD 3 red 1"] {
-    expect send(edit state, line).starts_with("OK")
-  }
-
+  load_longest(edit state, 1, "#1", 199)
+  send_all(edit state, ["LOAD 1 #1 997001", "LOAD 2 #2 1", "LOAD 3 red 1"])
   for (lot, room) in [("#1", 999), ("#2", 2_999), ("blue", 19_999)] {
     expect send(edit state, "LOAD 1 {lot} {room + 1}") == "ERR full"
     expect send(edit state, "LOAD 1 {lot} {room}").starts_with("OK")
@@ -495,25 +446,6 @@ test "in WHATIF, a bobbin given up at its start takes a ball off, and a queued o
 
 // ## The shelf
 
-// Sends a PACK, which must leave the report, the balls, their pieces and the clock as they were.
-fn pack(edit state: State, order: Int) -> Text {
-  before = records(edit state)
-  reply = send(edit state, "PACK {order}")
-  expect records(edit state) == before
-  reply
-}
-
-fn records(edit state: State) -> List<Text> {
-  var lines = all_lines(edit state, "BALLS")
-  for number in 1..=state.ball_count() { lines.append(all_lines(edit state, "PIECES {number}")) }
-
-  lines + [send(edit state, "REPORT"), "{field(send(edit state, "FRAME"), "clock")}"]
-}
-
-fn packed_balls(edit state: State, order: Int) -> List<Int> {
-  send(edit state, "PACKED {order}").lines()[1..].map(ball => field(ball, "ball"))
-}
-
 test "a spare ball is packed for another order, and its yarn stays with the first" {
   var state = state_after([
     "ORDER ann red 1 4000 0 0",
@@ -639,23 +571,24 @@ test "stock stays on the shelf until a PACK, and is forgotten with its shift" {
   expect pack(edit state, 1) == "OK added=0 packed=0"
 }
 
-// Two balls are on the shelf, and the order that they'd fill is then given these requests.
-fn state_with_shelf(lines: [Str]) -> State {
-  var state =
-    state_after(["SHIFT 1000 0 0", "LOAD 1 red 2000", "RUN 60", "ORDER ann red 2 1000 0 0"])
-  for line in lines { expect send(edit state, line).starts_with("OK") }
-
-  state
-}
+// Two balls are on the shelf, and would fill the order.
+const shelf_for_ann: [Str] = [
+  "SHIFT 1000 0 0",
+  "LOAD 1 red 2000",
+  "RUN 60",
+  "ORDER ann red 2 1000 0 0",
+]
 
 test "an order that PACK fills gives up its bobbins at once, but a ball that was begun is finished" {
-  var state = state_with_shelf([
-    "LOAD 1 #1 4000",
-    "LOAD 2 #1 4000",
-    "LOAD 3 #1 4000",
-    "LOAD 3 blue 2000",
-    "RUN 5",
-  ])
+  var state = state_after(
+    shelf_for_ann + [
+      "LOAD 1 #1 4000",
+      "LOAD 2 #1 4000",
+      "LOAD 3 #1 4000",
+      "LOAD 3 blue 2000",
+      "RUN 5",
+    ]
+  )
   expect pack(edit state, 1) == "OK added=2 packed=2"
   poll = send(edit state, "POLL 1")
   expect poll.starts_with("OK status=winding ") and field(poll, "ball_length") == 500
@@ -671,7 +604,7 @@ test "an order that PACK fills gives up its bobbins at once, but a ball that was
 }
 
 test "a cut that was begun before a PACK is finished" {
-  var state = state_with_shelf(["LOAD 1 #1 4000 0:400x700", "RUN 5"])
+  var state = state_after(shelf_for_ann + ["LOAD 1 #1 4000 0:400x700", "RUN 5"])
   expect pack(edit state, 1) == "OK added=2 packed=2"
   expect order_line(edit state, 1).ends_with(" taken=500 waste=500 returned=0")
   _ = send(edit state, "RUN 1")
@@ -679,13 +612,15 @@ test "a cut that was begun before a PACK is finished" {
 }
 
 test "a spindle that calls because of a PACK goes behind those that have just been loaded" {
-  var state = state_with_shelf([
-    "LOAD 1 #1 4000",
-    "LOAD 1 blue 2000",
-    "RUN 4",
-    "LOAD 3 blue 2000",
-    "LOAD 2 blue 2000",
-  ])
+  var state = state_after(
+    shelf_for_ann + [
+      "LOAD 1 #1 4000",
+      "LOAD 1 blue 2000",
+      "RUN 4",
+      "LOAD 3 blue 2000",
+      "LOAD 2 blue 2000",
+    ]
+  )
   expect send(edit state, "FRAME").contains(" calls=3,2 ")
   expect pack(edit state, 1) == "OK added=2 packed=2"
   expect send(edit state, "FRAME").contains(" calls=3,2,1 ")
@@ -709,20 +644,13 @@ test "spindles that call because of a PACK line up by address" {
 }
 
 test "a splice goes on through a PACK if its spindle has another bobbin" {
-  var state = state_with_shelf(["LOAD 1 #1 4000", "LOAD 1 blue 2000", "RUN 3"])
+  var state = state_after(shelf_for_ann + ["LOAD 1 #1 4000", "LOAD 1 blue 2000", "RUN 3"])
   expect pack(edit state, 1) == "OK added=2 packed=2"
   _ = send(edit state, "RUN 1")
   expect send(edit state, "POLL 1").starts_with("OK status=winding lot=blue ")
 }
 
 // ## Room in a shift
-
-// Loads this many of the longest bobbins, which must all be accepted.
-fn load_longest(edit state: State, address: Int, lot: Str, count: Int) {
-  for _ in 0..count {
-    expect send(edit state, "LOAD {address} {lot} 1000000").starts_with("OK bobbin=")
-  }
-}
 
 test "returned yarn makes room, and the limit is exact" {
   var state = state_after(["ORDER ann red 1 1000 0 0", "ORDER bob red 1 1000 0 0"])
