@@ -1,10 +1,10 @@
-// A slow, plain frame that follows README.md and NOTES.md, a second and a centimeter at a time. It
+// A slow, simple frame that follows README.md and NOTES.md, a second and a centimeter at a time. It
 // calls none of the program's code and is told none of its answers, so that the two can't share a
-// mistake.
+// mistake. random_shifts.tests compares them.
 
 pub data Place { start: Int, thickness: Int, length: Int }
 pub data Yarn { lot: Text, length: Int, places: List<Place> }
-pub data Rules { ball_length: Int, max_joins: Int, scrap_below: Int }
+pub data Settings { ball_length: Int, max_joins: Int, scrap_below: Int }
 
 data Run { bobbin: Int, start: Int, length: Int }
 data Made { address: Int, lot: Text, order: Int, runs: List<Run>, grade: Text }
@@ -12,13 +12,13 @@ data Made { address: Int, lot: Text, order: Int, runs: List<Run>, grade: Text }
 fn Made.length(self) -> Int { @runs.sum(run => run.length) }
 
 // Stock is order 0.
-data Spool { number: Int, yarn: Yarn, order: Int, rules: Rules }
+data Spool { number: Int, yarn: Yarn, order: Int, settings: Settings }
 
 data Placed {
   shop: Text,
   lot: Text,
   count: Int,
-  rules: Rules,
+  settings: Settings,
   packed: List<Int> = [],  // The balls' numbers.
   taken: Int = 0,
   waste: Int = 0,
@@ -33,7 +33,7 @@ type Event = load(Spool) | doff | run_out
 
 type Winder {
   address: Int,
-  rules: Rules,
+  settings: Settings,
   order: Int = 0,
   events: List<(Int, Event)> = [],  // Each with the yarn that had been taken by then.
   bobbins: List<Spool> = [],
@@ -64,7 +64,7 @@ fn Winder.ball_length(self) -> Int { @runs.sum(run => run.length) }
 fn Winder.is_waiting(self) -> Bool { not @bobbins.is_empty() and not @is_spliced }
 
 fn Winder.break_yarn(edit self) {
-  if @is_last_run_open and @runs[@runs.size - 1].length < @rules.scrap_below {
+  if @is_last_run_open and @runs[@runs.size - 1].length < @settings.scrap_below {
     @scrap += @runs.remove(@runs.size - 1).length
   }
 
@@ -72,9 +72,9 @@ fn Winder.break_yarn(edit self) {
 }
 
 fn Winder.take_off(edit self, edit made: List<Made>) {
-  grade = if @ball_length() != @rules.ball_length {
+  grade = if @ball_length() != @settings.ball_length {
     "short"
-  } else if @runs.size - 1 <= @rules.max_joins {
+  } else if @runs.size - 1 <= @settings.max_joins {
     "first"
   } else {
     "second"
@@ -93,7 +93,7 @@ fn Winder.look_at_next_bobbin(edit self, edit made: List<Made>) {
   if next.yarn.lot != @lot or next.order != @order { @take_off(edit made) }
   @lot = next.yarn.lot
   @order = next.order
-  @rules = next.rules
+  @settings = next.settings
 }
 
 fn Winder.run_out(edit self, edit made: List<Made>) {
@@ -105,7 +105,7 @@ fn Winder.run_out(edit self, edit made: List<Made>) {
   @look_at_next_bobbin(edit made)
 }
 
-fn Winder.is_finished_with(self, order: Int, orders: [Placed]) -> Bool {
+fn Winder.must_give_up(self, order: Int, orders: [Placed]) -> Bool {
   has_begun = @order == order and (not @runs.is_empty() or @to_cut > 0)
   order != 0 and orders[order - 1].is_filled() and not has_begun
 }
@@ -142,7 +142,7 @@ fn Winder.take_centimeter(edit self, limits: [(Int, Int)], edit made: List<Made>
     if not @is_last_run_open { @runs.push(Run { bobbin: number, start: @at, length: 0 }) }
     @is_last_run_open = true
     @runs[@runs.size - 1].length += 1
-    if @ball_length() == @rules.ball_length { @take_off(edit made) }
+    if @ball_length() == @settings.ball_length { @take_off(edit made) }
   }
 
   @taken += 1
@@ -151,9 +151,9 @@ fn Winder.take_centimeter(edit self, limits: [(Int, Int)], edit made: List<Made>
 }
 
 fn Winder.give_up(edit self, edit orders: List<Placed>, edit made: List<Made>) {
-  is_unwanted = @bobbins.map(spool => @is_finished_with(spool.order, orders))
-  for index in reverse 0..is_unwanted.size {
-    if not is_unwanted[index] { continue }
+  is_given_up = @bobbins.map(spool => @must_give_up(spool.order, orders))
+  for index in reverse 0..is_given_up.size {
+    if not is_given_up[index] { continue }
     spool = copy @bobbins[index]
     if index == 0 {
       orders[spool.order - 1].returned += spool.yarn.length - @at
@@ -168,21 +168,21 @@ fn Winder.give_up(edit self, edit orders: List<Placed>, edit made: List<Made>) {
 
 // The spindle that other limits would have left, with each event at the same place in the yarn.
 fn Winder.again(self, limits: [(Int, Int)], edit made: List<Made>) -> Winder {
-  var spare = Winder { address: @address, rules: @rules }
+  var replayed = Winder { address: @address, settings: @settings }
   for (taken, event) in @events {
-    while spare.taken < taken { spare.take_centimeter(limits, edit made) }
-    spare.apply(event, edit made)
+    while replayed.taken < taken { replayed.take_centimeter(limits, edit made) }
+    replayed.apply(event, edit made)
   }
 
-  while spare.taken < @taken { spare.take_centimeter(limits, edit made) }
+  while replayed.taken < @taken { replayed.take_centimeter(limits, edit made) }
 
-  spare
+  replayed
 }
 
 // ## The frame. Each public method returns the reply to the request that it's named for.
 
 pub type Model {
-  rules: Rules,
+  settings: Settings,
   limits: List<(Int, Int)>,
   winders: List<Winder>,
   made: List<Made> = [],
@@ -197,9 +197,9 @@ pub type Model {
   seconds_splicing: Int = 0,
 }
 
-pub fn Model.new(spindles: Size, rules: Rules, limits: List<(Int, Int)>) -> Model {
-  winders = List.filled_by(spindles, index => Winder { address: index + 1, rules })
-  Model { rules, limits, winders }
+pub fn Model.new(spindles: Size, settings: Settings, limits: List<(Int, Int)>) -> Model {
+  winders = List.filled_by(spindles, index => Winder { address: index + 1, settings })
+  Model { settings, limits, winders }
 }
 
 fn Model.hear_calls(edit self) {
@@ -213,7 +213,7 @@ fn Model.pass_a_second(edit self) {
   @waited += @winders.count(winder => winder.is_waiting())
   for edit winder in @winders {
     for _ in 0..500 {
-      if not winder.is_spliced or winder.is_finished_with(winder.order, @orders) { break }
+      if not winder.is_spliced or winder.must_give_up(winder.order, @orders) { break }
       (order, waste, ball_count) = (winder.order, winder.cut_out + winder.scrap, @made.size)
       winder.take_centimeter(@limits, edit @made)
       if order == 0 { continue }
@@ -259,11 +259,11 @@ fn Model.give_up(edit self) {
   @hear_calls()
 }
 
-pub fn Model.shift(edit self, rules: Rules, says_forget: Bool) -> Text {
+pub fn Model.shift(edit self, settings: Settings, says_forget: Bool) -> Text {
   if @winders.any(winder => not winder.bobbins.is_empty()) { return "ERR loaded" }
   if @winders.any(winder => not winder.runs.is_empty()) { return "ERR unfinished" }
   if not says_forget and not @orders.all(placed => placed.is_filled()) { return "ERR open" }
-  self = Model(@winders.size, rules, @limits)
+  self = Model(@winders.size, settings, @limits)
   "OK"
 }
 
@@ -278,37 +278,41 @@ pub fn Model.run(edit self, seconds: Int) -> Text {
   "OK clock={@clock} balls={@made.size}"
 }
 
-pub fn Model.order(edit self, shop: Str, lot: Str, count: Int, rules: Rules) -> Text {
-  @orders.push(Placed { shop, lot, count, rules })
+pub fn Model.order(edit self, shop: Str, lot: Str, count: Int, settings: Settings) -> Text {
+  @orders.push(Placed { shop, lot, count, settings })
   "OK order={@orders.size}"
 }
 
-pub fn Model.load(edit self, address: Int, yarn: Yarn) -> Text { @mount(address, yarn, 0, @rules) }
+pub fn Model.load(edit self, address: Int, yarn: Yarn) -> Text {
+  @mount(address, yarn, 0, @settings)
+}
 
 pub fn Model.load_for(edit self, address: Int, order: Int, yarn: Yarn) -> Text {
   placed = copy (@orders.get(order - 1) else return "ERR missing")
   if placed.is_filled() { return "ERR filled" }
-  @mount(address, Yarn { ..yarn, lot: placed.lot }, order, placed.rules)
+  @mount(address, Yarn { ..yarn, lot: placed.lot }, order, placed.settings)
 }
 
 fn Model.has_room(self, yarn: Yarn, order: Int) -> Bool {
   var lengths = copy @yarn_loaded
   lengths.get_or_insert(order, 0) += yarn.length
-  var balls = (lengths.get(0) else 0).ceil_div(@rules.ball_length)
+  var balls = (lengths.get(0) else 0).ceil_div(@settings.ball_length)
   for index, placed in @orders {
-    balls += ((lengths.get(index + 1) else 0) - placed.returned).ceil_div(placed.rules.ball_length)
+    balls += ((lengths.get(index + 1) else 0) - placed.returned).ceil_div(
+      placed.settings.ball_length
+    )
   }
 
   @bobbin_count + 1 <= 10_000 and @flaw_count + yarn.places.size <= 500_000 and balls <= 200_000
 }
 
-fn Model.mount(edit self, address: Int, yarn: Yarn, order: Int, rules: Rules) -> Text {
+fn Model.mount(edit self, address: Int, yarn: Yarn, order: Int, settings: Settings) -> Text {
   if not @has_room(yarn, order) { return "ERR full" }
   @bobbin_count += 1
   @flaw_count += yarn.places.size
   @yarn_loaded.get_or_insert(order, 0) += yarn.length
   @winders[address - 1].apply(
-    :load(Spool { number: @bobbin_count, yarn, order, rules }),
+    :load(Spool { number: @bobbin_count, yarn, order, settings }),
     edit @made,
   )
   @hear_calls()
@@ -333,8 +337,8 @@ pub fn Model.pack(edit self, order: Int) -> Text {
   if placed.is_filled() { return "ERR filled" }
   var suitable = List<Int>()
   for index, ball in @made {
-    if ball.lot != placed.lot or ball.length() != placed.rules.ball_length { continue }
-    if ball.runs.size - 1 > placed.rules.max_joins { continue }
+    if ball.lot != placed.lot or ball.length() != placed.settings.ball_length { continue }
+    if ball.runs.size - 1 > placed.settings.max_joins { continue }
     if @is_on_shelf(index + 1) { suitable.push(index + 1) }
   }
 
@@ -373,18 +377,18 @@ pub fn Model.frame(self) -> Text {
   }
 
   calls: Text = if @line.is_empty() { "*" } else { @line.map(address => "{address}").join(",") }
-  "OK clock={@clock} spindles={@winders.size} ball_length={@rules.ball_length}"
-    + " max_joins={@rules.max_joins} scrap_below={@rules.scrap_below}"
+  "OK clock={@clock} spindles={@winders.size} ball_length={@settings.ball_length}"
+    + " max_joins={@settings.max_joins} scrap_below={@settings.scrap_below}"
     + " carriage={doing} at={@carriage_at} calls={calls} waited={@waited}"
 }
 
 pub fn Model.report(self) -> Text { totals(@winders, @made) }
 
 pub fn Model.what_if(self, limits: [(Int, Int)]) -> Text {
-  var made = List<Made>(), spares = List<Winder>()
-  for winder in @winders { spares.push(winder.again(limits, edit made)) }
+  var made = List<Made>(), replayed = List<Winder>()
+  for winder in @winders { replayed.push(winder.again(limits, edit made)) }
 
-  totals(spares, made)
+  totals(replayed, made)
 }
 
 fn Model.ball_line(self, number: Int) -> Text {
