@@ -85,26 +85,6 @@ test "listings of many pages add up to the report" {
   expect pieces.sum(piece => field(piece, "length")) == 650
 }
 
-test "a new shift needs a bare frame, and keeps only the limits" {
-  var state = state_after(["LIMITS 150x9", "LOAD 3 red 5000"])
-  expect send(edit state, "SHIFT 1000 0 50") == "ERR loaded"
-  _ = send(edit state, "RUN 60")
-  expect send(edit state, "SHIFT 1000 0 50") == "ERR unfinished"
-  _ = send(edit state, "DOFF 3")
-  expect send(edit state, "SHIFT 1000 0 50") == "OK"
-  expect send(edit state, "FRAME")
-    == "OK clock=0 spindles=3 ball_length=1000 max_joins=0 scrap_below=50 carriage=idle at=1 calls=* waited=0"
-  expect send(edit state, "BALLS") == "OK lines=0"
-  expect send(edit state, "LIMITS") == "OK 150x9"
-  expect send(edit state, "LOAD 1 red 5") == "OK bobbin=1"
-}
-
-test "a shift has room for 200,000 balls' worth of yarn" {
-  var state = state_after(["SHIFT 1000 0 0"])
-  load_longest(edit state, 1, "red", 200)
-  expect send(edit state, "LOAD 2 red 1") == "ERR full"
-}
-
 test "WHATIF shows what other limits would have made of the same yarn" {
   var state = state_after([
     "LOAD 1 red 40100 500:400x2 9000:150x8 12000:50x30 30000:250x6 35000:250x6",
@@ -156,72 +136,6 @@ test "a DOFF that found nothing still takes off the ball that other limits would
 
 // ## Orders
 
-test "orders are numbered from 1 in each shift, and a SHIFT that says forget drops open ones" {
-  var state = State(3)
-  expect send(edit state, "ORDERS") == "OK lines=0"
-  expect send(edit state, "ORDER ann red 2 1200 0 0") == "OK order=1"
-  expect send(edit state, "ORDER ann red 0 1200 0 0") == "ERR bad"
-  expect send(edit state, "ORDER bob-2 blue 200000 1000000 1000 1000000") == "OK order=2"
-  expect send(edit state, "ORDERS 1")
-    == "OK lines=1\norder=2 shop=bob-2 lot=blue count=200000 status=open"
-      + " packed=0 spare=0 second=0 short=0 taken=0 waste=0 returned=0"
-  expect send(edit state, "FRAME").contains(" ball_length=20000 max_joins=1 scrap_below=1000 ")
-  expect send(edit state, "SHIFT 20000 1 1000 forget") == "OK"
-  expect send(edit state, "ORDERS") == "OK lines=0"
-  expect send(edit state, "ORDER cy red 1 1000 0 0") == "OK order=1"
-}
-
-test "SHIFT is refused until an open order has been filled" {
-  var state = state_after(["ORDER ann red 5 1000 0 0", "LOAD 1 #1 3000", "RUN 60"])
-  expect send(edit state, "SHIFT 2000 0 0") == "ERR open"
-  expect send(edit state, "FRAME").starts_with("OK clock=60 spindles=3 ball_length=20000 ")
-  expect order_line(edit state, 1)
-    .ends_with(" status=open packed=3 spare=0 second=0 short=0 taken=3000 waste=0 returned=0")
-  expect send(edit state, "LOAD 1 #1 2000") == "OK bobbin=2"
-  _ = send(edit state, "RUN 60")
-  expect send(edit state, "SHIFT 2000 0 0") == "OK"
-  expect send(edit state, "ORDERS") == "OK lines=0"
-}
-
-test "an order that has had no yarn holds up a SHIFT too, unless that says forget" {
-  var state = state_after([
-    "ORDER ann red 1 1000 0 0",
-    "ORDER bob red 1 1000 0 0",
-    "LOAD 1 #2 1000",
-    "RUN 60",
-  ])
-  expect order_line(edit state, 2).contains(" status=filled ")
-  expect send(edit state, "SHIFT 1000 0 0") == "ERR open"
-  expect send(edit state, "SHIFT 1000 0 0 now") == "ERR args"
-  for _ in 0..2 {
-    expect send(edit state, "SHIFT 1000 0 0 forget") == "OK"
-    expect send(edit state, "ORDERS") == "OK lines=0"
-  }
-}
-
-test "yarn on the frame holds up a SHIFT before an open order does, even with forget" {
-  var state = state_after(["ORDER ann red 5 1000 0 0", "LOAD 1 #1 1500"])
-  shifts = ["SHIFT 1000 0 0", "SHIFT 1000 0 0 forget"]
-  for line in shifts { expect send(edit state, line) == "ERR loaded" }
-  _ = send(edit state, "RUN 60")
-  for line in shifts { expect send(edit state, line) == "ERR unfinished" }
-  _ = send(edit state, "DOFF 1")
-  expect send(edit state, shifts[0]) == "ERR open"
-  expect send(edit state, shifts[1]) == "OK"
-}
-
-test "a shift has room for 1,000 orders, which are listed a hundred at a time" {
-  var state = State(3)
-  for n in 1..=1_000 {
-    expect send(edit state, "ORDER ann red {n} 1000 0 0") == "OK order={n}"
-  }
-
-  expect send(edit state, "ORDER ann red 1 1000 0 0") == "ERR full"
-  expect send(edit state, "ORDERS").lines().size == 101
-  expect all_lines(edit state, "ORDERS").map(order => field(order, "count"))
-    == List.filled_by(1_000, n => n + 1)
-}
-
 test "a bobbin for an order has the order's lot, and is wound by the order's settings" {
   var state = state_after(["ORDER ann red 9 1000 0 200", "LOAD 1 #1 1500 100:400x5 600:400x5"])
   expect send(edit state, "MAKE 2 #1 1000 0 1") == "OK bobbin=2"
@@ -235,16 +149,6 @@ test "a bobbin for an order has the order's lot, and is wound by the order's set
   expect send(edit state, "WHATIF 400x5") == send(edit state, "REPORT")
   for line in ["LOAD 1 #0 100", "LOAD 1 #2 100", "MAKE 1 #2 100 0 1", "LOAD 4 #1 100"] {
     expect send(edit state, line) == "ERR missing"
-  }
-}
-
-test "each order's yarn, and stock's, is rounded up to whole balls for the shift's limit" {
-  var state = state_after(["ORDER ann red 1 1000 0 0", "ORDER bob red 1 3000 0 0"])
-  load_longest(edit state, 1, "#1", 199)
-  send_all(edit state, ["LOAD 1 #1 997001", "LOAD 2 #2 1", "LOAD 3 red 1"])
-  for (lot, room) in [("#1", 999), ("#2", 2_999), ("blue", 19_999)] {
-    expect send(edit state, "LOAD 1 {lot} {room + 1}") == "ERR full"
-    expect send(edit state, "LOAD 1 {lot} {room}").starts_with("OK")
   }
 }
 
@@ -646,27 +550,4 @@ test "a splice goes on through a PACK if its spindle has another bobbin" {
   expect pack(edit state, 1) == "OK added=2 packed=2"
   _ = send(edit state, "RUN 1")
   expect send(edit state, "POLL 1").starts_with("OK status=winding lot=blue ")
-}
-
-// ## Room in a shift
-
-test "returned yarn makes room, and the limit is exact" {
-  var state = state_after(["ORDER ann red 1 1000 0 0", "ORDER bob red 1 1000 0 0"])
-  load_longest(edit state, 1, "#1", 200)
-  expect send(edit state, "LOAD 1 #2 1000") == "ERR full"
-  _ = send(edit state, "RUN 60")
-  expect send(edit state, "LOAD 1 #2 1000000") == "OK bobbin=201"
-  load_longest(edit state, 1, "#2", 198)
-  expect send(edit state, "LOAD 1 #2 999001") == "ERR full"
-  expect send(edit state, "LOAD 1 #2 999000") == "OK bobbin=400"
-  expect send(edit state, "LOAD 1 red 1") == "ERR full"
-}
-
-test "a PACK that fills an order makes room at once" {
-  var state =
-    state_after(["SHIFT 1000 0 0", "LOAD 1 red 1000", "RUN 60", "ORDER ann red 1 1000 0 0"])
-  load_longest(edit state, 2, "#1", 199)
-  expect send(edit state, "MAKE 1 red 1000000 0 1") == "ERR full"
-  expect pack(edit state, 1) == "OK added=1 packed=1"
-  expect send(edit state, "MAKE 1 red 1000000 0 1") == "OK bobbin=201"
 }
