@@ -39,6 +39,20 @@ test "a ball that was begun is finished" {
     .ends_with(" packed=1 spare=1 second=0 short=0 taken=8000 waste=0 returned=10000")
 }
 
+test "a spindle that runs out keeps its ball, even for a filled order" {
+  var state =
+    state_after(["ORDER ann red 1 4000 0 0", "LOAD 1 #1 4000", "LOAD 2 #1 2000", "RUN 60"])
+  expect order_line(edit state, 1)
+    .ends_with(" status=filled packed=1 spare=0 second=0 short=0 taken=6000 waste=0 returned=0")
+  poll = send(edit state, "POLL 2")
+  expect poll.starts_with("OK status=empty ") and field(poll, "ball_length") == 2_000
+  expect send(edit state, "SHIFT 1000 0 0") == "ERR unfinished"
+  expect send(edit state, "LOAD 2 red 1000") == "OK bobbin=3"
+  expect field(order_line(edit state, 1), "short") == 1
+  expect send(edit state, "BALLS 1")
+    == "OK lines=1\nball=2 spindle=2 lot=red length=2000 joins=0 grade=short"
+}
+
 test "no new ball is begun, even in the same second" {
   var state =
     state_after(["ORDER ann red 1 3000 0 0", "LOAD 1 #1 9000", "LOAD 2 #1 9000", "RUN 10"])

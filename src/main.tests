@@ -257,6 +257,24 @@ test "a missing order is explained as one, and a missing spindle as it always wa
   })
 }
 
+test "a line with two mistakes is told of just one" {
+  scenarios.run(main, settings: ["--port", "8090", "--pace", "0", "--spindles", "3"], () => {
+    for (line, error) in [
+      ("LOAD 65 red 0", "missing"),
+      ("LOAD 65 red 100 5", "bad"),
+      ("MAKE 65 red 0 0 1", "bad"),
+      ("LOAD 4 red 100 99:200x2", "misplaced"),
+      ("LOAD 1 #9 100 99:200x2", "misplaced"),
+    ] {
+      expect send("mill", line).starts_with("ERR {error} ")
+    }
+
+    expect send("mill", "LOAD 4 #9 100") == "ERR missing there's no such order"
+    expect send("mill", "LOAD 65 #9 100") == "ERR missing there's no such spindle or ball"
+    expect send("mill", "LOAD 1 red 100") == "OK bobbin=1"
+  })
+}
+
 test "a shutdown doesn't wait for an idle client" {
   with_server(() => {
     expect send("mill", "LOAD 1 red 100") == "OK bobbin=1"

@@ -75,3 +75,17 @@ test "packed balls are listed a hundred at a time, after a ball's number" {
     == "OK lines=50\n{theirs[100..].join("\n")}"
   for after in [300, 1 << 56] { expect send(edit state, "PACKED 1 {after}") == "OK lines=0" }
 }
+
+test "a seed gives the same yarn for stock and for an order" {
+  var state = state_after([
+    "ORDER ann red 9 20000 1 1000",
+    "MAKE 1 red 50000 40 7",
+    "MAKE 2 #1 50000 40 7",
+    "RUN 3600",
+  ])
+  for address in [1, 2] {
+    expect send(edit state, "POLL {address}")
+      == "OK status=empty lot=red bobbins=0 left=0 ball_length=8074 ball_joins=1"
+        + " taken=50000 wound=48074 waste=1926"
+  }
+}

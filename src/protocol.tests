@@ -67,6 +67,17 @@ test "a line that can't be read is told why" {
     ("LIMITS none 200x4", :bad),
     ("LIMITS{" 200x4".repeat(17)}", :bad),
     ("LOAD 1 red 100 99:200x2", :misplaced),
+
+    // Each of these has two mistakes.
+    ("LOAD 65 röd 100", :missing),
+    ("LOAD 65 #x 100", :missing),
+    ("LOAD 65 red 100 99:200x2", :missing),
+    ("LOAD 1 röd 100 99:200x2", :bad),
+    ("LOAD 1 #x 100 99:200x2", :bad),
+    ("MAKE 65 röd 100 0 1", :bad),
+    ("MAKE 65 #x 100 0 1", :missing),
+    ("MAKE 65 #1 100 101 1", :bad),
+    ("PIECES x 1 2", :args),
   ]
   for (line, rejection) in cases {
     _ = parse(line) catch reason {

@@ -86,6 +86,28 @@ test "listings of many pages add up to the report" {
   expect pieces.sum(piece => field(piece, "length")) == 650
 }
 
+test "touching flaws are judged separately" {
+  var state = state_after([
+    "SHIFT 1000 1 0",
+    "LOAD 1 red 1000 500:250x3 503:250x3",
+    "RUN 60",
+    "LOAD 1 red 1006 500:250x6",
+    "RUN 60",
+  ])
+  expect all_lines(edit state, "BALLS").map(ball => field(ball, "joins")) == [0, 1]
+  expect send(edit state, "REPORT").ends_with(" cut_out=6 scrap=0 flaws_cut=1 flaws_passed=2")
+}
+
+test "a number may have leading zeros but no sign, and only ASCII's white space separates words" {
+  var state = State(3)
+  expect send(edit state, "ORDER ann red 01 01000 0 0") == "OK order=1"
+  expect send(edit state, "LOAD\t01\t#01\t01000") == "OK bobbin=1"
+  expect send(edit state, "LOAD 1 red +100") == "ERR bad"
+  expect send(edit state, "LOAD 1 red\u{a0}100") == "ERR args"
+  expect send(edit state, "LIMITS 0200x04") == "OK"
+  expect send(edit state, "LIMITS") == "OK 200x4"
+}
+
 // ## WHATIF
 
 test "WHATIF shows what other limits would have made of the same yarn" {

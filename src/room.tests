@@ -83,3 +83,15 @@ test "a shift has room for 1,000 orders, which are listed a hundred at a time" {
   expect all_lines(edit state, "ORDERS").map(order => field(order, "count"))
     == List.filled_by(1_000, n => n + 1)
 }
+
+test "a full shift still takes orders, and a bobbin's order is looked at before its room" {
+  var state =
+    state_after(["SHIFT 1000 0 0", "ORDER ann red 1 1000 0 0", "LOAD 1 #1 1000", "RUN 60"])
+  load_longest(edit state, 1, "red", 199)
+  send_all(edit state, ["LOAD 1 red 999000"])
+  expect send(edit state, "LOAD 4 red 1") == "ERR full"
+  expect send(edit state, "LOAD 4 #1 1") == "ERR filled"
+  expect send(edit state, "LOAD 4 #2 1") == "ERR missing"
+  expect send(edit state, "ORDER bob red 1 1000 0 0") == "OK order=2"
+  expect send(edit state, "LOAD 1 #2 1") == "ERR full"
+}

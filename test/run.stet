@@ -182,9 +182,23 @@ fn busy_shift(edit mill: listener.Connection, port: net.Port) {
   finish_shift(edit mill, spindles * 10 * 1_000_000)
 }
 
+// The server mustn't start, and has to say which option is wrong.
+fn refuse_options(program: Str, options: [Text], wrong: Str) {
+  ended = exec.run(exec.any_program(program, options), timeout: 10s)
+  error = ended.error.utf8_lossy()
+  if ended.status is not :exited(2) or not error.contains(wrong) {
+    panic("{options} ended with {ended.code()}: {error}")
+  }
+}
+
 fn main() {
   program = Env.get("PROGRAM") else panic("PROGRAM isn't set")
   port = settings.port("PORT") else panic("PORT isn't set")
+  refuse_options(program, [], "--port")
+  for (option, value) in [("--spindles", "0"), ("--spindles", "65"), ("--pace", "3601")] {
+    refuse_options(program, ["--port", "{port}", option, value], option)
+  }
+
   command =
     exec.any_program(program, ["--port", "{port}", "--spindles", "{spindles}", "--pace", "0"])
   :started(server) = exec.start(command, exec.Start { output: :pipe, error: :inherit })
