@@ -1,6 +1,8 @@
+import ./yarn { Strand }
+
 fn feed_of(length: yarn.Length, flaws: [Flaw]) -> Feed {
   recipe = balls.Recipe { ball_length: 1_000, max_joins: 0, scrap_below: 0 }
-  Feed(1, Frozen.of(Bobbin("red", length, flaws)), Job { recipe })
+  Feed(1, Frozen.of(Bobbin("red", Strand(length, flaws))), Job { recipe })
 }
 
 fn good(start: Size, length: Size) -> Stretch { Stretch { start, length, is_bad: false } }

@@ -1,7 +1,7 @@
-// Makes up bobbins, with the kinds of flaw that spun yarn has.
+// Makes up the yarn for a bobbin, with the kinds of flaw that spun yarn has.
 import random
 import ./rejection { Rejection }
-import ./yarn { Bobbin, Flaw, Length, Lot }
+import ./yarn { Flaw, Length, Strand }
 
 // A kind's thickness runs from `mildest` to `worst`.
 table Kind   | mildest: Int | worst: Int | shortest: Int | longest: Int {
@@ -11,12 +11,8 @@ table Kind   | mildest: Int | worst: Int | shortest: Int | longest: Int {
   thin       | 85           | 30         | 4             | 60
 }
 
-// The same seed always gives the same bobbin.
-pub fn bobbin(lot: Lot, length: Length, flaw_count: Size, seed: Size) -> Bobbin fails Rejection {
-  Bobbin(lot, length, flaws(length, flaw_count, seed))
-}
-
-pub fn flaws(length: Length, flaw_count: Size, seed: Size) -> List<Flaw> fails Rejection {
+// The same seed always gives the same yarn.
+pub fn strand(length: Length, flaw_count: Size, seed: Size) -> Strand fails Rejection {
   if flaw_count > yarn.max_flaws or flaw_count > length { fail Rejection.bad }
   var rng = random.new(seed)
 
@@ -35,7 +31,7 @@ pub fn flaws(length: Length, flaw_count: Size, seed: Size) -> List<Flaw> fails R
     })
   }
 
-  made
+  Strand(length, made)
 }
 
 // Mild flaws are much more common than severe ones.

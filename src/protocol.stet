@@ -6,7 +6,7 @@ import ./limits { Limit, Limits }
 import ./made_up
 import ./orders { BallCount, Order }
 import ./rejection { Rejection }
-import ./yarn { Bobbin, Flaw, Length, Lot, Position, Thickness }
+import ./yarn { Flaw, Length, Lot, Position, Strand, Thickness }
 
 pub type Request = query(Query) | command(Command) | what_if(Limits) | blank
 
@@ -23,12 +23,14 @@ pub type Query =
 pub type Command =
   | begin_shift(recipe: Recipe, may_forget: Bool)
   | place(Order)
-  | load(address: Address, bobbin: Bobbin)
-  | load_for(address: Address, order: Size, length: Length, flaws: List<Flaw>)
+  | load(address: Address, purpose: Purpose, strand: Strand)
   | set_limits(Limits)
   | run(Seconds)
   | doff(Address)
   | pack(order: Size)
+
+// What a bobbin is loaded for. One for an order has that order's lot.
+pub type Purpose = stock(Lot) | order(Size)
 
 pub fn parse(line: [u8]) -> Request fails Rejection {
   text = line.utf8() else fail Rejection.unknown
@@ -45,20 +47,17 @@ pub fn parse(line: [u8]) -> Request fails Rejection {
       count: BallCount.of(parse_number(count)) else fail Rejection.bad,
       recipe: parse_recipe(length, joins, scrap),
     }))
-    ["LOAD", address, lot, length, ..] if lot.strip_prefix("#") is some(order) =>
-      parse_load_for(address, order, length, words[4..].map(word => parse_flaw(word)))
-    ["MAKE", address, lot, length, count, seed] if lot.strip_prefix("#") is some(order) => {
-      flaws = made_up.flaws(parse_length(length), parse_size(count), parse_size(seed))
-      parse_load_for(address, order, length, flaws)
-    }
     ["LOAD", address, lot, length, ..] => {
       flaws = words[4..].map(word => parse_flaw(word))
-      :command(:load(parse_address(address), Bobbin(parse_lot(lot), parse_length(length), flaws)))
+      :command(
+        :load(parse_address(address), parse_purpose(lot), Strand(parse_length(length), flaws))
+      )
     }
-    ["MAKE", address, lot, length, flaws, seed] => {
-      bobbin =
-        made_up.bobbin(parse_lot(lot), parse_length(length), parse_size(flaws), parse_size(seed))
-      :command(:load(parse_address(address), bobbin))
+    ["MAKE", address, lot, length, count, seed] => {
+      // MAKE tells of a bad lot before a missing spindle, but of a bad order's number after it.
+      if not lot.starts_with("#") { _ = parse_lot(lot) }
+      strand = made_up.strand(parse_length(length), parse_size(count), parse_size(seed))
+      :command(:load(parse_address(address), parse_purpose(lot), strand))
     }
     ["LIMITS"] => :query(:limits)
     ["LIMITS", ..] => :command(:set_limits(parse_limits(words[1..])))
@@ -87,16 +86,13 @@ fn is_command(word: Str) -> Bool {
     | "PIECES" | "WHATIF" | "ORDER" | "ORDERS" | "PACK" | "PACKED"
 }
 
-// The bobbin can't be made yet, since its lot is the order's.
-fn parse_load_for(address: Str, order: Str, length: Str, flaws: [Flaw]) -> Request {
-  :command(
-    :load_for(
-      parse_address(address),
-      parse_size(order),
-      parse_length(length),
-      yarn.arranged(parse_length(length), flaws),
-    )
-  )
+// Reads a dye lot, or #N for order N.
+fn parse_purpose(word: Str) -> Purpose {
+  if word.strip_prefix("#") is some(order) {
+    :order(parse_size(order))
+  } else {
+    :stock(parse_lot(word))
+  }
 }
 
 fn parse_recipe(length: Str, joins: Str, scrap: Str) -> Recipe {

@@ -1,11 +1,15 @@
 test "a LOAD describes a bobbin" {
   flaw = Flaw { start: 1500, thickness: 240, length: 3 }
-  expect parse("LOAD 2 red-7 5000 1500:240x3") == :command(:load(2, Bobbin("red-7", 5000, [flaw])))
-  expect parse(" LOAD  1 red 1 ") == :command(:load(1, Bobbin("red", 1, [])))
+  expect parse("LOAD 2 red-7 5000 1500:240x3")
+    == :command(:load(2, :stock("red-7"), Strand(5000, [flaw])))
+  expect parse(" LOAD  1 red 1 ") == :command(:load(1, :stock("red"), Strand(1, [])))
+  expect parse("LOAD 2 #7 5000 1500:240x3") == :command(:load(2, :order(7), Strand(5000, [flaw])))
 }
 
 test "a MAKE is a LOAD of a made-up bobbin" {
-  expect parse("MAKE 2 red 5000 9 7") == :command(:load(2, made_up.bobbin("red", 5000, 9, 7)))
+  strand = made_up.strand(5000, 9, 7)
+  expect parse("MAKE 2 red 5000 9 7") == :command(:load(2, :stock("red"), strand))
+  expect parse("MAKE 2 #1 5000 9 7") == :command(:load(2, :order(1), strand))
 }
 
 test "only a SHIFT that ends with forget may forget open orders" {

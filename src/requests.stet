@@ -10,7 +10,7 @@ import ./rejection { Rejection }
 import ./state { State }
 import ./tally { Tally }
 import ./what_if
-import ./yarn { Bobbin }
+import ./yarn { Bobbin, Lot }
 
 const page_size = 100
 
@@ -25,10 +25,13 @@ pub fn carry_out(edit state: State, command: Command) -> Text fails Rejection {
       "OK"
     }
     :place(order) => "OK order={state.place(order)}"
-    :load(address, bobbin) => "OK bobbin={state.load(address, Frozen.of(bobbin))}"
-    :load_for(address, order, length, flaws) => {
-      bobbin = Bobbin(state.frame.book.order(order).lot, length, flaws)
-      "OK bobbin={state.load(address, Frozen.of(bobbin), order)}"
+    :load(address, purpose, strand) => {
+      (lot, order): (Lot, Int?) = match purpose {
+        :stock(named) => (named, none)
+        :order(number) => (state.frame.book.order(number).lot, number)
+      }
+
+      "OK bobbin={state.load(address, Frozen.of(Bobbin(lot, strand)), order)}"
     }
     :set_limits(in_force) => {
       state.set_limits(in_force)

@@ -3,21 +3,24 @@ import ./client { all_lines, field, load_longest, pack, send, send_all, state_af
 import ./balls { Recipe }
 import ./orders { Order }
 import ./state { State }
-import ./yarn { Bobbin, Flaw }
+import ./yarn { Bobbin, Flaw, Strand }
 
 test "a shift has room for 10,000 bobbins" {
   var state = State(64)
-  for i in 0..10_000 { _ = state.load(1 + i % 64, Frozen.of(Bobbin("red", 1, []))) }
-  expect state.load(1, Frozen.of(Bobbin("red", 1, []))) fails :full
+  for i in 0..10_000 {
+    _ = state.load(1 + i % 64, Frozen.of(Bobbin("red", Strand(1, []))))
+  }
+
+  expect state.load(1, Frozen.of(Bobbin("red", Strand(1, [])))) fails :full
 }
 
 test "a shift has room for 500,000 flaws" {
   var state = State(1)
   flaws = List.filled_by(1_000, start => Flaw { start, thickness: 200, length: 1 })
-  bobbin = Frozen.of(Bobbin("red", 1_000, flaws))
+  bobbin = Frozen.of(Bobbin("red", Strand(1_000, flaws)))
   for _ in 0..500 { _ = state.load(1, bobbin) }
-  expect state.load(1, Frozen.of(Bobbin("red", 1, flaws[..1]))) fails :full
-  expect state.load(1, Frozen.of(Bobbin("red", 1, []))) == 501
+  expect state.load(1, Frozen.of(Bobbin("red", Strand(1, flaws[..1])))) fails :full
+  expect state.load(1, Frozen.of(Bobbin("red", Strand(1, [])))) == 501
 }
 
 test "returned bobbins still count toward the limits on bobbins and flaws" {
@@ -25,14 +28,17 @@ test "returned bobbins still count toward the limits on bobbins and flaws" {
   recipe = Recipe { ball_length: 20_000, max_joins: 1, scrap_below: 1_000 }
   order = state.place(Order { shop: "ann", lot: "red", count: 1, recipe })
   flaws = List.filled_by(1_000, start => Flaw { start, thickness: 101, length: 1 })
-  bobbin = Frozen.of(Bobbin("red", 20_000, flaws))
+  bobbin = Frozen.of(Bobbin("red", Strand(20_000, flaws)))
   for _ in 0..500 { _ = state.load(1, bobbin, order) }
   state.run(60)
   expect state.frame.book.progress[order - 1].returned == 499 * 20_000
 
-  expect state.load(1, Frozen.of(Bobbin("red", 1, flaws[..1]))) fails :full
-  for i in 500..10_000 { _ = state.load(1 + i % 64, Frozen.of(Bobbin("red", 1, []))) }
-  expect state.load(1, Frozen.of(Bobbin("red", 1, []))) fails :full
+  expect state.load(1, Frozen.of(Bobbin("red", Strand(1, flaws[..1])))) fails :full
+  for i in 500..10_000 {
+    _ = state.load(1 + i % 64, Frozen.of(Bobbin("red", Strand(1, []))))
+  }
+
+  expect state.load(1, Frozen.of(Bobbin("red", Strand(1, [])))) fails :full
 }
 
 test "a shift has room for 200,000 balls' worth of yarn" {

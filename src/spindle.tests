@@ -1,11 +1,15 @@
 import ./what_if
-import ./yarn { Flaw }
+import ./yarn { Flaw, Strand }
 
 const stock = Job { recipe: Recipe { ball_length: 1_000, max_joins: 1, scrap_below: 100 } }
 
 // Makes a bobbin with a bad flaw of 10 cm at each of these places.
 fn bobbin(lot: Lot, length: yarn.Length, flaws: [yarn.Position]) -> Frozen<Bobbin> {
-  Frozen.of(Bobbin(lot, length, flaws.map(start => Flaw { start, thickness: 400, length: 10 })))
+  Frozen.of(Bobbin(lot, Strand(length, flaws.map(start => Flaw {
+    start,
+    thickness: 400,
+    length: 10,
+  }))))
 }
 
 // Winds all of the yarn, and describes the balls.

@@ -20,26 +20,23 @@ pub data Flaw { start: Position, thickness: Thickness, length: Length }
 
 pub fn Flaw.end(self) -> Int { @start + @length }
 
-pub type Bobbin {
-  pub readonly lot: Lot,
-  pub readonly length: Length,
-  pub readonly flaws: List<Flaw>,
-}
-  claim every flaw in @flaws { flaw.end() <= @length }
-  claim every later in 0..@flaws.size {
-    every earlier in 0..later { @flaws[earlier].end() <= @flaws[later].start }
+// Whether they all lie on yarn of this length, in order and without overlapping.
+spec fn are_arranged(flaws: [Flaw], length: Int) -> Bool {
+  every flaw in flaws { flaw.end() <= length } and every later in 0..flaws.size {
+    every earlier in 0..later { flaws[earlier].end() <= flaws[later].start }
   }
-
-pub fn Bobbin.new(lot: Lot, length: Length, flaws: [Flaw]) -> Bobbin fails Rejection {
-  claim if succeeds {
-    result.lot == lot and result.length == length and is_permutation(result.flaws, flaws)
-  }
-
-  Bobbin { lot, length, flaws: arranged(length, flaws) }
 }
+
+// The yarn for a bobbin, without its dye lot. A request for an order doesn't say what that is.
+pub type Strand { pub readonly length: Length, pub readonly flaws: List<Flaw> }
+  claim are_arranged(@flaws, @length)
 
 // The flaws may come in any order, but they have to lie on the yarn and not overlap.
-pub fn arranged(length: Length, flaws: [Flaw]) -> List<Flaw> fails Rejection {
+pub fn Strand.new(length: Length, flaws: [Flaw]) -> Strand fails Rejection {
+  claim if succeeds {
+    result.length == length and is_permutation(result.flaws, flaws)
+  }
+
   if flaws.size > max_flaws { fail Rejection.bad }
   sorted = flaws.sorted_by(flaw => flaw.start)
   if sorted.any(flaw => flaw.end() > length) { fail Rejection.misplaced }
@@ -47,5 +44,18 @@ pub fn arranged(length: Length, flaws: [Flaw]) -> List<Flaw> fails Rejection {
     if sorted[i - 1].end() > sorted[i].start { fail Rejection.misplaced }
   }
 
-  sorted
+  Strand { length, flaws: sorted }
+}
+
+pub type Bobbin {
+  pub readonly lot: Lot,
+  pub readonly length: Length,
+  pub readonly flaws: List<Flaw>,
+}
+  claim are_arranged(@flaws, @length)
+
+pub fn Bobbin.new(lot: Lot, strand: Strand) -> Bobbin {
+  claim result.lot == lot and result.length == strand.length and result.flaws == strand.flaws
+
+  Bobbin { lot, length: strand.length, flaws: strand.flaws }
 }
