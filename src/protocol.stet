@@ -32,58 +32,89 @@ pub type Command =
 // What a bobbin is loaded for. One for an order has that order's lot.
 pub type Purpose = stock(Lot) | order(Size)
 
+// A line with several mistakes is told of the first that's found. Clients can see that order, so
+// keep it: each command counts its arguments, and then reads them in the order that's written here.
 pub fn parse(line: [u8]) -> Request fails Rejection {
   text = line.utf8() else fail Rejection.unknown
   if text.chars.all(c => c.is_space()) { return :blank }
   words = text.words().list()
-  match words[..] {
-    ["SHIFT", length, joins, scrap] =>
-      :command(:begin_shift(parse_recipe(length, joins, scrap), may_forget: false))
-    ["SHIFT", length, joins, scrap, "forget"] =>
-      :command(:begin_shift(parse_recipe(length, joins, scrap), may_forget: true))
-    ["ORDER", shop, lot, count, length, joins, scrap] => :command(:place(Order {
-      shop: parse_lot(shop),
-      lot: parse_lot(lot),
-      count: BallCount.of(parse_number(count)) else fail Rejection.bad,
-      recipe: parse_recipe(length, joins, scrap),
-    }))
-    ["LOAD", address, lot, length, ..] => {
-      flaws = words[4..].map(word => parse_flaw(word))
-      :command(
-        :load(parse_address(address), parse_purpose(lot), Strand(parse_length(length), flaws))
-      )
+  args = words[1..]
+  match words[0] {
+    "SHIFT" => :command(parse_shift(args))
+    "ORDER" => :command(:place(parse_order(args)))
+    "LOAD" => :command(parse_load(args))
+    "MAKE" => :command(parse_make(args))
+    "LIMITS" => if args.is_empty() {
+      :query(:limits)
+    } else {
+      :command(:set_limits(parse_limits(args)))
     }
-    ["MAKE", address, lot, length, count, seed] => {
-      // MAKE tells of a bad lot before a missing spindle, but of a bad order's number after it.
-      if not lot.starts_with("#") { _ = parse_lot(lot) }
-      strand = made_up.strand(parse_length(length), parse_size(count), parse_size(seed))
-      :command(:load(parse_address(address), parse_purpose(lot), strand))
+    "RUN" => :command(:run(parse_seconds(only(args))))
+    "DOFF" => :command(:doff(parse_address(only(args))))
+    "PACK" => :command(:pack(parse_size(only(args))))
+    "POLL" => :query(:poll(parse_address(only(args))))
+    "FRAME" => if args.is_empty() { :query(:frame) } else { fail Rejection.args }
+    "REPORT" => if args.is_empty() { :query(:report) } else { fail Rejection.args }
+    "BALLS" => :query(:balls(parse_after(args)))
+    "ORDERS" => :query(:orders(parse_after(args)))
+    "PIECES" => {
+      (ball, after) = parse_number_and_after(args)
+      :query(:pieces(ball, after))
     }
-    ["LIMITS"] => :query(:limits)
-    ["LIMITS", ..] => :command(:set_limits(parse_limits(words[1..])))
-    ["RUN", seconds] => :command(:run(parse_seconds(seconds)))
-    ["DOFF", address] => :command(:doff(parse_address(address)))
-    ["PACK", order] => :command(:pack(parse_size(order)))
-    ["POLL", address] => :query(:poll(parse_address(address)))
-    ["FRAME"] => :query(:frame)
-    ["REPORT"] => :query(:report)
-    ["BALLS"] => :query(:balls(0))
-    ["BALLS", after] => :query(:balls(parse_size(after)))
-    ["PIECES", ball] => :query(:pieces(parse_size(ball), 0))
-    ["PIECES", ball, after] => :query(:pieces(parse_size(ball), parse_size(after)))
-    ["ORDERS"] => :query(:orders(0))
-    ["ORDERS", after] => :query(:orders(parse_size(after)))
-    ["PACKED", order] => :query(:packed(parse_size(order), 0))
-    ["PACKED", order, after] => :query(:packed(parse_size(order), parse_size(after)))
-    ["WHATIF", _, ..] => :what_if(parse_limits(words[1..]))
-    [word, ..] if is_command(word) => fail Rejection.args
+    "PACKED" => {
+      (order, after) = parse_number_and_after(args)
+      :query(:packed(order, after))
+    }
+    "WHATIF" => :what_if(parse_limits(args))
     else => fail Rejection.unknown
   }
 }
 
-fn is_command(word: Str) -> Bool {
-  word is "SHIFT" | "LOAD" | "MAKE" | "RUN" | "DOFF" | "POLL" | "FRAME" | "REPORT" | "BALLS"
-    | "PIECES" | "WHATIF" | "ORDER" | "ORDERS" | "PACK" | "PACKED"
+// The argument of a command that takes just one.
+fn only(args: [Str]) -> Str {
+  [arg] = args else fail Rejection.args
+  arg
+}
+
+fn parse_shift(args: [Str]) -> Command {
+  may_forget = args is [_, _, _, "forget"]
+  if args.size != 3 and not may_forget { fail Rejection.args }
+  :begin_shift(parse_recipe(args[0], args[1], args[2]), may_forget)
+}
+
+fn parse_order(args: [Str]) -> Order {
+  [shop, lot, count, length, joins, scrap] = args else fail Rejection.args
+  Order {
+    shop: parse_lot(shop),
+    lot: parse_lot(lot),
+    count: BallCount.of(parse_number(count)) else fail Rejection.bad,
+    recipe: parse_recipe(length, joins, scrap),
+  }
+}
+
+fn parse_load(args: [Str]) -> Command {
+  [address, lot, length, ..] = args else fail Rejection.args
+  flaws = args[3..].map(word => parse_flaw(word))
+  :load(parse_address(address), parse_purpose(lot), Strand(parse_length(length), flaws))
+}
+
+fn parse_make(args: [Str]) -> Command {
+  [address, lot, length, count, seed] = args else fail Rejection.args
+
+  // MAKE tells of a bad lot before a missing spindle, but of a bad order's number after it.
+  if not lot.starts_with("#") { _ = parse_lot(lot) }
+  strand = made_up.strand(parse_length(length), parse_size(count), parse_size(seed))
+  :load(parse_address(address), parse_purpose(lot), strand)
+}
+
+// Reads a listing's AFTER, which may be left out.
+fn parse_after(args: [Str]) -> Size {
+  if args.is_empty() { 0 } else { parse_size(only(args)) }
+}
+
+fn parse_number_and_after(args: [Str]) -> (Size, Size) {
+  if not (1 <= args.size <= 2) { fail Rejection.args }
+  (parse_size(args[0]), parse_after(args[1..]))
 }
 
 // Reads a dye lot, or #N for order N.
@@ -104,6 +135,7 @@ fn parse_recipe(length: Str, joins: Str, scrap: Str) -> Recipe {
 }
 
 fn parse_limits(words: [Str]) -> Limits {
+  if words.is_empty() { fail Rejection.args }
   if words is ["none"] { return [] }
   Limits.of(words.map(word => parse_limit(word))) else fail Rejection.bad
 }

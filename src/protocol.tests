@@ -93,4 +93,12 @@ test "a line that can't be read is told why" {
   }
 }
 
+test "a command with the wrong number of arguments is told so before they're read" {
+  for line in [
+    "FRAME x", "REPORT x", "RUN x x", "DOFF", "MAKE x x x x", "BALLS x x", "PACKED x x x",
+  ] {
+    expect parse(line) fails :args
+  }
+}
+
 expect parse([0xff]) fails :unknown
