@@ -72,7 +72,7 @@ pub fn Frame.new(spindle_count: SpindleCount, recipe: Recipe, take limits: Limit
 
 pub fn Frame.visit_tables(edit self, edit visitor: Visitor) {
   claim @finished() == old @finished() and @given() == old @given()
-  claim if (old self).is_settled() { @is_settled() }
+  claim if (old self).has_nothing_to_give_up() { @has_nothing_to_give_up() }
 
   for edit spindle in @spindles { spindle.visit_tables(edit visitor) }
 }
@@ -94,8 +94,8 @@ pub spec fn Frame.agrees_with(self, tried: [Limit]) -> Bool {
 }
 
 // Whether no spindle has a bobbin for a filled order, unless it has a ball or a cut to finish.
-pub spec fn Frame.is_settled(self) -> Bool {
-  every spindle in @spindles { spindle.is_settled(@book) }
+pub spec fn Frame.has_nothing_to_give_up(self) -> Bool {
+  every spindle in @spindles { spindle.has_nothing_to_give_up(@book) }
 }
 
 pub fn Frame.total(self) -> Tally {
@@ -114,7 +114,7 @@ spec fn listed(finished: Finished?) -> [Finished] {
 // Returns the order's number.
 pub fn Frame.place(edit self, order: Order) -> Int fails Rejection {
   claim if succeeds { @book.orders == old @book.orders + [Frozen.of(order)] }
-  claim if (old self).is_settled() { @is_settled() }
+  claim if (old self).has_nothing_to_give_up() { @has_nothing_to_give_up() }
 
   prove every spindle in @spindles { spindle.left_for(@book.orders.size + 1) == 0 } by {
     has_none_for_later_orders(spindle, @recipe, @book.orders)
@@ -142,7 +142,7 @@ pub fn Frame.load(
   job: Job,
 ) -> Finished? fails Rejection {
   proved require is_right(job, bobbin.lot, @recipe, @book.orders) and not @book.has_filled(job)
-  claim if (old self).is_settled() { @is_settled() }
+  claim if (old self).has_nothing_to_give_up() { @has_nothing_to_give_up() }
   claim if succeeds and result is some(each) {
     each.ball.grade is :short and each.address == address
   }
@@ -173,7 +173,7 @@ pub fn Frame.load(
 }
 
 pub fn Frame.doff(edit self, address: Address) -> Finished? fails Rejection {
-  claim if (old self).is_settled() { @is_settled() }
+  claim if (old self).has_nothing_to_give_up() { @has_nothing_to_give_up() }
   claim if succeeds and result is some(each) {
     each.ball.grade is :short and each.address == address
   }
@@ -209,14 +209,17 @@ pub spec fn Frame.has_same_work(self, earlier: Frame) -> Bool {
   identical(@spindles, earlier.spindles) and identical(@carriage, earlier.carriage)
 }
 
-// Whether each spindle has given up just the bobbins that it had to, and all those that were in
-// line and still wait have kept their places.
-pub spec fn Frame.has_let_go(self, earlier: Frame) -> Bool {
+// Whether each spindle has given up just the bobbins that it had to since then.
+pub spec fn Frame.has_given_up(self, earlier: Frame) -> Bool {
   @spindles.size == earlier.spindles.size
-    and every index, spindle in @spindles { has_given_up(earlier.spindles[index], spindle, @book) }
-    and earlier.carriage.calls
-      .filter(address => @spindles.get(address - 1)?.status() == :waiting)
-      .is_prefix_of(@carriage.calls)
+    and every index, spindle in @spindles { spindle.has_given_up(earlier.spindles[index], @book) }
+}
+
+// Whether those of these callers that still wait are at the head of the line, in the same order.
+pub spec fn Frame.has_kept_places(self, callers: [Address]) -> Bool {
+  callers
+    .filter(address => @spindles.get(address - 1)?.status() == :waiting)
+    .is_prefix_of(@carriage.calls)
 }
 
 // Packs a ball from the shelf, which is at this index among them all, and returns its new record.
@@ -229,8 +232,12 @@ pub fn Frame.pack(edit self, order: Int, index: Size, shelved: Finished) -> Fini
   claim @book.orders == old @book.orders
   claim @book.progress[order - 1].packed == old @book.progress[order - 1].packed + 1
   claim @has_stood_still(old self)
-  claim if (old self).is_settled() { @is_settled() }
-  claim if @book.is_filled(order) { @has_let_go(old self) } else { @has_same_work(old self) }
+  claim if (old self).has_nothing_to_give_up() { @has_nothing_to_give_up() }
+  claim if @book.is_filled(order) {
+    @has_given_up(old self) and @has_kept_places(old @carriage.calls)
+  } else {
+    @has_same_work(old self)
+  }
 
   packed = @book.pack(order, index, shelved)
   prove every address in 1..=@spindles.size {
@@ -244,12 +251,12 @@ pub fn Frame.pack(edit self, order: Int, index: Size, shelved: Finished) -> Fini
     @carriage.hear_calls()
     spec book = @book
     @give_up_bobbins()
-    prove every at, spindle in @spindles { has_given_up((old @spindles)[at], spindle, @book) } by {
+    prove every at, spindle in @spindles { spindle.has_given_up((old @spindles)[at], @book) } by {
       spec was = (old @spindles)[at]
       filter_same(
         was.feeds,
-        feed => not was.must_drop(feed.job, book),
-        feed => not was.must_drop(feed.job, @book),
+        feed => not was.must_give_up(feed.job, book),
+        feed => not was.must_give_up(feed.job, @book),
       )
     }
   }
@@ -281,8 +288,10 @@ pub fn Frame.run(edit self, seconds: Seconds) -> List<Finished> {
   claim @book.has_filled_any() or @given() == old @given()
 
   // A filled order's bobbins are given up by the end of each second.
-  claim if (old self).is_settled() { @is_settled() }
-  claim before Frame.tick(frame, _) { frame.is_settled() or not (old self).is_settled() }
+  claim if (old self).has_nothing_to_give_up() { @has_nothing_to_give_up() }
+  claim before Frame.tick(frame, _) {
+    frame.has_nothing_to_give_up() or not (old self).has_nothing_to_give_up()
+  }
 
   // No second is skipped, even while the carriage has nothing to do.
   claim @clock == old @clock + seconds and Frame.tick.calls.size == seconds
@@ -302,7 +311,7 @@ pub fn Frame.run(edit self, seconds: Seconds) -> List<Finished> {
     }
 
     invariant @book.has_filled_any() or @given() == old @given()
-    invariant if (old self).is_settled() { @is_settled() }
+    invariant if (old self).has_nothing_to_give_up() { @has_nothing_to_give_up() }
     invariant if (old self).agrees_with(@limits) { @agrees_with(@limits) }
 
     if @tick(edit finished) { @give_up_bobbins() }
@@ -316,10 +325,10 @@ pub fn Frame.run(edit self, seconds: Seconds) -> List<Finished> {
 spec fn is_a_second_later(was: Spindle, now: Spindle, book: Book) -> Bool {
   taken = now.tally.taken - was.tally.taken
   if was.status() is not :winding { return taken == 0 }
-  is_done = now.must_drop(was.core.job, book)
-  if taken == 0 { return is_done and now.status() is :winding }
+  is_stopped = now.must_give_up(was.core.job, book)
+  if taken == 0 { return is_stopped and now.status() is :winding }
   now.has_wound_to_break(was)
-    and if now.status() is :winding and not is_done { taken == 500 } else { 1 <= taken <= 500 }
+    and if now.status() is :winding and not is_stopped { taken == 500 } else { 1 <= taken <= 500 }
 }
 
 // A spindle that calls during a second is first heard in the next, and one that's spliced during a
@@ -338,19 +347,19 @@ fn Frame.tick(edit self, edit finished: List<Finished>) -> Bool {
     or @carriage.calls[..@carriage.heard] == (old @carriage.calls)[1..]
 
   // Only a spindle that was winding takes yarn. It takes a second's worth, unless it comes to a
-  // break or is done with a filled order, and stops there.
+  // break or to where it must give up its bobbin, and stops there.
   claim every index, spindle in @spindles {
     is_a_second_later((old @spindles)[index], spindle, @book)
   }
 
   // Unless it returns true, there's nothing new to give up.
   claim @book.orders == old @book.orders and @spindles.size == old @spindles.size
-  claim if not result and (old self).is_settled() { @is_settled() }
+  claim if not result and (old self).has_nothing_to_give_up() { @has_nothing_to_give_up() }
   claim if result or (old @book).has_filled_any() { @book.has_filled_any() }
 
   @waited += @carriage.calls.size
   served = @carriage.tick()
-  var is_any_done = false
+  var may_give_up = false
   for index in 0..@spindles.size {
     invariant every other, each in @spindles {
       @carriage.calls.count(call => call == other + 1) + (if served == other + 1 { 1 } else { 0 })
@@ -382,11 +391,11 @@ fn Frame.tick(edit self, edit finished: List<Finished>) -> Bool {
       @book.left(order) == @spindles.sum(each => each.left_for(order))
     }
 
-    invariant if not is_any_done and (old self).is_settled() {
-      every each in @spindles { each.is_settled(@book) }
+    invariant if not may_give_up and (old self).has_nothing_to_give_up() {
+      every each in @spindles { each.has_nothing_to_give_up(@book) }
     }
 
-    invariant if is_any_done or (old @book).has_filled_any() { @book.has_filled_any() }
+    invariant if may_give_up or (old @book).has_filled_any() { @book.has_filled_any() }
 
     edit spindle = @spindles[index]
     if spindle.status() is not :winding { continue }
@@ -406,12 +415,12 @@ fn Frame.tick(edit self, edit finished: List<Finished>) -> Bool {
 
     finished.append(added)
     if spindle.status() is :waiting { @carriage.call(address) }
-    if spindle.is_done_with(job, @book) { is_any_done = true }
+    if spindle.is_ready_to_give_up(job, @book) { may_give_up = true }
   }
 
   if served is some(address) { @spindles[address - 1].splice() }
   @clock += 1
-  is_any_done
+  may_give_up
 }
 
 // Winds for a second, and returns the balls that came off.
@@ -436,16 +445,16 @@ fn take_turn(
   }
 
   // It takes none of a filled order's yarn unless it has something to finish.
-  claim if was.must_drop(was.core.job, old book) { spindle.tally.taken == was.tally.taken }
+  claim if was.must_give_up(was.core.job, old book) { spindle.tally.taken == was.tally.taken }
 
-  // A filled order stays so. Unless it's done with its order, there's nothing new to give up.
+  // A filled order stays so. There's nothing new to give up, unless this job's bobbins have to be.
   claim every job: Job {
     if (old book).has_filled(job) { book.has_filled(job) }
   }
 
-  claim if not spindle.must_drop(was.core.job, book) {
+  claim if not spindle.must_give_up(was.core.job, book) {
     every job: Job { book.has_filled(job) == (old book).has_filled(job) }
-      and (spindle.is_settled(book) or not was.is_settled(old book))
+      and (spindle.has_nothing_to_give_up(book) or not was.has_nothing_to_give_up(old book))
   }
 
   (job, before) = (spindle.core.job, spindle.tally)
@@ -458,23 +467,21 @@ fn take_turn(
   finished
 }
 
-// Takes away the bobbins that aren't wanted, and puts the line right.
+// Has each spindle give up the bobbins that it must, and puts the carriage's line right.
 fn Frame.give_up_bobbins(edit self) {
-  claim @is_settled()
+  claim @has_nothing_to_give_up()
   claim @finished() == old @finished() and @book.orders == old @book.orders
   claim @recipe == old @recipe and @limits == old @limits and @clock == old @clock
   claim @spindles.size == old @spindles.size
   claim every job: Job { @book.has_filled(job) == (old @book).has_filled(job) }
   claim every index, spindle in @spindles {
-    has_given_up((old @spindles)[index], spindle, old @book)
+    spindle.has_given_up((old @spindles)[index], old @book)
   }
 
   claim if (old self).agrees_with(@limits) { @agrees_with(@limits) }
 
   // Those whose calls have been heard, and that still wait, keep their places.
-  claim (old @carriage.calls)[..old @carriage.heard]
-    .filter(address => @spindles.get(address - 1)?.status() == :waiting)
-    .is_prefix_of(@carriage.calls)
+  claim @has_kept_places((old @carriage.calls)[..old @carriage.heard])
 
   var waiting = List<Address>()
   for index in 0..@spindles.size {
@@ -483,7 +490,7 @@ fn Frame.give_up_bobbins(edit self) {
     invariant every job: Job { @book.has_filled(job) == (old @book).has_filled(job) }
     invariant every other, each in @spindles {
       was = (old @spindles)[other]
-      if other < index { has_given_up(was, each, old @book) } else { identical(each, was) }
+      if other < index { each.has_given_up(was, old @book) } else { identical(each, was) }
     }
 
     invariant every order in 1..=@book.orders.size {
@@ -501,10 +508,10 @@ fn Frame.give_up_bobbins(edit self) {
     return_bobbins(edit spindle, edit @book)
     proof filter_same(
       before.feeds,
-      feed => not before.must_drop(feed.job, book),
-      feed => not before.must_drop(feed.job, old @book),
+      feed => not before.must_give_up(feed.job, book),
+      feed => not before.must_give_up(feed.job, old @book),
     )
-    prove has_given_up(before, spindle, old @book)
+    prove spindle.has_given_up(before, old @book)
     if spindle.status() is :waiting { waiting.push(index + 1) }
   }
 
@@ -532,21 +539,8 @@ fn Frame.give_up_bobbins(edit self) {
   }
 }
 
-// Whether it has given up just the bobbins that it had to, and is otherwise as it was.
-spec fn has_given_up(was: Spindle, now: Spindle, book: Book) -> Bool {
-  now.feeds == was.feeds.filter(feed => not was.must_drop(feed.job, book))
-    and now.is_settled(book)
-    and (now.status() is not :winding or was.status() is :winding)
-    and now.tally == was.tally
-    and now.made == was.made
-    and history.are_among(now.given, was.given)
-    and every tried: List<Limit> {
-      if was.agrees_with(tried) { now.agrees_with(tried) }
-    }
-}
-
 fn return_bobbins(edit spindle: Spindle, edit book: Book) {
-  claim has_given_up(old spindle, spindle, old book)
+  claim spindle.has_given_up(old spindle, old book)
   claim book.received == (old book).received and book.orders == (old book).orders
   claim every job: Job { book.has_filled(job) == (old book).has_filled(job) }
   claim every order in 1..=book.orders.size {
@@ -554,21 +548,21 @@ fn return_bobbins(edit spindle: Spindle, edit book: Book) {
       == (old book).left(order) - (old spindle).left_for(order)
   }
 
-  unwanted = spindle.give_up(book)
-  for index, feed in unwanted {
+  given_up = spindle.give_up_bobbins(book)
+  for index, feed in given_up {
     invariant book.received == (old book).received and book.orders == (old book).orders
     invariant every at, progress in book.progress {
       progress.packed == (old book).progress[at].packed
     }
 
     invariant every order in 1..=book.orders.size {
-      book.left(order) == (old book).left(order) - yarn_for(order, unwanted[..index])
+      book.left(order) == (old book).left(order) - yarn_for(order, given_up[..index])
     }
 
     book.count_returned(feed.job, feed.left())
   }
 
   prove every order in 1..=book.orders.size {
-    (old spindle).left_for(order) == spindle.left_for(order) + yarn_for(order, unwanted)
+    (old spindle).left_for(order) == spindle.left_for(order) + yarn_for(order, given_up)
   }
 }

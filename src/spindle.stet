@@ -297,29 +297,43 @@ pub fn Spindle.doff(edit self) -> Ball? fails Rejection {
 }
 
 // Whether this job's order is filled, and the spindle has no ball or cut of it to finish.
-pub spec fn Spindle.must_drop(self, job: Job, book: Book) -> Bool {
+pub spec fn Spindle.must_give_up(self, job: Job, book: Book) -> Bool {
   is_cutting = @feeds.size >= 1 and @feeds[0].taken < @feeds[0].cut_end
   book.has_filled(job) and (@core.job.order != job.order or (@core.length == 0 and not is_cutting))
 }
 
 // Whether it has no bobbin that it should have given up.
-pub spec fn Spindle.is_settled(self, book: Book) -> Bool {
-  every feed in @feeds { not @must_drop(feed.job, book) }
+pub spec fn Spindle.has_nothing_to_give_up(self, book: Book) -> Bool {
+  every feed in @feeds { not @must_give_up(feed.job, book) }
 }
 
-pub fn Spindle.is_done_with(self, job: Job, book: Book) -> Bool {
-  claim result == @must_drop(job, book)
+// Whether it has given up just the bobbins that it had to since then, and is otherwise as it was.
+pub spec fn Spindle.has_given_up(self, earlier: Spindle, book: Book) -> Bool {
+  @feeds == earlier.feeds.filter(feed => not earlier.must_give_up(feed.job, book))
+    and @has_nothing_to_give_up(book)
+    and (@status() is not :winding or earlier.status() is :winding)
+    and @tally == earlier.tally
+    and @made == earlier.made
+    and history.are_among(@given, earlier.given)
+    and every tried: List<Limit> {
+      if earlier.agrees_with(tried) { @agrees_with(tried) }
+    }
+}
+
+// This is the code's own test. `must_give_up` is only for claims, and checks it.
+pub fn Spindle.is_ready_to_give_up(self, job: Job, book: Book) -> Bool {
+  claim result == @must_give_up(job, book)
 
   job.order is some(order)
     and book.is_filled(order)
     and not (@core.job.order == order and @is_partway())
 }
 
-// Gives up its bobbins for the orders that it's done with, and returns them.
-pub fn Spindle.give_up(edit self, book: Book) -> List<Feed> {
-  claim result == (old @feeds).filter(feed => (old self).must_drop(feed.job, book))
-  claim @feeds == (old @feeds).filter(feed => not (old self).must_drop(feed.job, book))
-  claim @is_settled(book)
+// Gives up the bobbins that it must, and returns them.
+pub fn Spindle.give_up_bobbins(edit self, book: Book) -> List<Feed> {
+  claim result == (old @feeds).filter(feed => (old self).must_give_up(feed.job, book))
+  claim @feeds == (old @feeds).filter(feed => not (old self).must_give_up(feed.job, book))
+  claim @has_nothing_to_give_up(book)
   claim if result.is_empty() { identical(self, old self) }
   claim history.are_among(@given, old @given)
   claim every tried: List<Limit> {
@@ -327,7 +341,7 @@ pub fn Spindle.give_up(edit self, book: Book) -> List<Feed> {
   }
 
   // It has to be spliced again just if it gave up its current bobbin.
-  claim if (old @feeds).first() is some(feed) and (old self).must_drop(feed.job, book) {
+  claim if (old @feeds).first() is some(feed) and (old self).must_give_up(feed.job, book) {
     @status() is not :winding
   } else {
     @status() == old @status()
@@ -336,29 +350,29 @@ pub fn Spindle.give_up(edit self, book: Book) -> List<Feed> {
   claim @returned == old @returned + result.sum(feed => feed.left())
   claim @loaded == old @loaded and @tally == old @tally and @made == old @made
 
-  unwanted = @feeds.filter(feed => @is_done_with(feed.job, book))
-  if unwanted.is_empty() { return [] }
-  is_current_unwanted = @is_done_with(@feeds[0].job, book)
-  kept = @feeds[1..].filter(feed => not @is_done_with(feed.job, book))
+  given_up = @feeds.filter(feed => @is_ready_to_give_up(feed.job, book))
+  if given_up.is_empty() { return [] }
+  gives_up_current = @is_ready_to_give_up(@feeds[0].job, book)
+  kept = @feeds[1..].filter(feed => not @is_ready_to_give_up(feed.job, book))
 
   spec was = old self
   spec (current, queued) = (was.feeds[0], was.feeds[1..])
-  spec dropped = queued.filter(feed => was.must_drop(feed.job, book))
+  spec given_up_queued = queued.filter(feed => was.must_give_up(feed.job, book))
   prove was.feeds == [current] + queued
-  prove kept == queued.filter(feed => not was.must_drop(feed.job, book))
-  prove unwanted == was.feeds.filter(feed => was.must_drop(feed.job, book))
-  prove unwanted == if is_current_unwanted { [current] + dropped } else { dropped }
+  prove kept == queued.filter(feed => not was.must_give_up(feed.job, book))
+  prove given_up == was.feeds.filter(feed => was.must_give_up(feed.job, book))
+  prove given_up == if gives_up_current { [current] + given_up_queued } else { given_up_queued }
   prove queued.sum(feed => feed.left())
-    == kept.sum(feed => feed.left()) + dropped.sum(feed => feed.left())
-  prove if is_current_unwanted { @core.pieces.is_empty() }
+    == kept.sum(feed => feed.left()) + given_up_queued.sum(feed => feed.left())
+  prove if gives_up_current { @core.pieces.is_empty() }
 
-  @keep_queued(kept)
-  if is_current_unwanted { @give_up_current() }
-  unwanted
+  @give_up_queued(kept)
+  if gives_up_current { @give_up_current() }
+  given_up
 }
 
 // Gives up the bobbins that follow the current one, apart from these.
-fn Spindle.keep_queued(edit self, take kept: List<Feed>) {
+fn Spindle.give_up_queued(edit self, take kept: List<Feed>) {
   proved require @feeds.size >= 1 and every feed in kept { @feeds[1..].has(feed) }
   claim @feeds == [(old @feeds)[0]] + old kept
   claim @returned
@@ -372,7 +386,7 @@ fn Spindle.keep_queued(edit self, take kept: List<Feed>) {
   @returned += @feeds[1..].sum(feed => feed.left()) - kept.sum(feed => feed.left())
   @given = proof_only(@given[..@spent.size + 1] + kept.map(feed => as_loaded(feed)))
   @feeds.truncate(1)
-  proof plain_after_keeping(old self, kept, kept.map(feed => as_loaded(feed)))
+  proof plain_after_giving_up_queued(old self, kept, kept.map(feed => as_loaded(feed)))
   @feeds.append(kept)
 
   spec (before, after) = (old @spent + old @feeds, @spent + @feeds)
@@ -415,7 +429,7 @@ pub fn Spindle.give_up_current(edit self) {
   prove @spent + @feeds == old @spent + old @feeds
   prove outcome(@core, @tally)
     == outcome(old @core, old @tally).after_bobbin(old @given, old @spent.size)
-  proof plain_after_giving_up(old self)
+  proof plain_after_giving_up_current(old self)
 }
 
 spec fn listed(ball: Ball?) -> [Ball] {

@@ -99,7 +99,7 @@ fn filled_book() -> Book {
 }
 
 fn give_up_numbers(edit spindle: Spindle) -> List<Int> {
-  spindle.give_up(filled_book()).map(feed => feed.number)
+  spindle.give_up_bobbins(filled_book()).map(feed => feed.number)
 }
 
 test "a filled order's bobbins are given up once there's no ball or cut of it to finish" {

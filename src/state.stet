@@ -33,7 +33,7 @@ pub type State {
   claim @rack.items == @frame.finished()
 
   // A filled order's bobbins stay only on a spindle that has a ball or a cut of it to finish.
-  claim @frame.is_settled()
+  claim @frame.has_nothing_to_give_up()
 
   claim every spindle in @frame.spindles {
     every loaded in spindle.given { loaded.number <= @bobbin_count }
@@ -284,7 +284,7 @@ pub fn State.pack(edit self, order: Size) -> Int fails Rejection {
 
   // Bobbins are given up only if it fills the order, and then at once.
   claim if succeeds and @frame.book.is_filled(order) {
-    @frame.has_let_go(was)
+    @frame.has_given_up(was) and @frame.has_kept_places(was.carriage.calls)
   } else {
     @frame.has_same_work(was)
   }

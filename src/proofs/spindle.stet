@@ -93,7 +93,7 @@ proof fn plain_after_stretch(was: Spindle, drawn: Feed, is_bad: Bool, made: Outc
   }
 }
 
-proof fn plain_after_keeping(was: Spindle, kept: [Feed], queued: [Loaded]) {
+proof fn plain_after_giving_up_queued(was: Spindle, kept: [Feed], queued: [Loaded]) {
   require was.feeds.size >= 1
 
   spec index = was.spent.size
@@ -115,7 +115,7 @@ proof fn plain_after_keeping(was: Spindle, kept: [Feed], queued: [Loaded]) {
   }
 }
 
-proof fn plain_after_giving_up(was: Spindle) {
+proof fn plain_after_giving_up_current(was: Spindle) {
   require was.feeds.size >= 1
 
   spec index = was.spent.size
