@@ -11,9 +11,7 @@ pub type Carriage {
   pub readonly position: Address = 1,
   pub readonly calls: List<Address> = [],
   pub readonly seconds_spent: Size = 0,  // On the splice that it's making.
-  pub readonly heard: Size = 0,          // How many of the calls are sure of their places.
 }
-  claim @heard <= @calls.size
   claim @seconds_spent < splice_seconds
   claim if @seconds_spent > 0 { @calls.first() == @position }
 
@@ -30,9 +28,6 @@ pub fn Carriage.call(edit self, address: Address) {
   @calls.push(address)
 }
 
-// Makes every call so far sure of its place, as the start of a second does.
-pub fn Carriage.hear_calls(edit self) { @heard = @calls.size }
-
 // How long the first caller still has to wait.
 spec fn Carriage.seconds_to_go(self) -> Int {
   (@calls[0] - @position).abs() + splice_seconds - @seconds_spent
@@ -40,7 +35,7 @@ spec fn Carriage.seconds_to_go(self) -> Int {
 
 // Works for one second. Returns the spindle whose splice that finishes.
 pub fn Carriage.tick(edit self) -> Address? {
-  claim (@position - old @position).abs() <= 1 and @heard == @calls.size
+  claim (@position - old @position).abs() <= 1
 
   // Only the first caller is served, with the carriage beside it, and no other call is dropped.
   claim match result {
@@ -57,7 +52,6 @@ pub fn Carriage.tick(edit self) -> Address? {
     }
   }
 
-  @hear_calls()
   next = try @calls.first()
   if next != @position {
     @position += (next - @position).sign()
@@ -67,14 +61,14 @@ pub fn Carriage.tick(edit self) -> Address? {
   @seconds_spent += 1
   if @seconds_spent < splice_seconds { return none }
   @seconds_spent = 0
-  @heard -= 1
   @calls.remove(0)
 }
 
-// Leaves just these spindles in line. Those whose calls have been heard keep their places, and the
-// others follow in the order given.
-pub fn Carriage.line_up(edit self, waiting: [Address]) {
-  spec staying = (old @calls)[..old @heard].filter(address => waiting.has(address))
+// Leaves just these spindles in line. Those that made the first `earlier_calls` calls keep their
+// places, and the others follow in the order given.
+pub fn Carriage.line_up(edit self, waiting: [Address], earlier_calls: Size) {
+  proved require earlier_calls <= @calls.size
+  spec staying = (old @calls)[..earlier_calls].filter(address => waiting.has(address))
   claim @calls == staying + waiting.filter(address => not staying.has(address))
   claim every address in 1..=max_spindles {
     if (old @calls).count(call => call == address) <= 1
@@ -89,20 +83,19 @@ pub fn Carriage.line_up(edit self, waiting: [Address]) {
   claim @seconds_spent
     == if staying.first() == (old @calls).first() { old @seconds_spent } else { 0 }
 
-  kept = @calls[..@heard].filter(address => waiting.has(address))
+  kept = @calls[..earlier_calls].filter(address => waiting.has(address))
   prove every address in 1..=max_spindles {
     if @calls.count(call => call == address) <= 1 and waiting.count(call => call == address) <= 1 {
       (kept + waiting.filter(call => not kept.has(call))).count(call => call == address)
         == waiting.count(call => call == address)
     }
   } by {
-    prove @calls == @calls[..@heard] + @calls[@heard..]
-    each_waits_once(@calls[..@heard], waiting, address)
+    prove @calls == @calls[..earlier_calls] + @calls[earlier_calls..]
+    each_waits_once(@calls[..earlier_calls], waiting, address)
   }
 
   if kept.first() != @calls.first() { @seconds_spent = 0 }
   @calls = kept + waiting.filter(address => not kept.has(address))
-  @heard = kept.size
 }
 
 proof fn each_waits_once(earlier: [Address], waiting: [Address], address: Address) {

@@ -16,7 +16,7 @@ test "a splice is dropped if its spindle leaves the line, and goes on if it stay
     for address in [1, 3] { carriage.call(address) }
     for _ in 0..2 { _ = carriage.tick() }
     carriage.call(4)
-    carriage.line_up(waiting.map(address => Address(address)))
+    carriage.line_up(waiting.map(address => Address(address)), earlier_calls: 2)
     expect carriage.calls == calls and carriage.seconds_spent == seconds_spent
   }
 }

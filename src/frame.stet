@@ -247,10 +247,8 @@ pub fn Frame.pack(edit self, order: Int, index: Size, shelved: Finished) -> Fini
   }
 
   if @book.is_filled(order) {
-    // Spindles that were loaded since the last second called first, whatever their addresses.
-    @carriage.hear_calls()
     spec book = @book
-    @give_up_bobbins()
+    @give_up_bobbins(earlier_calls: @carriage.calls.size)
     prove every at, spindle in @spindles { spindle.has_given_up((old @spindles)[at], @book) } by {
       spec was = (old @spindles)[at]
       filter_same(
@@ -293,6 +291,11 @@ pub fn Frame.run(edit self, seconds: Seconds) -> List<Finished> {
     frame.has_nothing_to_give_up() or not (old self).has_nothing_to_give_up()
   }
 
+  // Spindles that called before a second keep their places when bobbins are given up at its end.
+  claim before Frame.give_up_bobbins(_, earlier_calls) {
+    last Frame.tick(_, _) returned passed and passed.earlier_calls == earlier_calls
+  }
+
   // No second is skipped, even while the carriage has nothing to do.
   claim @clock == old @clock + seconds and Frame.tick.calls.size == seconds
 
@@ -314,7 +317,8 @@ pub fn Frame.run(edit self, seconds: Seconds) -> List<Finished> {
     invariant if (old self).has_nothing_to_give_up() { @has_nothing_to_give_up() }
     invariant if (old self).agrees_with(@limits) { @agrees_with(@limits) }
 
-    if @tick(edit finished) { @give_up_bobbins() }
+    passed = @tick(edit finished)
+    if passed.may_give_up { @give_up_bobbins(passed.earlier_calls) }
   }
 
   proof spindles_count_every_ball(old self)
@@ -331,10 +335,19 @@ spec fn is_a_second_later(was: Spindle, now: Spindle, book: Book) -> Bool {
     and if now.status() is :winding and not is_stopped { taken == 500 } else { 1 <= taken <= 500 }
 }
 
-// A spindle that calls during a second is first heard in the next, and one that's spliced during a
-// second begins to wind in the next. Returns whether a spindle filled an order or came to the end
-// of its work for a filled one, since only then can there be bobbins to give up.
-fn Frame.tick(edit self, edit finished: List<Finished>) -> Bool {
+// What giving up bobbins needs to know of the second that has just passed.
+data Second {
+  // Whether a spindle filled an order, or came to the end of its work for a filled one. Only then
+  // can there be bobbins to give up, and looking for them in every second would be slow.
+  may_give_up: Bool,
+
+  // How many of the calls in the carriage's line were made before this second.
+  earlier_calls: Size,
+}
+
+// The carriage first acts on a call in the second after it's made, and a spindle begins to wind in
+// the second after its splice.
+fn Frame.tick(edit self, edit finished: List<Finished>) -> Second {
   claim (old finished).is_prefix_of(finished)
     and @finished() == old @finished() + finished[(old finished).size..]
   claim every each in finished[(old finished).size..] { each.is_as_wound() }
@@ -343,8 +356,9 @@ fn Frame.tick(edit self, edit finished: List<Finished>) -> Bool {
 
   // The carriage works for exactly this second, and new callers go to the back of its line.
   claim @clock == old @clock + 1 and Carriage.tick.calls.size == 1
-  claim @carriage.calls[..@carriage.heard] == old @carriage.calls
-    or @carriage.calls[..@carriage.heard] == (old @carriage.calls)[1..]
+  claim result.earlier_calls <= @carriage.calls.size
+  claim @carriage.calls[..result.earlier_calls] == old @carriage.calls
+    or @carriage.calls[..result.earlier_calls] == (old @carriage.calls)[1..]
 
   // Only a spindle that was winding takes yarn. It takes a second's worth, unless it comes to a
   // break or to where it must give up its bobbin, and stops there.
@@ -352,13 +366,17 @@ fn Frame.tick(edit self, edit finished: List<Finished>) -> Bool {
     is_a_second_later((old @spindles)[index], spindle, @book)
   }
 
-  // Unless it returns true, there's nothing new to give up.
+  // Unless it says so, there's nothing new to give up.
   claim @book.orders == old @book.orders and @spindles.size == old @spindles.size
-  claim if not result and (old self).has_nothing_to_give_up() { @has_nothing_to_give_up() }
-  claim if result or (old @book).has_filled_any() { @book.has_filled_any() }
+  claim if not result.may_give_up and (old self).has_nothing_to_give_up() {
+    @has_nothing_to_give_up()
+  }
+
+  claim if result.may_give_up or (old @book).has_filled_any() { @book.has_filled_any() }
 
   @waited += @carriage.calls.size
   served = @carriage.tick()
+  earlier_calls = @carriage.calls.size
   var may_give_up = false
   for index in 0..@spindles.size {
     invariant every other, each in @spindles {
@@ -420,7 +438,7 @@ fn Frame.tick(edit self, edit finished: List<Finished>) -> Bool {
 
   if served is some(address) { @spindles[address - 1].splice() }
   @clock += 1
-  may_give_up
+  Second { may_give_up, earlier_calls }
 }
 
 // Winds for a second, and returns the balls that came off.
@@ -468,7 +486,12 @@ fn take_turn(
 }
 
 // Has each spindle give up the bobbins that it must, and puts the carriage's line right.
-fn Frame.give_up_bobbins(edit self) {
+//
+// Spindles that call at the same time line up by address, behind the line's first `earlier_calls`.
+// At the end of a second, those that called during it are among them. A PACK takes no time, so all
+// the calls in the line are earlier than those that it causes.
+fn Frame.give_up_bobbins(edit self, earlier_calls: Size) {
+  proved require earlier_calls <= @carriage.calls.size
   claim @has_nothing_to_give_up()
   claim @finished() == old @finished() and @book.orders == old @book.orders
   claim @recipe == old @recipe and @limits == old @limits and @clock == old @clock
@@ -480,8 +503,8 @@ fn Frame.give_up_bobbins(edit self) {
 
   claim if (old self).agrees_with(@limits) { @agrees_with(@limits) }
 
-  // Those whose calls have been heard, and that still wait, keep their places.
-  claim @has_kept_places((old @carriage.calls)[..old @carriage.heard])
+  // The earlier callers that still wait keep their places.
+  claim @has_kept_places((old @carriage.calls)[..earlier_calls])
 
   var waiting = List<Address>()
   for index in 0..@spindles.size {
@@ -515,7 +538,7 @@ fn Frame.give_up_bobbins(edit self) {
     if spindle.status() is :waiting { waiting.push(index + 1) }
   }
 
-  spec earlier = @carriage.calls[..@carriage.heard]
+  spec earlier = @carriage.calls[..earlier_calls]
   prove every address in earlier {
     waiting.has(address) == (waiting.count(call => call == address) >= 1)
   }
@@ -525,7 +548,7 @@ fn Frame.give_up_bobbins(edit self) {
     address => waiting.has(address),
     address => @spindles.get(address - 1)?.status() == :waiting,
   )
-  @carriage.line_up(waiting)
+  @carriage.line_up(waiting, earlier_calls)
   prove every index, spindle in @spindles {
     @carriage.calls.count(call => call == index + 1)
       == if spindle.status() is :waiting { 1 } else { 0 }
