@@ -133,3 +133,8 @@ pub fn Feed.draw(edit self, in_force: [Limit], most: Size, most_good: Size) -> S
   @taken += length
   Stretch { start, length, is_bad }
 }
+
+// The yarn that's left on those of these bobbins that are for this order.
+pub spec fn yarn_for(order: Int, feeds: [Feed]) -> Int {
+  feeds.sum(feed => if feed.job.order == order { feed.left() } else { 0 })
+}

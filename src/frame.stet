@@ -2,12 +2,12 @@
 import shared_state { Visitor }
 import ./balls { Ball, Job, Recipe }
 import ./carriage { Address, Carriage }
-import ./feed { Feed }
+import ./feed { yarn_for, Feed }
 import ./history { Loaded }
 import ./limits { Limit, Limits }
 import ./orders { Book, Finished, Order }
 import ./rejection { Rejection }
-import ./spindle { is_from, yarn_for, Spindle }
+import ./spindle { is_from, Spindle }
 import ./tally { Tally }
 import ./yarn { Bobbin, Lot }
 

@@ -1,6 +1,7 @@
 // The shops' orders, and how far each has got.
 import ./balls { Ball, Grade, Job, Recipe }
 import ./carriage { Address }
+import ./feed { yarn_for, Feed }
 import ./rejection { Rejection }
 import ./yarn { Lot }
 
@@ -165,14 +166,18 @@ pub spec fn Book.left(self, order: Int) -> Int {
   progress.loaded - progress.taken - progress.returned
 }
 
-// Whether it has only counted some yarn since then, which changed what's left for this job.
-pub spec fn Book.has_counted(self, earlier: Book, job: Job, change: Int) -> Bool {
+// Whether no order has been placed since then, and no ball has been received or packed.
+pub spec fn Book.has_same_balls(self, earlier: Book) -> Bool {
   @orders == earlier.orders
     and @received == earlier.received
     and every index, progress in @progress { progress.packed == earlier.progress[index].packed }
-    and every order in 1..=@orders.size {
-      @left(order) == earlier.left(order) + if job.order == order { change } else { 0 }
-    }
+}
+
+// Whether it has only counted some yarn since then, which changed what's left for this job.
+pub spec fn Book.has_counted(self, earlier: Book, job: Job, change: Int) -> Bool {
+  @has_same_balls(earlier) and every order in 1..=@orders.size {
+    @left(order) == earlier.left(order) + if job.order == order { change } else { 0 }
+  }
 }
 
 pub fn Book.count_loaded(edit self, job: Job, length: Size) {
@@ -189,10 +194,21 @@ pub fn Book.count_taken(edit self, job: Job, taken: Size, waste: Size) {
   progress.waste += waste
 }
 
-pub fn Book.count_returned(edit self, job: Job, length: Size) {
-  claim @has_counted(old self, job, -length)
+// Counts the yarn that's left on bobbins that were given up.
+pub fn Book.count_returned(edit self, given_up: [Feed]) {
+  claim @has_same_balls(old self)
+  claim every order in 1..=@orders.size {
+    @left(order) == (old self).left(order) - yarn_for(order, given_up)
+  }
 
-  if job.order is some(number) { @progress[number - 1].returned += length }
+  for index, feed in given_up {
+    invariant @has_same_balls(old self)
+    invariant every order in 1..=@orders.size {
+      @left(order) == (old self).left(order) - yarn_for(order, given_up[..index])
+    }
+
+    if feed.job.order is some(number) { @progress[number - 1].returned += feed.left() }
+  }
 }
 
 // Counts a ball that has just come off, and packs it if its order still wants it.

@@ -2,7 +2,7 @@
 // depends only on its yarn and the limits.
 import shared_state { Visitor }
 import ./balls { Ball, Core, Job, Piece, Recipe }
-import ./feed { Feed, Stretch }
+import ./feed { yarn_for, Feed, Stretch }
 import ./history { History, Loaded }
 import ./ledger { Ledger }
 import ./limits { Limit }
@@ -232,10 +232,6 @@ pub spec fn is_from(ball: Ball, feed: Feed) -> Bool {
 
 // The yarn that it still has on bobbins for this order.
 pub spec fn Spindle.left_for(self, order: Int) -> Int { yarn_for(order, @feeds) }
-
-pub spec fn yarn_for(order: Int, feeds: [Feed]) -> Int {
-  feeds.sum(feed => if feed.job.order == order { feed.left() } else { 0 })
-}
 
 // Whether its bobbins have only lost what it has taken since then, all from the first of them.
 pub spec fn Spindle.has_drawn_on(self, earlier: Spindle) -> Bool {

@@ -65,7 +65,12 @@ fn Frame.give_up_bobbins(edit self, earlier_calls: Size) {
 
     edit spindle = @spindles[index]
     spec (before, book) = (spindle, @book)
-    return_bobbins(edit spindle, edit @book)
+    given_up = spindle.give_up_bobbins(@book)
+    @book.count_returned(given_up)
+    prove every order in 1..=@book.orders.size {
+      before.left_for(order) == spindle.left_for(order) + yarn_for(order, given_up)
+    }
+
     proof filter_same(
       before.feeds,
       feed => not before.must_give_up(feed.job, book),
@@ -96,33 +101,5 @@ fn Frame.give_up_bobbins(edit self, earlier_calls: Size) {
     prove (old @carriage.calls).count(call => call == address) <= 1
     prove waiting.count(call => call == address) == if spindle.status() is :waiting { 1 } else { 0 }
     prove @carriage.calls.count(call => call == address) == waiting.count(call => call == address)
-  }
-}
-
-fn return_bobbins(edit spindle: Spindle, edit book: Book) {
-  claim spindle.has_given_up(old spindle, old book)
-  claim book.received == (old book).received and book.orders == (old book).orders
-  claim every job: Job { book.has_filled(job) == (old book).has_filled(job) }
-  claim every order in 1..=book.orders.size {
-    book.left(order) - spindle.left_for(order)
-      == (old book).left(order) - (old spindle).left_for(order)
-  }
-
-  given_up = spindle.give_up_bobbins(book)
-  for index, feed in given_up {
-    invariant book.received == (old book).received and book.orders == (old book).orders
-    invariant every at, progress in book.progress {
-      progress.packed == (old book).progress[at].packed
-    }
-
-    invariant every order in 1..=book.orders.size {
-      book.left(order) == (old book).left(order) - yarn_for(order, given_up[..index])
-    }
-
-    book.count_returned(feed.job, feed.left())
-  }
-
-  prove every order in 1..=book.orders.size {
-    (old spindle).left_for(order) == spindle.left_for(order) + yarn_for(order, given_up)
   }
 }
