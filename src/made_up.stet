@@ -13,7 +13,7 @@ table Kind   | mildest: Int | worst: Int | shortest: Int | longest: Int {
 
 // The same seed always gives the same yarn.
 pub fn strand(length: Length, flaw_count: Size, seed: Size) -> Strand fails Rejection {
-  if flaw_count > yarn.max_flaws or flaw_count > length { fail Rejection.bad }
+  if flaw_count > yarn.max_bobbin_flaws or flaw_count > length { fail Rejection.bad }
   var rng = random.new(seed)
 
   // Adding each one's index keeps the starts apart.

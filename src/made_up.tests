@@ -1,4 +1,4 @@
-type FlawCount = Int where 0 <= it <= yarn.max_flaws
+type FlawCount = Int where 0 <= it <= yarn.max_bobbin_flaws
 
 test "a bobbin has just the flaws asked for, if they fit" (
   length: Length,

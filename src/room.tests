@@ -1,4 +1,3 @@
-// What a shift has room for.
 import ./client { all_lines, field, load_longest, pack, send, send_all, state_after }
 import ./balls { Recipe }
 import ./orders { Order }

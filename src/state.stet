@@ -10,14 +10,10 @@ import ./limits { Limit, Limits }
 import ./orders { Finished, Order }
 import ./plain
 import ./rejection { Rejection }
+import ./room
 import ./spindle { tally_is_plain }
 import ./what_if
 import ./yarn { Bobbin }
-
-// What one shift may load. These keep its records to a size that fits in memory.
-const max_bobbins = 10_000
-const max_flaws = 500_000
-const max_full_balls = 200_000
 
 const usual_recipe = Recipe { ball_length: 20_000, max_joins: 1, scrap_below: 1_000 }
 
@@ -101,52 +97,6 @@ pub fn State.begin_shift(edit self, recipe: Recipe, may_forget: Bool) fails Reje
   self = State(@frame.spindles.size, recipe, @frame.limits)
 }
 
-fn State.has_room_for(self, bobbin: Bobbin, order: Int?) -> Bool {
-  @bobbin_count < max_bobbins
-    and @flaw_count + bobbin.flaws.size <= max_flaws
-    and @balls_loaded_with(bobbin.length, order) <= max_full_balls
-}
-
-// Each order's yarn is rounded up to whole balls, and so is stock's. Returned yarn doesn't count.
-fn State.balls_loaded_with(self, length: Size, order: Int?) -> Int {
-  claim result == @balls_in_hand(length, order)
-
-  book = @frame.book
-  var balls = 0, stock = @frame.spindles.sum(spindle => spindle.loaded - spindle.returned) + length
-  for index, progress in book.progress {
-    invariant stock
-      == @frame.spindles.sum(spindle => spindle.tally.taken + spindle.left())
-        + length
-        - range_list(0, index).sum(at => @yarn_in_hand(at + 1, length, order))
-    invariant balls == range_list(0, index)
-      .sum(at => @yarn_in_hand(at + 1, length, order).ceil_div(book.orders[at].recipe.ball_length))
-
-    kept = progress.loaded - progress.returned + if order == index + 1 { length } else { 0 }
-    balls += kept.ceil_div(book.orders[index].recipe.ball_length)
-    stock -= kept
-  }
-
-  balls + stock.ceil_div(@frame.recipe.ball_length)
-}
-
-// The whole balls that the shift's yarn would come to with this much more. It goes only by the yarn
-// that's in hand, meaning taken or still on a bobbin.
-spec fn State.balls_in_hand(self, length: Int, order: Int?) -> Int {
-  placed = @frame.book.orders
-  indexes = range_list(0, placed.size)
-  all = @frame.spindles.sum(spindle => spindle.tally.taken + spindle.left()) + length
-  stock = all - indexes.sum(index => @yarn_in_hand(index + 1, length, order))
-  stock.ceil_div(@frame.recipe.ball_length) + indexes.sum(
-    index => @yarn_in_hand(index + 1, length, order).ceil_div(placed[index].recipe.ball_length)
-  )
-}
-
-spec fn State.yarn_in_hand(self, number: Int, length: Int, order: Int?) -> Int {
-  (@frame.book.progress.get(number - 1)?.taken else 0)
-    + @frame.spindles.sum(spindle => spindle.left_for(number))
-    + if order == number { length } else { 0 }
-}
-
 spec fn State.settings(self) -> (Recipe, [Limit]) { (@frame.recipe, @frame.limits) }
 
 // Whether nothing has left the shelf since then, and no new stock or spare ball has been packed.
@@ -193,14 +143,14 @@ pub fn State.load(edit self, address: Address, bobbin: Frozen<Bobbin>, order: In
   // Unless its order is filled, it's refused as full exactly when it would pass one of the limits.
   spec fits = old @bobbin_count + 1 <= 10_000
     and old @flaw_count + bobbin.flaws.size <= 500_000
-    and (old self).balls_in_hand(bobbin.length, order) <= 200_000
+    and room.balls_in_hand(old @frame, bobbin.length, order) <= 200_000
   spec is_filled = order is some(number) and (old @frame.book).is_filled(number)
   claim (fails :full) == (not is_filled and not fits)
   claim succeeds == (not is_filled and fits and address <= @frame.spindles.size)
   claim if succeeds { @flaw_count == old @flaw_count + bobbin.flaws.size }
 
   job = @frame.job(order)
-  if not @has_room_for(bobbin.value, order) { fail Rejection.full }
+  if not room.fits(@frame, @bobbin_count, @flaw_count, bobbin.value, order) { fail Rejection.full }
   number = @bobbin_count + 1
   if @frame.load(address, number, bobbin, job) is some(ball) { @rack.push(ball) }
 

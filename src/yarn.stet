@@ -2,7 +2,7 @@
 import ./rejection { Rejection }
 
 pub const max_length = 1_000_000  // 10 km
-pub const max_flaws = 1_000
+pub const max_bobbin_flaws = 1_000
 
 pub type Length = Int where 1 <= it <= max_length
 pub type Position = Int where 0 <= it <= max_length  // How far along a bobbin's yarn something is.
@@ -37,7 +37,7 @@ pub fn Strand.new(length: Length, flaws: [Flaw]) -> Strand fails Rejection {
     result.length == length and is_permutation(result.flaws, flaws)
   }
 
-  if flaws.size > max_flaws { fail Rejection.bad }
+  if flaws.size > max_bobbin_flaws { fail Rejection.bad }
   sorted = flaws.sorted_by(flaw => flaw.start)
   if sorted.any(flaw => flaw.end() > length) { fail Rejection.misplaced }
   for i in 1..sorted.size {
