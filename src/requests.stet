@@ -5,6 +5,7 @@ import ./frame { Frame }
 import ./history { History }
 import ./limits { Limit }
 import ./orders { Book, Finished }
+import ./packed
 import ./protocol { Command, Query }
 import ./rejection { Rejection }
 import ./state { State }
@@ -70,7 +71,7 @@ pub fn answer(state: State, query: Query) -> Text fails Rejection {
       page(book.orders.size, after, number => describe_order(book, number))
     }
     :packed(order, after) => {
-      numbers = state.packed(order, after, page_size)
+      numbers = packed.page(state, order, after, page_size)
       page(numbers.size, 0, line => describe_ball(numbers[line - 1], state.ball(numbers[line - 1])))
     }
   }

@@ -8,12 +8,11 @@ import ./history { History, Loaded }
 import ./ledger { Ledger }
 import ./limits { Limit, Limits }
 import ./orders { Finished, Order }
-import ./plain
 import ./rejection { Rejection }
 import ./room
-import ./spindle { tally_is_plain }
-import ./what_if
 import ./yarn { Bobbin }
+
+part shelf
 
 const usual_recipe = Recipe { ball_length: 20_000, max_joins: 1, scrap_below: 1_000 }
 
@@ -98,12 +97,6 @@ pub fn State.begin_shift(edit self, recipe: Recipe, may_forget: Bool) fails Reje
 }
 
 spec fn State.settings(self) -> (Recipe, [Limit]) { (@frame.recipe, @frame.limits) }
-
-// Whether nothing has left the shelf since then, and no new stock or spare ball has been packed.
-spec fn State.has_kept_shelf(self, earlier: State) -> Bool {
-  earlier.frame.finished().is_prefix_of(@frame.finished())
-    and every each in @frame.finished()[earlier.frame.finished().size..] { each.is_as_wound() }
-}
 
 // Returns the order's number.
 pub fn State.place(edit self, order: Order) -> Int fails Rejection {
@@ -199,81 +192,6 @@ pub fn State.run(edit self, seconds: Seconds) {
   }
 }
 
-// Tops up an order from the shelf, and returns how many balls that added.
-pub fn State.pack(edit self, order: Size) -> Int fails Rejection {
-  spec was = old @frame
-  claim succeeds == (1 <= order <= was.book.orders.size and not was.book.is_filled(order))
-  claim @frame.book.orders == was.book.orders
-
-  // It winds nothing, takes no time and alters no ball.
-  claim @frame.has_stood_still(was) and @frame.finished().size == was.finished().size
-  claim every index, each in @frame.finished() {
-    each.address == was.finished()[index].address and each.ball == was.finished()[index].ball
-  }
-
-  // A ball that's packed stays with its order.
-  claim every index, each in was.finished() {
-    if each.packed_for is not none { @frame.finished()[index].packed_for == each.packed_for }
-  }
-
-  // It packs the lowest-numbered balls on the shelf that meet the order, as many as are wanted.
-  claim if succeeds {
-    asked = was.book.orders[order - 1].value
-    had = was.book.progress[order - 1].packed
-    result == min(asked.count - had, was.finished().count(each => each.can_top_up(asked)))
-      and @frame.book.progress[order - 1].packed == had + result
-      and every index, each in @frame.finished() {
-        each.packed_for
-          == if is_picked(was.finished(), index, asked, asked.count - had) {
-            order
-          } else {
-            was.finished()[index].packed_for
-          }
-      }
-  }
-
-  // Bobbins are given up only if it fills the order, and then at once.
-  claim if succeeds and @frame.book.is_filled(order) {
-    @frame.has_given_up(was) and @frame.has_kept_places(was.carriage.calls)
-  } else {
-    @frame.has_same_work(was)
-  }
-
-  placed = copy @frame.book.order(order)
-  if @frame.book.is_filled(order) { fail Rejection.filled }
-
-  spec wanted = placed.count - was.book.progress[order - 1].packed
-  var added = 0
-  for index in 0..@rack.size() {
-    invariant @frame.book.progress[order - 1].packed == was.book.progress[order - 1].packed + added
-    invariant added == was.finished()[..index].count(each => each.can_top_up(placed.value))
-    invariant every at, each in @frame.finished() {
-      each
-        == if at < index and is_picked(was.finished(), at, placed.value, wanted) {
-          Finished { ..was.finished()[at], packed_for: order }
-        } else {
-          was.finished()[at]
-        }
-    }
-
-    if @frame.book.is_filled(order) { break }
-    each = @ball(index + 1)
-    if not each.is_on_shelf() or not placed.accepts(each.ball) { continue }
-    packed = @frame.pack(order, index, each)
-    @rack.replace(index, packed)
-    added += 1
-  }
-
-  added
-}
-
-// Whether this ball is among the first `wanted` that could top up the order.
-spec fn is_picked(finished: [Finished], index: Int, asked: Order, wanted: Int) -> Bool {
-  finished.get(index) is some(picked)
-    and picked.can_top_up(asked)
-    and finished[..index].count(each => each.can_top_up(asked)) < wanted
-}
-
 pub fn State.ball_count(self) -> Size {
   claim result == @frame.finished().size
 
@@ -294,44 +212,6 @@ pub fn State.ball(self, number: Int) -> read Finished fails Rejection {
   @rack.get(number - 1) else fail Rejection.missing
 }
 
-// The numbers of the first `most` balls after this one that were packed for an order.
-pub fn State.packed(self, order: Size, after: Size, most: Size) -> List<Int> fails Rejection {
-  claim succeeds == (1 <= order <= @frame.book.orders.size)
-  claim if succeeds { result.size <= most and @lists_packed(result, order, after) }
-
-  // None is left out, unless it would come after a full page.
-  claim if succeeds {
-    every index in after..@frame.finished().size {
-      if @frame.finished()[index].is_packed_for(order) {
-        result.has(index + 1)
-          or (result.size == most and every number in result { number <= index })
-      }
-    }
-  }
-
-  _ = @frame.book.order(order)
-  var numbers = List<Int>()
-  for index in after..@rack.size() {
-    invariant every number in numbers { number <= index }
-
-    if numbers.size == most { break }
-    if @ball(index + 1).is_packed_for(order) { numbers.push(index + 1) }
-  }
-
-  numbers
-}
-
-// Whether these are later balls, in order and each once, that were packed for it and meet it.
-spec fn State.lists_packed(self, numbers: [Int], order: Int, after: Int) -> Bool {
-  placed = @frame.book.orders.get(order - 1) else return false
-  every at in 1..numbers.size { numbers[at - 1] < numbers[at] } and every number in numbers {
-    number > after
-      and @frame.finished().get(number - 1) is some(each)
-      and each.packed_for == order
-      and placed.is_met_by(each.ball)
-  }
-}
-
 pub fn State.histories(self) -> List<History> {
   claim result.size == @frame.spindles.size
   claim every index, spindle in @frame.spindles {
@@ -339,25 +219,4 @@ pub fn State.histories(self) -> List<History> {
   }
 
   @frame.spindles.map(spindle => spindle.history())
-}
-
-// WHATIF gives the very report of any real shift that took the same yarn under the limits tried,
-// whenever its bobbins were loaded and however long its spindles waited.
-pub proof fn what_if_is_what_would_happen(asked: State, other: State, tried: [Limit]) {
-  require other.histories() == asked.histories() and other.frame.agrees_with(tried)
-
-  claim if what_if.total(asked.histories(), tried) returns answer
-      and other.frame.total() returns report {
-    answer == report
-  }
-
-  spec histories = other.histories()
-  spec tallies = other.frame.spindles.map(each => each.tally)
-
-  // Both are what the plain rules make of the same histories.
-  prove every index, each in tallies { plain.is_tally(each, histories[index], tried) } by {
-    tally_is_plain(other.frame.spindles[index], histories[index], tried)
-  }
-
-  if other.frame.total() returns report { plain.tallies_add_up(report, tallies, histories, tried) }
 }

@@ -4,6 +4,7 @@ import ./history { length, reached_before_giving_up, History, Loaded }
 import ./limits { Limit }
 import ./plain
 import ./spindle { tally_is_plain, Spindle }
+import ./state { State }
 import ./tally { Tally }
 
 pub fn total(histories: [History], tried: [Limit]) -> Tally {
@@ -67,4 +68,24 @@ fn replay(history: History, tried: [Limit]) -> Tally {
 
   proof tally_is_plain(spindle, history, tried)
   spindle.tally
+}
+
+// WHATIF gives the very report of any real shift that took the same yarn under the limits tried,
+// whenever its bobbins were loaded and however long its spindles waited.
+pub proof fn what_if_is_what_would_happen(asked: State, other: State, tried: [Limit]) {
+  require other.histories() == asked.histories() and other.frame.agrees_with(tried)
+
+  claim if total(asked.histories(), tried) returns answer and other.frame.total() returns report {
+    answer == report
+  }
+
+  spec histories = other.histories()
+  spec tallies = other.frame.spindles.map(each => each.tally)
+
+  // Both are what the plain rules make of the same histories.
+  prove every index, each in tallies { plain.is_tally(each, histories[index], tried) } by {
+    tally_is_plain(other.frame.spindles[index], histories[index], tried)
+  }
+
+  if other.frame.total() returns report { plain.tallies_add_up(report, tallies, histories, tried) }
 }
