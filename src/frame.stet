@@ -1,4 +1,5 @@
-// The whole machine: a row of spindles and their carriage, moving a second at a time.
+// The whole machine: a row of spindles, their carriage and the book of orders, moving a second at a
+// time. giving_up/frame.stet has what it does with a filled order's bobbins.
 import shared_state { Visitor }
 import ./balls { Ball, Job, Recipe }
 import ./carriage { Address, Carriage }
@@ -84,7 +85,7 @@ pub fn Frame.spindle(self, address: Address) -> read Spindle fails Rejection {
 // Every ball, in order.
 pub spec fn Frame.finished(self) -> [Finished] { @book.received }
 
-// The bobbins that each spindle was given.
+// The bobbins that each spindle was given, apart from any that it gave up while they were queued.
 pub spec fn Frame.given(self) -> [[Loaded]] { @spindles.map(spindle => spindle.given) }
 
 // Whether these limits would have given every verdict of the shift so far. That's true of limits

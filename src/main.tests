@@ -250,7 +250,7 @@ test "clients that PACK at once never get the same ball" {
   })
 }
 
-test "a missing order is explained as one, and a missing spindle as it always was" {
+test "ERR missing explains whether it's an order that's missing, or a spindle or a ball" {
   with_server(() => {
     expect send("mill", "PACKED 1") == "ERR missing there's no such order"
     expect send("mill", "POLL 13") == "ERR missing there's no such spindle or ball"

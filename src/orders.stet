@@ -3,11 +3,11 @@ import ./balls { Ball, Grade, Job, Recipe }
 import ./carriage { Address }
 import ./feed { yarn_for, Feed }
 import ./rejection { Rejection }
-import ./yarn { Lot }
+import ./yarn { Lot, Name }
 
 const max_orders = 1_000
 
-pub type Shop = Lot  // A shop's name is written like a lot.
+pub type Shop = Name
 pub type BallCount = Int where 1 <= it <= 200_000
 
 pub data Order { shop: Shop, lot: Lot, count: BallCount, recipe: Recipe }

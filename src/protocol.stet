@@ -6,7 +6,7 @@ import ./limits { Limit, Limits }
 import ./made_up
 import ./orders { BallCount, Order }
 import ./rejection { Rejection }
-import ./yarn { Flaw, Length, Lot, Position, Strand, Thickness }
+import ./yarn { Flaw, Length, Lot, Name, Position, Strand, Thickness }
 
 pub type Request = query(Query) | command(Command) | what_if(Limits) | blank
 
@@ -85,8 +85,8 @@ fn parse_shift(args: [Str]) -> Command {
 fn parse_order(args: [Str]) -> Order {
   [shop, lot, count, length, joins, scrap] = args else fail Rejection.args
   Order {
-    shop: parse_lot(shop),
-    lot: parse_lot(lot),
+    shop: parse_name(shop),
+    lot: parse_name(lot),
     count: BallCount.of(parse_number(count)) else fail Rejection.bad,
     recipe: parse_recipe(length, joins, scrap),
   }
@@ -102,7 +102,7 @@ fn parse_make(args: [Str]) -> Command {
   [address, lot, length, count, seed] = args else fail Rejection.args
 
   // MAKE tells of a bad lot before a missing spindle, but of a bad order's number after it.
-  if not lot.starts_with("#") { _ = parse_lot(lot) }
+  if not lot.starts_with("#") { _ = parse_name(lot) }
   strand = made_up.strand(parse_length(length), parse_size(count), parse_size(seed))
   :load(parse_address(address), parse_purpose(lot), strand)
 }
@@ -122,7 +122,7 @@ fn parse_purpose(word: Str) -> Purpose {
   if word.strip_prefix("#") is some(order) {
     :order(parse_size(order))
   } else {
-    :stock(parse_lot(word))
+    :stock(parse_name(word))
   }
 }
 
@@ -167,7 +167,7 @@ fn parse_thickness(word: Str) -> Thickness {
   Thickness.of(parse_number(word)) else fail Rejection.bad
 }
 
-fn parse_lot(word: Str) -> Lot { Lot.of(word) else fail Rejection.bad }
+fn parse_name(word: Str) -> Name { Name.of(word) else fail Rejection.bad }
 fn parse_seconds(word: Str) -> Seconds { Seconds.of(parse_number(word)) else fail Rejection.bad }
 
 fn parse_address(word: Str) -> Address {

@@ -1,5 +1,7 @@
-// One spindle, which winds its bobbins into balls. It knows nothing of time, so what it makes
-// depends only on its yarn and the limits.
+// One spindle, which winds its bobbins into balls. It knows nothing of time. What it makes of the
+// yarn that it takes depends only on its bobbins, their jobs, the limits and any DOFF. Orders
+// decide just where it stops: `wind` is told how many balls are wanted, and giving_up/spindle.stet
+// reads the book of orders to see which bobbins to give up.
 import shared_state { Visitor }
 import ./balls { Ball, Core, Job, Piece, Recipe }
 import ./feed { yarn_for, Feed, Stretch }
@@ -19,16 +21,20 @@ pub type Status = empty | waiting | winding
 pub type Spindle {
   pub readonly core: Core,
   pub readonly feeds: List<Feed> = [],  // The bobbin that's in use, and then those that follow it.
-  pub readonly loaded: Size = 0,        // The length of all the bobbins that it was ever given.
+  pub readonly loaded: Size = 0,        // The length of every bobbin, even those that it gave up.
   pub readonly returned: Size = 0,      // The yarn that was left on those that it gave up.
   pub readonly tally: Tally = Tally {},
   is_threaded: Bool = false,
-  used: Ledger<Loaded> = Ledger(),  // The bobbins that came before `feeds`.
+  used: Ledger<Loaded> = Ledger(),  // The record of each bobbin in `spent`, which WHATIF needs.
 
-  // These are only for proofs: all the bobbins that it was given, those that have run out, and the
-  // balls that have come off.
+  // These are only for proofs.
+  // The bobbins that it was given, apart from any that it gave up while they were still queued.
   pub readonly given: ProofOnly<List<Loaded>> = proof_only([]),
+
+  // The bobbins that came before `feeds`. Each one ran out, or was given up while it was in use.
   pub readonly spent: ProofOnly<List<Feed>> = proof_only([]),
+
+  // The balls that have come off.
   pub readonly made: ProofOnly<List<Ball>> = proof_only([]),
 }
   // All that was loaded is still on a bobbin, or was taken or returned, and all that was taken is
@@ -54,7 +60,7 @@ pub type Spindle {
 
   claim every index in 1..@feeds.size { @feeds[index].taken == 0 }
 
-  // It uses the bobbins that it was given, in order.
+  // It uses the bobbins in `given`, in order.
   claim @given.size == @spent.size + @feeds.size
   claim every index, feed in @spent + @feeds {
     feed.number == @given[index].number

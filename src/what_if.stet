@@ -1,5 +1,5 @@
-// Winds a shift's yarn again on spare spindles, to see what other flaw limits would have made of
-// it.
+// Winds a shift's yarn again on new spindles, apart from the frame, to see what other flaw limits
+// would have made of it.
 import ./history { length, reached_before_giving_up, History, Loaded }
 import ./limits { Limit }
 import ./plain
@@ -21,7 +21,7 @@ fn replay(history: History, tried: [Limit]) -> Tally {
 
   // It comes to an end, and the panic below is never reached.
   claim terminates
-  claim before Spindle.doff(spare) { spare.status() is :empty }
+  claim before Spindle.doff(doffed) { doffed.status() is :empty }
 
   var spindle = Spindle()
   for index, loaded in history.bobbins {

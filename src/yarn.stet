@@ -10,9 +10,11 @@ pub type Position = Int where 0 <= it <= max_length  // How far along a bobbin's
 // A percentage of the yarn's normal thickness. At 100 a place would be neither thick nor thin.
 pub type Thickness = Int where 1 <= it <= 1_000 and it != 100
 
-pub type Lot = Text where is_lot(it)
+// The name of a dye lot or of a shop.
+pub type Name = Text where is_name(it)
+pub type Lot = Name
 
-fn is_lot(text: Str) -> Bool {
+fn is_name(text: Str) -> Bool {
   1 <= text.size <= 32 and text.bytes.all(c => c is 'a'..='z' | 'A'..='Z' | '0'..='9' | '-')
 }
 

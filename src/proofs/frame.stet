@@ -1,5 +1,7 @@
-// Adding up the balls a spindle at a time gives the same as adding them up in the order they came.
+// Lemmas for the frame's claims on its finished balls, and on the yarn that's left for each order.
 part of frame
+
+// ## Adding up the balls a spindle at a time gives the same as in the order they came
 
 proof fn spindles_count_every_ball(frame: Frame) {
   spec spindles = frame.spindles
@@ -45,6 +47,8 @@ proof fn first_spindles_add_up(spindles: [Spindle], finished: [Finished], amount
   }
 }
 
+// ## A spindle's balls change only when it adds some, and not when one is packed
+
 proof fn adding_balls(finished: [Finished], address: Address, added: [Finished], other: Int) {
   require every each in added { each.address == address }
 
@@ -58,6 +62,8 @@ proof fn packing_a_ball(finished: [Finished], index: Int, packed: Finished, addr
 
   claim made_by(address, finished.with_item_at(index, packed)) == made_by(address, finished)
 }
+
+// ## Winding uses up only its own order's yarn, and a new order has none yet
 
 proof fn drawing_uses_up_yarn(was: Spindle, now: Spindle) {
   require was.feeds.size >= 1 and now.has_drawn_on(was)
