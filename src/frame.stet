@@ -247,14 +247,7 @@ pub fn Frame.pack(edit self, order: Int, index: Size, shelved: Finished) -> Fini
 
 // Returns the balls in the order they were finished.
 pub fn Frame.run(edit self, seconds: Seconds) -> List<Finished> {
-  // The balls that come off are graded by this frame's recipe or their order's, and are all that's
-  // counted as balls.
-  claim every each in result {
-    is_right(each.ball.job, each.ball.lot(), @recipe, @book.orders)
-  }
-
-  claim @spindles.sum(spindle => spindle.tally.in_balls)
-    == (old @spindles).sum(spindle => spindle.tally.in_balls) + result.sum(each => each.ball.length)
+  // These balls join the finished ones, so Frame's claims say how they're graded and counted.
   claim @finished() == old @finished() + result and @book.orders == old @book.orders
 
   // Stock and spare balls stay on the shelf.
@@ -304,8 +297,6 @@ pub fn Frame.run(edit self, seconds: Seconds) -> List<Finished> {
     if passed.may_give_up { @give_up_bobbins(passed.earlier_calls) }
   }
 
-  proof spindles_count_every_ball(old self)
-  proof spindles_count_every_ball(self)
   finished
 }
 

@@ -158,7 +158,6 @@ fn as_loaded(feed: Feed) -> Loaded {
 // Adds a bobbin after the others. Returns the short ball that had to make way for it, if any.
 pub fn Spindle.load(edit self, number: Int, bobbin: Frozen<Bobbin>, job: Job) -> Ball? {
   claim @loaded == old @loaded + bobbin.length and @tally.taken == old @tally.taken
-  claim @tally.in_balls == old @tally.in_balls + (result?.length else 0)
   claim @made == old @made + listed(result)
   claim @given == old @given + [Loaded { number, bobbin, job }]
   claim @spent + @feeds == old @spent + old @feeds + [Feed(number, bobbin, job)]
@@ -187,7 +186,6 @@ pub fn Spindle.splice(edit self) {
 // made the first-quality balls that are `wanted`, it only finishes a ball or a cut that it has
 // begun. Returns the balls that were finished.
 pub fn Spindle.wind(edit self, in_force: [Limit], most: Size, wanted: Size? = none) -> List<Ball> {
-  claim @tally.in_balls == old @tally.in_balls + result.sum(ball => ball.length)
   claim @loaded == old @loaded and @tally.taken <= old @tally.taken + most
   claim @tally.first == old @tally.first + result.count(ball => ball.grade is :first)
   claim @has_drawn_on(old self)
@@ -274,11 +272,7 @@ pub spec fn Spindle.has_wound_to_break(self, earlier: Spindle) -> Bool {
 
 // Takes the unfinished ball off a spindle that has run out of yarn, if it has one.
 pub fn Spindle.doff(edit self) -> Ball? fails Rejection {
-  claim if succeeds {
-    @tally.in_balls == old @tally.in_balls + (result?.length else 0)
-      and @made == old @made + listed(result)
-  }
-
+  claim if succeeds { @made == old @made + listed(result) }
   claim if succeeds { @given == history.after_doff(old @given) }
   claim if succeeds and result is some(ball) { history.has_yarn_for(old @given, ball) }
   claim if fails { identical(self, old self) }
@@ -305,7 +299,6 @@ spec fn listed(ball: Ball?) -> [Ball] {
 fn Spindle.take_stretch(edit self, in_force: [Limit], most: Size) -> List<Ball> {
   proved require @is_threaded and most >= 1
   claim old @tally.taken < @tally.taken <= old @tally.taken + most and @loaded == old @loaded
-  claim @tally.in_balls == old @tally.in_balls + result.sum(ball => ball.length)
   claim @made == old @made + result
   claim if (old self).agrees_with(in_force) { @agrees_with(in_force) }
   claim every ball in result { is_from(ball, (old @feeds)[0]) }

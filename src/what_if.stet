@@ -48,7 +48,9 @@ fn replay(history: History, tried: [Limit]) -> Tally {
       invariant spindle.status() is not :winding or spindle.tally.taken == end
 
       spindle.splice()
+      spec before = spindle.tally.taken
       _ = spindle.wind(tried, end - spindle.tally.taken)
+      prove spindle.tally.taken > before  // So the loop comes to an end.
     }
 
     prove history.bobbins[..index + 1] == history.bobbins[..index] + [loaded]
