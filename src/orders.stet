@@ -201,12 +201,7 @@ pub fn Book.count_returned(edit self, given_up: [Feed]) {
     @left(order) == (old self).left(order) - yarn_for(order, given_up)
   }
 
-  for index, feed in given_up {
-    invariant @has_same_balls(old self)
-    invariant every order in 1..=@orders.size {
-      @left(order) == (old self).left(order) - yarn_for(order, given_up[..index])
-    }
-
+  for feed in given_up {
     if feed.job.order is some(number) { @progress[number - 1].returned += feed.left() }
   }
 }

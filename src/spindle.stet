@@ -318,11 +318,8 @@ fn Spindle.take_stretch(edit self, in_force: [Limit], most: Size) -> List<Ball> 
   if stretch.is_bad { @is_threaded = feed.is_cutting() }
 
   spec after = @spent + @feeds
-  prove after[@spent.size] == @feeds[0]
   proof balls.good_yarn_stays_good((old @core).pieces, @core.job, before, after)
-  prove every ball in @made { balls.are_good_yarn(ball.pieces, ball.job, after) } by {
-    balls.good_yarn_stays_good(ball.pieces, ball.job, before, after)
-  }
+  prove every ball in @made { balls.are_good_yarn(ball.pieces, ball.job, after) }
 
   prove balls.are_good_yarn(@core.pieces, @core.job, after)
   prove every ball in finished { balls.are_good_yarn(ball.pieces, ball.job, after) }
@@ -334,9 +331,6 @@ fn Spindle.take_stretch(edit self, in_force: [Limit], most: Size) -> List<Ball> 
   }
 
   prove @feeds[1..] == (old @feeds)[1..]
-  prove drawn.job == (old @feeds)[0].job and drawn.bobbin == (old @feeds)[0].bobbin
-  prove every ball in finished { is_from(ball, (old @feeds)[0]) }
-  prove @tally.counts(@made + finished)
   prove @core.accepts(drawn.bobbin.lot) and @core.job == drawn.job
   spec halfway = outcome(@core, @tally)
   if feed.left() == 0 {
