@@ -40,4 +40,4 @@ None.
 
 ### Requests
 - A blank line may have any of Unicode's white space, such as a no-break space, though only ASCII's separates a request's words.
-- A LOAD or a MAKE with several mistakes is told first of those in the line itself. Then it's told of an unknown or a filled order, then of a full shift, and last of a spindle that this row doesn't have.
+- A LOAD or a MAKE with several mistakes is told first of those in the line itself, which include a spindle that isn't from 1 to 64. Then it's told of an unknown or a filled order, then of a full shift, and last of a spindle that this row doesn't have.

@@ -15,6 +15,20 @@ fn send(connection: Str, request: Str) -> Text {
   write_bytes(connection, "{request}\n", 10s).bytes().utf8_lossy().trim_end()
 }
 
+const readme: [u8] = embed "../README.md"
+
+test "README.md's session runs as it's shown" {
+  // Each request is an indented line that begins with >, and its reply is on the lines below.
+  exchanges = readme.utf8_lossy().split_text("\n    > ").map(text => Text(text))[1..]
+  expect not exchanges.is_empty()
+  scenarios.run(main, settings: ["--port", "8090", "--spindles", "4", "--pace", "0"], () => {
+    for exchange in exchanges {
+      shown = exchange.cut_text("\n\n").0.lines().map(line => line.trim())
+      expect send("mill", shown[0]) == shown[1..].join("\n")
+    }
+  })
+}
+
 test "the frame runs by itself at its pace, and still shuts down" {
   scenarios.run(main, settings: ["--port", "8090", "--pace", "10"], () => {
     expect send("mill", "LOAD 1 red 900000") == "OK bobbin=1"
